@@ -1,0 +1,142 @@
+// A tent at one moment: where everything lies, and where each arm could swing to.
+import ./arm { Arm, are_apart }
+import ./grid { Column, Square, floor }
+
+// The pull slides along row 0, between the two ends of the door.
+pub data Zipper { shut: Column, open: Column, pull: Column }
+  where shut != open and min(shut, open) <= pull <= max(shut, open)
+
+pub fn Zipper.square(self) -> Square { Square { column: @pull, row: 0 } }
+
+pub fn Zipper.spans(self, column: Column) -> Bool {
+  min(@shut, @open) <= column <= max(@shut, @open)
+}
+
+pub fn Zipper.is_open(self) -> Bool { @pull == @open }
+
+pub type ArmLength = Int where 1 <= it <= 2
+
+pub data Camper {
+  arm: Arm,
+  // The sleeping bag runs from the shoulder to here. It's in nobody's way.
+  feet: Square,
+  arm_length: ArmLength,
+  // The flashlight that points at this camper's face, and whether it's on.
+  flashlight: Square? = none,
+  is_lit: Bool = false,
+}
+
+// Light in the face makes a camper stretch one square further.
+pub fn Camper.reach(self) -> Int {
+  if @is_lit { @arm_length + 1 } else { @arm_length }
+}
+
+// Whether a camper could put their hand on a square, if there were no other campers.
+pub fn Camper.spans(self, square: Square, backpacks: [Square]) -> Bool {
+  shoulder = @arm.shoulder
+  square.is_inside()
+    and shoulder.steps_to(square) <= @reach()
+    and shoulder.is_in_line_with(square)
+    and not backpacks.any(backpack => Arm { shoulder, hand: square }.covers(backpack))
+}
+
+pub type Tent {
+  pub readonly campers: List<Camper>,
+  pub readonly backpacks: List<Square>,
+  pub readonly zipper: Zipper,
+  pub readonly mosquito: Square,
+}
+  // No arm ever touches or crosses another arm or its owner.
+  claim every i, a in @campers {
+    every j, b in @campers { i == j or are_apart(a.arm, b.arm) }
+  }
+  // No arm is ever overstretched, outside the tent, or across a backpack.
+  claim every camper in @campers { camper.spans(camper.arm.hand, @backpacks) }
+
+// Returns none if the arms couldn't lie like that.
+pub fn Tent.of(
+  take campers: List<Camper>,
+  take backpacks: List<Square>,
+  zipper: Zipper,
+  mosquito: Square,
+) -> Tent? {
+  for who, camper in campers {
+    if not can_reach(campers, backpacks, who, camper.arm.hand) { return none }
+  }
+
+  Tent { campers, backpacks, zipper, mosquito }
+}
+
+fn can_reach(campers: [Camper], backpacks: [Square], who: Size, square: Square) -> Bool {
+  require who < campers.size
+
+  if not campers[who].spans(square, backpacks) { return false }
+  arm = Arm { shoulder: campers[who].arm.shoulder, hand: square }
+  for other, camper in campers {
+    if other != who and arm.meets(camper.arm) { return false }
+  }
+
+  true
+}
+
+// Whether a camper could swing to a square, with the other arms lying where they are now.
+pub fn Tent.can_reach(self, who: Size, square: Square) -> Bool {
+  require who < @campers.size
+  claim result
+    == (@campers[who].spans(square, @backpacks) and every other, camper in @campers {
+      other == who
+        or are_apart(Arm { shoulder: @campers[who].arm.shoulder, hand: square }, camper.arm)
+    })
+
+  can_reach(@campers, @backpacks, who, square)
+}
+
+// Whether a hand that's after `whine` would rather land on `square` than on `rival`.
+fn is_better(square: Square, rival: Square, whine: Square) -> Bool {
+  (distance, to_beat) = (square.distance_squared(whine), rival.distance_squared(whine))
+  distance < to_beat or (distance == to_beat and square.reads_before(rival))
+}
+
+// The square where a camper's hand would land, if they swung at the mosquito now.
+pub fn Tent.aim(self, who: Size) -> Square {
+  require who < @campers.size
+  claim @can_reach(who, result)
+  claim every square: Square {
+    if @can_reach(who, square) and square != result {
+      spec lead = square.distance_squared(@mosquito) - result.distance_squared(@mosquito)
+      lead > 0 or (lead == 0 and result.reads_before(square))
+    }
+  }
+
+  // A hand can always stay where it is, so there's always an answer.
+  camper = @campers[who]
+  (shoulder, reach) = (camper.arm.shoulder, camper.reach())
+  var best = camper.arm.hand
+  for row in max(shoulder.row - reach, 0)..min(shoulder.row + reach + 1, grid.rows) {
+    invariant @is_best_before(who, best, 0, row)
+
+    for column in max(shoulder.column - reach, 0)..min(shoulder.column + reach + 1, grid.columns) {
+      invariant @is_best_before(who, best, column, row)
+
+      square = Square { column, row }
+      if is_better(square, best, @mosquito) and @can_reach(who, square) { best = square }
+    }
+  }
+
+  best
+}
+
+// Whether `best` is the best of the squares that the search has passed.
+spec fn Tent.is_best_before(self, who: Size, best: Square, column: Int, row: Int) -> Bool {
+  who < @campers.size and @can_reach(who, best) and every square: Square {
+    is_passed = square.row < row or (square.row == row and square.column < column)
+    not (is_passed and @can_reach(who, square) and is_better(square, best, @mosquito))
+  }
+}
+
+// The squares that a camper could swing to now, in reading order.
+pub fn Tent.reachable(self, who: Size) -> List<Square> {
+  require who < @campers.size
+
+  floor.filter(square => @can_reach(who, square))
+}
