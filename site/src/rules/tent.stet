@@ -97,16 +97,20 @@ fn is_better(square: Square, rival: Square, whine: Square) -> Bool {
   distance < to_beat or (distance == to_beat and square.reads_before(rival))
 }
 
+// Whether no reachable square is nearer the mosquito than `hand`, or as near and ahead of it.
+pub spec fn Tent.is_nearest(self, who: Size, hand: Square) -> Bool {
+  who < @campers.size and @can_reach(who, hand) and every square: Square {
+    lead = square.distance_squared(@mosquito) - hand.distance_squared(@mosquito)
+    if @can_reach(who, square) and square != hand {
+      lead > 0 or (lead == 0 and hand.reads_before(square))
+    }
+  }
+}
+
 // The square where a camper's hand would land, if they swung at the mosquito now.
 pub fn Tent.aim(self, who: Size) -> Square {
   require who < @campers.size
-  claim @can_reach(who, result)
-  claim every square: Square {
-    if @can_reach(who, square) and square != result {
-      spec lead = square.distance_squared(@mosquito) - result.distance_squared(@mosquito)
-      lead > 0 or (lead == 0 and result.reads_before(square))
-    }
-  }
+  claim @is_nearest(who, result)
 
   // A hand can always stay where it is, so there's always an answer.
   camper = @campers[who]
@@ -139,4 +143,43 @@ pub fn Tent.reachable(self, who: Size) -> List<Square> {
   require who < @campers.size
 
   floor.filter(square => @can_reach(who, square))
+}
+
+pub fn Tent.place_mosquito(edit self, square: Square) { @mosquito = square }
+
+// Swings one arm at the mosquito. A hand that's on the zipper's pull drags it, if the hand comes
+// down on the door again, and otherwise lets go.
+pub fn Tent.swing(edit self, who: Size) {
+  require who < @campers.size
+  claim @campers.size == old @campers.size and @backpacks == old @backpacks
+  claim @mosquito == old @mosquito
+  claim every other, camper in old @campers { other == who or @campers[other] == camper }
+  claim (old self).is_nearest(who, @campers[who].arm.hand)
+  claim @campers[who].arm.shoulder == old @campers[who].arm.shoulder
+
+  // The zipper never moves by itself. The same hand is on it before and after.
+  claim @zipper == old @zipper
+    or (old @campers[who].arm.hand == old @zipper.square()
+      and @campers[who].arm.hand == @zipper.square())
+
+  hand = @aim(who)
+  is_holding = @campers[who].arm.hand == @zipper.square()
+  if is_holding and hand.row == 0 and @zipper.spans(hand.column) { @zipper.pull = hand.column }
+  @campers[who].arm.hand = hand
+}
+
+pub fn Tent.has_hand_on(self, square: Square) -> Bool {
+  @campers.any(camper => camper.arm.hand == square)
+}
+
+// Switches on each flashlight that has a hand on it. Nothing switches one off.
+pub fn Tent.switch_on_flashlights(edit self) {
+  claim @campers.size == old @campers.size and @mosquito == old @mosquito
+  claim every who, camper in old @campers { @campers[who].arm == camper.arm }
+
+  for who in 0..@campers.size {
+    if @campers[who].flashlight is some(flashlight) and @has_hand_on(flashlight) {
+      @campers[who].is_lit = true
+    }
+  }
 }

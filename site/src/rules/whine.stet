@@ -1,0 +1,115 @@
+// A move: a short flight, a whine, and all that the campers do about it.
+import ./arm { Arm, are_apart }
+import ./grid { Square, floor, outside }
+import ./tent { Camper, Tent }
+
+// Both are squared distances. The mosquito flies up to two squares, or one diagonally, and is
+// heard from a little under four.
+pub const flight_range = 4
+pub const earshot = 13
+
+pub type Fate = trapped | swatted | free
+
+pub fn fate(tent: Tent) -> Fate {
+  if not tent.mosquito.is_inside() { return :free }
+  if tent.has_hand_on(tent.mosquito) { :swatted } else { :trapped }
+}
+
+pub fn hears(camper: Camper, whine: Square) -> Bool {
+  camper.arm.shoulder.distance_squared(whine) <= earshot
+}
+
+// Why the mosquito can't fly to a square.
+pub type Obstacle = camper(Size) | backpack | arm | wall | shut_door | already_there | too_far
+
+// The mosquito flies over anything, so only the square where it stops has to be clear.
+pub fn obstacle(tent: Tent, to: Square) -> Obstacle? {
+  if tent.campers.find_where(it => it.arm.shoulder == to) is some(who) { return :camper(who) }
+  if tent.backpacks.has(to) { return :backpack }
+  if tent.campers.any(it => it.arm.covers(to)) { return :arm }
+  if not to.is_inside() and not tent.zipper.spans(to.column) { return :wall }
+  if not to.is_inside() and not tent.zipper.is_open() { return :shut_door }
+  if to == tent.mosquito { return :already_there }
+  if tent.mosquito.distance_squared(to) > flight_range { return :too_far }
+  none
+}
+
+pub fn can_fly(tent: Tent, to: Square) -> Bool {
+  // The only way out is through the door, once it's all the way open.
+  claim if result and not to.is_inside() {
+    tent.zipper.pull == tent.zipper.open and tent.zipper.spans(to.column)
+  }
+
+  tent.mosquito.distance_squared(to) <= flight_range
+    and fate(tent) == :trapped
+    and obstacle(tent, to) is none
+}
+
+const everywhere = outside + floor
+
+pub fn flights(tent: Tent) -> List<Square> { everywhere.filter(to => can_fly(tent, to)) }
+
+// The tent after a whine at `square`. The campers swing one at a time, in the order of their
+// numbers. A light that comes on makes no difference until the next whine.
+pub fn whine(before: Tent, square: Square) -> Tent {
+  claim result.mosquito == square and result.campers.size == before.campers.size
+  claim every who in 0..before.campers.size { has_answered(before, result, who) }
+
+  var tent = before
+  tent.place_mosquito(square)
+  for who, camper in before.campers {
+    invariant tent.mosquito == square and tent.backpacks == before.backpacks
+    invariant tent.campers.size == before.campers.size
+    invariant every later in who..before.campers.size {
+      tent.campers[later] == before.campers[later]
+    }
+
+    invariant every earlier in 0..who { has_answered(before, tent, earlier) }
+
+    if hears(camper, square) { tent.swing(who) }
+  }
+
+  tent.switch_on_flashlights()
+  tent
+}
+
+// Whether a camper could reach a square when their turn came, by which time the campers before them
+// had swung and the others hadn't.
+spec fn could_reach(before: Tent, after: Tent, who: Size, square: Square) -> Bool {
+  who < before.campers.size
+    and after.campers.size == before.campers.size
+    and before.campers[who].spans(square, before.backpacks)
+    and every other in 0..before.campers.size {
+      lying = if other < who { after.campers[other].arm } else { before.campers[other].arm }
+      other == who
+        or are_apart(Arm { shoulder: before.campers[who].arm.shoulder, hand: square }, lying)
+    }
+}
+
+// The brief's first rule: the nearest reachable square, with ties settled in reading order.
+spec fn took_nearest(before: Tent, after: Tent, who: Size) -> Bool {
+  if who >= after.campers.size { return false }
+  hand = after.campers[who].arm.hand
+  could_reach(before, after, who, hand) and every square: Square {
+    lead = square.distance_squared(after.mosquito) - hand.distance_squared(after.mosquito)
+    if could_reach(before, after, who, square) and square != hand {
+      lead > 0 or (lead == 0 and hand.reads_before(square))
+    }
+  }
+}
+
+// A camper in earshot has swung, and any other has left their arm where it was.
+spec fn has_answered(before: Tent, after: Tent, who: Size) -> Bool {
+  if who >= before.campers.size or who >= after.campers.size { return false }
+  if hears(before.campers[who], after.mosquito) { return took_nearest(before, after, who) }
+  after.campers[who].arm == before.campers[who].arm
+}
+
+// The brief's second rule, for every tent that there can be.
+pub proof fn hands_never_share_a_square(tent: Tent) {
+  claim every i, a in tent.campers {
+    every j, b in tent.campers { i == j or a.arm.hand != b.arm.hand }
+  }
+
+  prove every camper in tent.campers { camper.arm.covers(camper.arm.hand) }
+}
