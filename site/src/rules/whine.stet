@@ -55,7 +55,7 @@ pub fn whine(before: Tent, square: Square) -> Tent {
   claim result.mosquito == square and result.campers.size == before.campers.size
   claim every who in 0..before.campers.size { has_answered(before, result, who) }
 
-  var tent = before
+  var tent = copy before
   tent.place_mosquito(square)
   for who, camper in before.campers {
     invariant tent.mosquito == square and tent.backpacks == before.backpacks
