@@ -14,6 +14,8 @@ pub fn Zipper.spans(self, column: Column) -> Bool {
 
 pub fn Zipper.is_open(self) -> Bool { @pull == @open }
 
+pub fn Zipper.squares_left(self) -> Int { (@open - @pull).abs() }
+
 pub type ArmLength = Int where 1 <= it <= 2
 
 pub data Camper {

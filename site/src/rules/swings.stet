@@ -1,0 +1,63 @@
+// An account of what each arm does after a whine, and why. The page draws and explains it, and the
+// builder uses it to tell an interesting tent from a dull one.
+import ./grid { Square, floor }
+import ./tent { Tent, Zipper }
+import ./whine { hears }
+
+pub type ZipperDeed = nothing | grabs | holds | unzips | opens | zips_back | lets_go
+
+pub data Swing {
+  who: Size,
+  hand: Square,
+  // The other reachable squares that were just as near, in the order in which they lost.
+  runners_up: List<Square>,
+  // The square that the hand would have taken, if another camper hadn't been in the way.
+  blocked_from: Square?,
+  zipper: ZipperDeed,
+  // The camper whose flashlight this swing switches on.
+  lights: Size?,
+}
+
+// The swings that a whine at `square` sets off, in the order in which they happen.
+pub fn swings(before: Tent, square: Square) -> List<Swing> {
+  var tent = copy before, found = List<Swing>()
+  tent.place_mosquito(square)
+  for who, camper in before.campers {
+    if hears(camper, square) { found.push(watch_swing(edit tent, who)) }
+  }
+
+  found
+}
+
+fn watch_swing(edit tent: Tent, who: Size) -> Swing {
+  (camper, zipper, whine) = (tent.campers[who], tent.zipper, tent.mosquito)
+  reachable = tent.reachable(who)
+  tent.swing(who)
+
+  hand = tent.campers[who].arm.hand
+  distance = hand.distance_squared(whine)
+  wanted =
+    floor.filter(it => camper.spans(it, tent.backpacks)).min_by(it => it.distance_squared(whine))
+  Swing {
+    who,
+    hand,
+    runners_up: reachable.filter(it => it != hand and it.distance_squared(whine) == distance),
+    blocked_from: if wanted == hand { none } else { wanted },
+    zipper: zipper_deed(zipper, tent.zipper, camper.arm.hand, hand),
+    lights: tent.campers.find_where(it => it.flashlight == hand and not it.is_lit),
+  }
+}
+
+fn zipper_deed(before: Zipper, after: Zipper, from: Square, to: Square) -> ZipperDeed {
+  if from != before.square() {
+    return if to == before.square() { :grabs } else { :nothing }
+  }
+
+  if to != after.square() { return :lets_go }
+  if to == from { return :holds }
+  if after.is_open() { return :opens }
+  if after.squares_left() < before.squares_left() { :unzips } else { :zips_back }
+}
+
+// Whether this swing moves the zipper toward open.
+pub fn Swing.helps_unzip(self) -> Bool { @zipper is :unzips | :opens }
