@@ -13,6 +13,8 @@ pub data Swing {
   runners_up: List<Square>,
   // The square that the hand would have taken, if another camper hadn't been in the way.
   blocked_from: Square?,
+  // Whether that square is the mosquito's.
+  is_shielded: Bool,
   zipper: ZipperDeed,
   // The camper whose flashlight this swing switches on.
   lights: Size?,
@@ -43,6 +45,7 @@ fn watch_swing(edit tent: Tent, who: Size) -> Swing {
     hand,
     runners_up: reachable.filter(it => it != hand and it.distance_squared(whine) == distance),
     blocked_from: if wanted == hand { none } else { wanted },
+    is_shielded: wanted == whine and hand != whine,
     zipper: zipper_deed(zipper, tent.zipper, camper.arm.hand, hand),
     lights: tent.campers.find_where(it => it.flashlight == hand and not it.is_lit),
   }
@@ -58,6 +61,3 @@ fn zipper_deed(before: Zipper, after: Zipper, from: Square, to: Square) -> Zippe
   if after.is_open() { return :opens }
   if after.squares_left() < before.squares_left() { :unzips } else { :zips_back }
 }
-
-// Whether this swing moves the zipper toward open.
-pub fn Swing.helps_unzip(self) -> Bool { @zipper is :unzips | :opens }

@@ -10,7 +10,7 @@ test "a swing names the squares that lost a tie" {
 
 test "a swing says where another arm kept it from" {
   found = swings(tent([camper("B3", "B4"), camper("C5", "C3")], "H6"), square("D3"))
-  expect found[0].blocked_from == square("D3")
+  expect found[0].blocked_from == square("D3") and found[0].is_shielded
 }
 
 test "a camper out of earshot has no swing" {

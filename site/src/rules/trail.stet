@@ -1,0 +1,84 @@
+// Which tent each number stands for. The first few make a trail that teaches one idea at a time,
+// and every number after those is a tent in the wild.
+import time
+import ./builder { Recipe }
+import ./layout { Contents }
+
+pub const last_number = 99_999_999
+
+pub type TentNumber = Int where 1 <= it <= last_number
+
+pub table Campground | title: Str     | tip: Str {
+  backyard           | "The Backyard" | "Get the hand onto the zipper's pull, and then lure it along the door."
+  lakeside           | "Lakeside"     | "Campers swing in number order, and only if your whine reaches their head."
+  pines              | "Pine Hollow"  | "A hand switches on a flashlight. Whoever it shines on stretches further."
+  creek              | "Bear Creek"   | "Nobody can swing through an arm or a head, so you can hide behind one."
+  meadow             | "Long Meadow"  | "No one arm can work this whole zipper. Have one start it, and another finish."
+  summit             | "The Summit"   | "A full tent. Think about whom you want to hear you, and whom you don't."
+}
+
+const tents_per_campground = 3
+
+pub const trail_length = Campground.all.size * tents_per_campground
+
+// Returns none for a tent in the wild.
+pub fn campground_of(number: TentNumber) -> Campground? {
+  Campground.all.get((number - 1) / tents_per_campground)
+}
+
+pub fn Campground.tents(self) -> List<TentNumber> {
+  List.filled_by(tents_per_campground, at => Int(self) * tents_per_campground + at + 1)
+}
+
+// Everyone gets the same tent on the same date. On 8 January 2027, it's number 20270108.
+pub fn tent_of_the_night(date: time.Date) -> TentNumber? {
+  TentNumber.of(Int(date.year) * 10_000 + Int(date.month) * 100 + Int(date.day))
+}
+
+pub fn recipe_for(number: TentNumber) -> Recipe {
+  trail_recipes.get(number - 1) else wild_recipes[number % wild_recipes.size]
+}
+
+const trail_recipes: List<Recipe> = [
+  recipe(3, 3, Contents { campers: 1 }),
+  recipe(4, 4, Contents { campers: 1 }),
+  recipe(5, 5, Contents { campers: 1, backpacks: 2 }),
+
+  recipe(4, 4, Contents { campers: 2 }),
+  recipe(5, 5, Contents { campers: 2, backpacks: 1 }),
+  recipe(6, 6, Contents { campers: 2, backpacks: 1 }),
+
+  recipe(5, 5, Contents { campers: 2, flashlights: 1 }),
+  recipe(6, 6, Contents { campers: 2, flashlights: 1, backpacks: 1 }),
+  recipe(6, 7, Contents { campers: 3, flashlights: 1, backpacks: 1 }),
+
+  recipe(4, 5, Contents { campers: 2, backpacks: 1 }, needs_shield: true),
+  recipe(5, 6, Contents { campers: 3, backpacks: 1 }, needs_shield: true),
+  recipe(7, 7, Contents { campers: 3, backpacks: 1 }, needs_shield: true),
+
+  recipe(6, 7, Contents { campers: 2, needs_relay: true }),
+  recipe(7, 8, Contents { campers: 2, backpacks: 1, needs_relay: true }),
+  recipe(7, 9, Contents { campers: 3, backpacks: 1, needs_relay: true }),
+
+  recipe(6, 7, Contents { campers: 4, flashlights: 1, backpacks: 1 }),
+  recipe(8, 8, Contents { campers: 4, flashlights: 2, backpacks: 1 }),
+  recipe(7, 9, Contents { campers: 4, flashlights: 1, backpacks: 1 }, needs_shield: true),
+]
+
+// Each of these suits at least one layout in a few hundred, so that nobody waits long for a tent.
+const wild_recipes: List<Recipe> = [
+  recipe(6, 8, Contents { campers: 3, flashlights: 1, backpacks: 1 }),
+  recipe(5, 8, Contents { campers: 3, backpacks: 1 }, needs_shield: true),
+  recipe(6, 8, Contents { campers: 4, flashlights: 1, backpacks: 1 }),
+  recipe(6, 8, Contents { campers: 3, backpacks: 2 }),
+  recipe(6, 8, Contents { campers: 4, flashlights: 2, backpacks: 1 }),
+]
+
+fn recipe(
+  fewest_moves: Int,
+  most_moves: Int,
+  contents: Contents,
+  needs_shield: Bool = false,
+) -> Recipe {
+  Recipe { contents, fewest_moves, most_moves, needs_shield }
+}
