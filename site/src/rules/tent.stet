@@ -16,6 +16,8 @@ pub fn Zipper.is_open(self) -> Bool { @pull == @open }
 
 pub fn Zipper.squares_left(self) -> Int { (@open - @pull).abs() }
 
+pub fn Zipper.width(self) -> Int { (@open - @shut).abs() + 1 }
+
 pub type ArmLength = Int where 1 <= it <= 2
 
 pub data Camper {

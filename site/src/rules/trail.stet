@@ -8,6 +8,8 @@ pub const last_number = 99_999_999
 
 pub type TentNumber = Int where 1 <= it <= last_number
 
+pub fn parse_number(text: Str) -> TentNumber? { TentNumber.of(try text.parse_digits(10)) }
+
 pub table Campground | title: Str     | tip: Str {
   backyard           | "The Backyard" | "Get the hand onto the zipper's pull, and then lure it along the door."
   lakeside           | "Lakeside"     | "Campers swing in number order, and only if your whine reaches their head."

@@ -1,0 +1,46 @@
+// The whole picture of a tent. It has no state, and only draws the attempt that it's given.
+import ../rules/attempt { Attempt }
+import ../rules/grid { Square }
+import ../rules/tent { Tent }
+import ../rules/whine { fate, hears }
+import ./campers { CamperArm, Head, SleepingBag }
+import ./door { Door }
+import ./gear { Backpack, Flashlight }
+import ./mosquito { Mosquito }
+import ./scenery { Scenery }
+
+pub view Scene(attempt: Attempt) {
+  tent = attempt.now()
+
+  <svg viewBox="-50 -120 900 770" aria-hidden="true">
+    <Scenery/>
+    <Door zipper={tent.zipper} turn={turn_of_hand_on(tent, tent.zipper.square())}/>
+    for who, camper in tent.campers key who { <SleepingBag who={who} camper={camper}/> }
+    for square in tent.backpacks key square.name() { <Backpack square={square}/> }
+    for who, camper in tent.campers key who {
+      square = camper.flashlight else continue
+      <Flashlight
+        square={square}
+        face={camper.arm.shoulder}
+        is_on={camper.is_lit}
+        turn={turn_of_hand_on(tent, square)}
+      />
+    }
+    for who in 0..tent.campers.size {
+      <CamperArm who={who} poses={attempt.tents.map(it => it.campers[who].arm)}/>
+    }
+    for who, camper in tent.campers key who {
+      <Head
+        who={who}
+        camper={camper}
+        is_stirring={attempt.moves() > 0 and hears(camper, tent.mosquito)}
+      />
+    }
+    <Mosquito square={tent.mosquito} fate={fate(tent)} turn={turn_of_hand_on(tent, tent.mosquito)}/>
+  </svg>
+}
+
+// The swings are shown one after another, so whatever a hand does has to wait for that hand's turn.
+fn turn_of_hand_on(tent: Tent, square: Square) -> Int {
+  tent.campers.find_where(camper => camper.arm.hand == square) else 0
+}
