@@ -1,7 +1,8 @@
 import router
 import ./game
-import ./picture/scene { Scene }
 import ./rules/trail { parse_number }
+import ./screen/board { Board }
+import ./screen/panel { Panel }
 
 // The address says which tent to play, as in "?tent=7", so a link to one can be shared.
 live linked_tent = parse_number(router.query("tent") else "")
@@ -13,12 +14,17 @@ task follow_address {
 }
 
 view Page() {
-  <main>
-    <h1>"Whine in the Tent"</h1>
-    if game.attempt is some(attempt) {
-      <Scene attempt={attempt} key={game.number}/>
-    } else {
-      <p>"Pitching the tent…"</p>
-    }
-  </main>
+  <div class="page dark">
+    <header>
+      <h1>"Whine " <small>"in the"</small> " Tent"</h1>
+    </header>
+    <main>
+      if game.attempt is some(attempt) {
+        <Board attempt={attempt} key={game.number}/>
+        <Panel attempt={attempt}/>
+      } else {
+        <p class="pitching" role="status">"Pitching the tent…"</p>
+      }
+    </main>
+  </div>
 }

@@ -1,7 +1,69 @@
-import test_tabs { css, open_tab, wait }
+import test_tabs { BrowserTab, css, open_tab, wait }
 
-test "the address chooses the tent" with test_tabs {
-  tab = open_tab("/?tent=17")
+with test_tabs
+
+pub fn open_tent(number: Int) -> BrowserTab {
+  tab = open_tab("/?tent={number}")
   wait(1s)
+  tab
+}
+
+pub fn fly(tab: BrowserTab, route: Str) {
+  for name in route.words() { tab.click("Fly to {name}") }
+}
+
+pub fn moves(tab: BrowserTab) -> Text { tab.texts(css("#moves")).join("") }
+
+pub fn advice(tab: BrowserTab) -> Text { tab.texts(css(".advice")).join("") }
+
+pub fn style(tab: BrowserTab, selector: Str) -> Text {
+  tab.attribute(css(selector), "style") else ""
+}
+
+test "the address chooses the tent" {
+  tab = open_tent(17)
+  expect tab.texts(css("aside h2")) == ["The Summit"] and tab.texts(css("#par")) == ["9"]
   expect tab.count(css(".head")) == 4 and tab.count(css(".flashlight")) == 2
+}
+
+test "a click on a dot flies there, and the hand answers" {
+  tab = open_tent(1)
+  expect tab.count(css(".flight")) == 11
+  expect tab.count(css(".flyable")) == 11
+  fly(tab, "E1")
+  expect moves(tab) == "1"
+  expect style(tab, ".mosquito").contains("translate(450px, 50px)")
+
+  // From D3, the hand goes straight up to D1.
+  expect style(tab, ".swivel").contains("rotate(270deg)")
+  expect style(tab, ".hand").contains("translateX(200px)")
+}
+
+test "a click on a square that's too far, or a second click on the same one, isn't a move" {
+  tab = open_tent(1)
+  tab.click("Look at A6")
+  expect moves(tab) == "0"
+  fly(tab, "E1")
+  tab.click("Look at E1")
+  expect moves(tab) == "1"
+}
+
+test "dragging the zipper opens the door, and Undo shuts it again" {
+  tab = open_tent(1)
+  fly(tab, "E1 C1")
+  expect style(tab, ".pull").contains("translateX(200px)") and tab.count(css(".door.open")) == 1
+  expect advice(tab).starts_with("The door is open!") and tab.count(css(".flight.exit")) == 3
+  tab.click("Undo")
+  expect style(tab, ".pull").contains("translateX(0px)") and tab.count(css(".door.open")) == 0
+  expect moves(tab) == "1" and tab.count(css(".flight.exit")) == 0
+}
+
+test "a swatted mosquito can't move until it starts again" {
+  tab = open_tent(1)
+  expect tab.is_disabled("Undo") and tab.is_disabled("Restart")
+  fly(tab, "E1 F1")
+  expect advice(tab).starts_with("Swatted!") and tab.count(css(".mosquito.swatted")) == 1
+  expect tab.count(css(".flyable")) == 0
+  tab.click("Restart")
+  expect moves(tab) == "0" and tab.count(css(".flyable")) == 11
 }

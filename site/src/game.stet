@@ -1,6 +1,7 @@
 // The tent that's being played.
 import ./rules/attempt { Attempt }
 import ./rules/builder { try_layout }
+import ./rules/grid { Square }
 import ./rules/puzzle { Puzzle }
 import ./rules/trail { TentNumber, recipe_for }
 
@@ -9,11 +10,15 @@ pub var number: TentNumber = 1
 // This is none while the tent is being built.
 pub var attempt: Attempt? = none
 
+// Whether the latest change was a move, which is shown swing by swing. Any other is shown at once.
+pub var has_just_moved = false
+
 pub action open(wanted: TentNumber) {
   restart if running
 
   @number = wanted
   @attempt = none
+  @has_just_moved = false
   @attempt = Attempt(await build(wanted))
 }
 
@@ -28,4 +33,18 @@ fn build(wanted: TentNumber) -> Puzzle {
     tried += 1
     if tried % layouts_at_a_time == 0 { await sleep(1ms) }
   }
+}
+
+pub fn fly(to: Square) {
+  if edit @attempt is some(current) and current.fly(to) { @has_just_moved = true }
+}
+
+pub fn undo() {
+  if edit @attempt is some(current) { current.undo() }
+  @has_just_moved = false
+}
+
+pub fn restart() {
+  if edit @attempt is some(current) { current.restart() }
+  @has_just_moved = false
 }

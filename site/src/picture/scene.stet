@@ -6,13 +6,14 @@ import ../rules/whine { fate, hears }
 import ./campers { CamperArm, Head, SleepingBag }
 import ./door { Door }
 import ./gear { Backpack, Flashlight }
+import ./marks { Commotion, Flights }
 import ./mosquito { Mosquito }
 import ./scenery { Scenery }
 
-pub view Scene(attempt: Attempt) {
+pub view Scene(attempt: Attempt, has_just_moved: Bool) {
   tent = attempt.now()
 
-  <svg viewBox="-50 -120 900 770" aria-hidden="true">
+  <svg viewBox="-50 -120 900 770" aria-hidden="true" class="scene" class.moved={has_just_moved}>
     <Scenery/>
     <Door zipper={tent.zipper} turn={turn_of_hand_on(tent, tent.zipper.square())}/>
     for who, camper in tent.campers key who { <SleepingBag who={who} camper={camper}/> }
@@ -36,6 +37,10 @@ pub view Scene(attempt: Attempt) {
         is_stirring={attempt.moves() > 0 and hears(camper, tent.mosquito)}
       />
     }
+    if has_just_moved {
+      <Commotion tent={tent} key={attempt.moves()}/>
+    }
+    <Flights tent={tent} key={attempt.moves()}/>
     <Mosquito square={tent.mosquito} fate={fate(tent)} turn={turn_of_hand_on(tent, tent.mosquito)}/>
   </svg>
 }

@@ -6,13 +6,15 @@ import ./solver { shortest_escape }
 import ./swings { Swing, swings }
 import ./whine { whine }
 
-pub data Recipe {
-  contents: Contents,
-  fewest_moves: Int,
-  most_moves: Int,
-  // Whether the escape has to whine within someone's reach, with another camper in their way.
-  needs_shield: Bool = false,
-}
+pub data Recipe { contents: Contents, fewest_moves: Int, most_moves: Int, trick: Trick = :anything }
+
+// What the escape has to do. Without a trick, it's often just a stroll along the door.
+pub type Trick =
+  | anything
+  // It flies away from the door at some point.
+  | detour
+  // It whines within someone's reach, with another camper in their way.
+  | shield
 
 // Tries one layout. The same seed and attempt always give the same answer.
 pub fn try_layout(recipe: Recipe, seed: Int, attempt: Int) -> Puzzle? {
@@ -28,8 +30,21 @@ pub fn try_layout(recipe: Recipe, seed: Int, attempt: Int) -> Puzzle? {
   puzzle = try Puzzle.of(tent, escape)
   all = swings_on_the_way_out(puzzle)
   has_bystander = Set.of(all.map(swing => swing.who)).size < tent.campers.size
-  lacks_shield = recipe.needs_shield and not all.any(swing => swing.is_shielded)
-  if has_bystander or lacks_shield { none } else { puzzle }
+  has_trick = match recipe.trick {
+    :anything => true
+    :detour => turns_away_from_door(puzzle)
+    :shield => all.any(swing => swing.is_shielded)
+  }
+
+  if has_trick and not has_bystander { puzzle } else { none }
+}
+
+fn turns_away_from_door(puzzle: Puzzle) -> Bool {
+  for at in 1..puzzle.escape.size {
+    if puzzle.escape[at].row > puzzle.escape[at - 1].row { return true }
+  }
+
+  false
 }
 
 fn swings_on_the_way_out(puzzle: Puzzle) -> List<Swing> {

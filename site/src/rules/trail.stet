@@ -1,7 +1,7 @@
 // Which tent each number stands for. The first few make a trail that teaches one idea at a time,
 // and every number after those is a tent in the wild.
 import time
-import ./builder { Recipe }
+import ./builder { Recipe, Trick }
 import ./layout { Contents }
 
 pub const last_number = 99_999_999
@@ -43,44 +43,45 @@ pub fn recipe_for(number: TentNumber) -> Recipe {
 
 const trail_recipes: List<Recipe> = [
   recipe(3, 3, Contents { campers: 1 }),
-  recipe(4, 4, Contents { campers: 1 }),
-  recipe(5, 5, Contents { campers: 1, backpacks: 2 }),
+  recipe(4, 4, Contents { campers: 1 }, trick: :detour),
+  recipe(6, 6, Contents { campers: 1, backpacks: 3 }, trick: :detour),
 
   recipe(4, 4, Contents { campers: 2 }),
-  recipe(5, 5, Contents { campers: 2, backpacks: 1 }),
-  recipe(6, 6, Contents { campers: 2, backpacks: 1 }),
+  recipe(5, 5, Contents { campers: 2, backpacks: 1 }, trick: :detour),
+  recipe(6, 6, Contents { campers: 2, backpacks: 1 }, trick: :detour),
 
   recipe(5, 5, Contents { campers: 2, flashlights: 1 }),
-  recipe(6, 6, Contents { campers: 2, flashlights: 1, backpacks: 1 }),
-  recipe(6, 7, Contents { campers: 3, flashlights: 1, backpacks: 1 }),
+  recipe(6, 6, Contents { campers: 2, flashlights: 1, backpacks: 1 }, trick: :detour),
+  recipe(6, 7, Contents { campers: 3, flashlights: 1, backpacks: 1 }, trick: :detour),
 
-  recipe(4, 5, Contents { campers: 2, backpacks: 1 }, needs_shield: true),
-  recipe(5, 6, Contents { campers: 3, backpacks: 1 }, needs_shield: true),
-  recipe(7, 7, Contents { campers: 3, backpacks: 1 }, needs_shield: true),
+  recipe(4, 5, Contents { campers: 2, backpacks: 1 }, trick: :shield),
+  recipe(5, 6, Contents { campers: 3, backpacks: 1 }, trick: :shield),
+  recipe(7, 7, Contents { campers: 3, backpacks: 1 }, trick: :shield),
 
   recipe(6, 7, Contents { campers: 2, needs_relay: true }),
   recipe(7, 8, Contents { campers: 2, backpacks: 1, needs_relay: true }),
   recipe(7, 9, Contents { campers: 3, backpacks: 1, needs_relay: true }),
 
-  recipe(6, 7, Contents { campers: 4, flashlights: 1, backpacks: 1 }),
-  recipe(8, 8, Contents { campers: 4, flashlights: 2, backpacks: 1 }),
-  recipe(7, 9, Contents { campers: 4, flashlights: 1, backpacks: 1 }, needs_shield: true),
+  recipe(6, 7, Contents { campers: 4, flashlights: 1, backpacks: 1 }, trick: :detour),
+  recipe(8, 8, Contents { campers: 4, flashlights: 2, backpacks: 1 }, trick: :detour),
+  recipe(7, 9, Contents { campers: 4, flashlights: 1, backpacks: 1 }, trick: :shield),
 ]
 
-// Each of these suits at least one layout in a few hundred, so that nobody waits long for a tent.
+// Each of these suits about one layout in a thousand, or more, so that nobody waits long for a
+// tent.
 const wild_recipes: List<Recipe> = [
-  recipe(6, 8, Contents { campers: 3, flashlights: 1, backpacks: 1 }),
-  recipe(5, 8, Contents { campers: 3, backpacks: 1 }, needs_shield: true),
+  recipe(6, 8, Contents { campers: 3, flashlights: 1, backpacks: 1 }, trick: :detour),
+  recipe(5, 8, Contents { campers: 3, backpacks: 1 }, trick: :shield),
   recipe(6, 8, Contents { campers: 4, flashlights: 1, backpacks: 1 }),
-  recipe(6, 8, Contents { campers: 3, backpacks: 2 }),
-  recipe(6, 8, Contents { campers: 4, flashlights: 2, backpacks: 1 }),
+  recipe(6, 8, Contents { campers: 3, backpacks: 2 }, trick: :detour),
+  recipe(6, 8, Contents { campers: 4, flashlights: 2, backpacks: 1 }, trick: :detour),
 ]
 
 fn recipe(
   fewest_moves: Int,
   most_moves: Int,
   contents: Contents,
-  needs_shield: Bool = false,
+  trick: Trick = :anything,
 ) -> Recipe {
-  Recipe { contents, fewest_moves, most_moves, needs_shield }
+  Recipe { contents, fewest_moves, most_moves, trick }
 }

@@ -1,0 +1,32 @@
+.page {
+  display: grid;
+  grid-template-rows: auto 1fr;
+  min-height: 100dvh;
+  max-width: 84rem;
+  margin-inline: auto;
+  padding: 0.75rem 1.25rem;
+  background: var(--grass);
+  color: var(--paper);
+}
+
+header { display: flex; align-items: center; gap: 0.25rem }
+h1 { margin: 0 auto 0 0; color: #f9b26b; font-size: 1.6rem; font-weight: 900; white-space: nowrap }
+h1 small { color: var(--paper); font-size: 0.65em; font-style: italic; font-weight: 500 }
+
+/* The board is as large as the window's height allows, and the panel sits beside it. */
+main {
+  display: grid;
+  grid-template-columns: minmax(0, max(26rem, (100dvh - 4.5rem) * 900 / 770)) 22rem;
+  gap: 1.25rem;
+  place-content: center;
+}
+
+.pitching { grid-column: 1 / -1; color: var(--quiet); text-align: center; animation: appear 0.3s 0.2s both }
+@keyframes appear { from { opacity: 0 } }
+
+@media (max-width: 52rem) {
+  .page { padding: 0.5rem 0.25rem 1rem }
+  header { padding-left: 0.6rem }
+  h1 { font-size: 1.2rem }
+  main { grid-template-columns: minmax(0, 40rem); gap: 0.25rem; align-content: start }
+}
