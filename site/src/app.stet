@@ -1,7 +1,9 @@
 import router
+import widgets/shortcuts
 import ./game
 import ./rules/trail { parse_number }
 import ./screen/board { Board }
+import ./screen/keys { commands, run }
 import ./screen/panel { Panel }
 
 // The address says which tent to play, as in "?tent=7", so a link to one can be shared.
@@ -14,7 +16,12 @@ task follow_address {
 }
 
 view Page() {
-  <div class="page dark">
+  var listener = shortcuts.Listener()
+
+  <div
+    class="page dark"
+    on.keydown={if @listener.press(event, commands) is some(command) { run(command) }}
+  >
     <header>
       <h1>"Whine " <small>"in the"</small> " Tent"</h1>
     </header>

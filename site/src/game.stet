@@ -2,6 +2,7 @@
 import ./rules/attempt { Attempt }
 import ./rules/builder { try_layout }
 import ./rules/grid { Square }
+import ./rules/look { Look, look_at }
 import ./rules/puzzle { Puzzle }
 import ./rules/trail { TentNumber, recipe_for }
 
@@ -13,12 +14,21 @@ pub var attempt: Attempt? = none
 // Whether the latest change was a move, which is shown swing by swing. Any other is shown at once.
 pub var has_just_moved = false
 
+// The square that the pointer or the keyboard is on.
+pub var cursor: Square? = none
+
+pub live look = if @attempt is some(attempt) {
+  look_at(attempt.now(), @cursor)
+} else {
+  Look.nothing
+}
+
 pub action open(wanted: TentNumber) {
   restart if running
 
   @number = wanted
   @attempt = none
-  @has_just_moved = false
+  settle()
   @attempt = Attempt(await build(wanted))
 }
 
@@ -35,16 +45,24 @@ fn build(wanted: TentNumber) -> Puzzle {
   }
 }
 
+pub fn point_at(square: Square?) { @cursor = square }
+
 pub fn fly(to: Square) {
   if edit @attempt is some(current) and current.fly(to) { @has_just_moved = true }
 }
 
 pub fn undo() {
   if edit @attempt is some(current) { current.undo() }
-  @has_just_moved = false
+  settle()
 }
 
 pub fn restart() {
   if edit @attempt is some(current) { current.restart() }
+  settle()
+}
+
+// Clears away whatever belonged to the position that's been left behind.
+fn settle() {
+  @cursor = none
   @has_just_moved = false
 }

@@ -8,6 +8,8 @@ pub type ZipperDeed = nothing | grabs | holds | unzips | opens | zips_back | let
 
 pub data Swing {
   who: Size,
+  // Where the hand could have gone when its turn came, and where it went.
+  reachable: List<Square>,
   hand: Square,
   // The other reachable squares that were just as near, in the order in which they lost.
   runners_up: List<Square>,
@@ -42,6 +44,7 @@ fn watch_swing(edit tent: Tent, who: Size) -> Swing {
     floor.filter(it => camper.spans(it, tent.backpacks)).min_by(it => it.distance_squared(whine))
   Swing {
     who,
+    reachable,
     hand,
     runners_up: reachable.filter(it => it != hand and it.distance_squared(whine) == distance),
     blocked_from: if wanted == hand { none } else { wanted },

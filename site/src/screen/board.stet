@@ -9,20 +9,51 @@ pub view Board(attempt: Attempt) {
   tent = attempt.now()
 
   <div class="board">
-    <Scene attempt={attempt} has_just_moved={game.has_just_moved}/>
-    <div class="squares" role="group" aria-label="The tent">
+    <Scene attempt={attempt} look={game.look} has_just_moved={game.has_just_moved}/>
+    <div
+      class="squares"
+      role="group"
+      aria-label="The tent"
+      on.pointerleave={if not event.touch { game.point_at(none) }}
+    >
       for square in outside + floor key square.name() {
-        <SquareButton square={square} can_fly={can_fly(tent, square)}/>
+        <SquareButton
+          square={square}
+          can_fly={can_fly(tent, square)}
+          is_tab_stop={square == (game.cursor else tent.mosquito)}
+        />
       }
     </div>
   </div>
 }
 
-view SquareButton(square: Square, can_fly: Bool) {
+view SquareButton(square: Square, can_fly: Bool, is_tab_stop: Bool) {
+  // A finger can't hover, so its first tap on a square only looks, and its second flies.
+  var is_only_looking = false
+
   <button
+    id="square-{square.column}-{square.row}"
     class="plain"
     class.flyable={can_fly}
+    tabindex={if is_tab_stop { 0 } else { -1 }}
     aria-label={if can_fly { "Fly to {square.name()}" } else { "Look at {square.name()}" }}
-    on.click={game.fly(square)}
+    on.pointerenter={if not event.touch { game.point_at(square) }}
+    on.focus={game.point_at(square)}
+    on.pointerdown={@is_only_looking = event.touch and game.cursor != square}
+    on.pointercancel={@is_only_looking = false}
+    on.click={
+      game.point_at(square)
+      if not @is_only_looking { game.fly(square) }
+      @is_only_looking = false
+    }
   ></button>
+}
+
+// Moves the cursor by one square, starting from the mosquito. Enter then presses that square.
+pub fn step_cursor(across: Int, down: Int) {
+  attempt = game.attempt else return
+  from = game.cursor else attempt.now().mosquito
+  to = Square.at(from.column + across, from.row + down) else from
+  game.point_at(to)
+  Window.focus("square-{to.column}-{to.row}")
 }

@@ -5,6 +5,7 @@ import ../rules/attempt { Attempt }
 import ../rules/tent { Tent }
 import ../rules/trail { Campground, campground_of }
 import ../rules/whine { fate }
+import ./forecast { Forecast }
 
 pub view Panel(attempt: Attempt) {
   campground = campground_of(game.number)
@@ -34,6 +35,7 @@ pub view Panel(attempt: Attempt) {
       </button>
     </div>
     <p class="advice" role="status">{advice(attempt.now(), campground)}</p>
+    <Forecast attempt={attempt} look={game.look}/>
   </aside>
 }
 

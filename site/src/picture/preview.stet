@@ -1,0 +1,87 @@
+// Shows, before a move is made, who would hear it and where their hands would land.
+import ../rules/grid { Square }
+import ../rules/look { Look, Outlook }
+import ../rules/swings { Swing }
+import ../rules/tent { Tent }
+import ./marks { earshot_radius }
+import ./measure { at, center_x, center_y }
+import ./mosquito { Insect }
+
+pub view Preview(tent: Tent, look: Look) {
+  match look {
+    :camper(who) => <Reach who={who} squares={tent.reachable(who)}/>
+    :whine(outlook) => <Whine tent={tent} outlook={outlook}/>
+    :blocked(square, _) => <path
+      class="no-entry"
+      transform={at(square)}
+      d="M-14-14l28 28m0-28l-28 28"
+    />
+    :nothing => {}
+  }
+}
+
+view Reach(who: Int, squares: [Square]) {
+  for square in squares key square.name() {
+    <rect
+      class="reach camper-{who}"
+      transform={at(square)}
+      x="-46"
+      y="-46"
+      width="92"
+      height="92"
+      rx="10"
+    />
+  }
+}
+
+view Whine(tent: Tent, outlook: Outlook) {
+  <circle class="earshot" transform={at(outlook.square)} r={earshot_radius}/>
+  for swing in outlook.swings key swing.who {
+    <GhostArm shoulder={tent.campers[swing.who].arm.shoulder} swing={swing}/>
+  }
+  <g
+    class="ghost"
+    class.fatal={outlook.is_fatal()}
+    class.far={not outlook.is_in_range}
+    transform={at(outlook.square)}
+  >
+    <circle r="30"/>
+    <g transform="scale(0.7)"><Insect/></g>
+  </g>
+}
+
+const places = ["2nd", "3rd", "4th", "5th", "6th", "7th", "8th"]
+
+view GhostArm(shoulder: Square, swing: Swing) {
+  // Each camper has a corner of every square to themselves, so their marks never overlap.
+  (corner_x, corner_y) = (swing.who % 2 * 72 - 36, swing.who / 2 * 72 - 36)
+
+  <g class="camper-{swing.who}">
+    for square in swing.reachable key square.name() {
+      <circle class="pip" transform={at(square)} cx={corner_x} cy={corner_y} r="7"/>
+    }
+    <path class="path" d={path_between(shoulder, swing.hand)}/>
+    <circle class="landing" transform={at(swing.hand)} r="39"/>
+    if not swing.runners_up.is_empty() { <Place who={swing.who} square={swing.hand} label="1st"/> }
+    for place, square in swing.runners_up key place {
+      <Place who={swing.who} square={square} label={places[place]}/>
+    }
+  </g>
+}
+
+// A tied square's place in the order.
+view Place(who: Int, square: Square, label: Str) {
+  <g class="place" transform="{at(square)} translate({who % 2 * 48 - 24} {who / 2 * 72 - 36})">
+    <rect x="-24" y="-13" width="48" height="26" rx="13"/>
+    <text y="6">{label}</text>
+  </g>
+}
+
+// A line from the edge of the camper's head to the edge of the ring where the hand lands.
+fn path_between(shoulder: Square, hand: Square) -> Text {
+  steps = shoulder.steps_to(hand)
+  (across, down) = ((hand.column - shoulder.column) / steps, (hand.row - shoulder.row) / steps)
+  gap = if across != 0 and down != 0 { 28 } else { 39 }
+  from = "{center_x(shoulder) + across * gap} {center_y(shoulder) + down * gap}"
+  "M{from}L{center_x(hand) - across * gap} {center_y(hand) - down * gap}"
+}

@@ -1,0 +1,24 @@
+// What someone learns by pointing at a square, before they commit to a move.
+import ./grid { Square }
+import ./swings { Swing, swings }
+import ./tent { Tent }
+import ./whine { Obstacle, fate, obstacle }
+
+pub data Outlook { square: Square, swings: List<Swing>, is_in_range: Bool }
+
+pub fn Outlook.is_fatal(self) -> Bool { @swings.any(swing => swing.hand == @square) }
+
+pub type Look = nothing | camper(Size) | blocked(Square, Obstacle) | whine(Outlook)
+
+// A square that's too far for one flight still has an outlook, which helps with planning ahead.
+pub fn look_at(tent: Tent, cursor: Square?) -> Look {
+  square = cursor else return :nothing
+  if fate(tent) != :trapped { return :nothing }
+  match obstacle(tent, square) {
+    none => :whine(Outlook { square, swings: swings(tent, square), is_in_range: true })
+    some(:too_far) => :whine(Outlook { square, swings: swings(tent, square), is_in_range: false })
+    some(:already_there) => :nothing
+    some(:camper(who)) => :camper(who)
+    some(other) => :blocked(square, other)
+  }
+}

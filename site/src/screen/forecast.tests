@@ -1,0 +1,77 @@
+import test_tabs { BrowserTab, css }
+import ../app { fly, moves, open_tent }
+
+with test_tabs
+
+fn headline(tab: BrowserTab) -> Text { tab.texts(css(".forecast h3")).join("") }
+
+fn lines(tab: BrowserTab) -> List<Text> { tab.texts(css(".forecast li p")) }
+
+fn place_of(tab: BrowserTab, selector: Str) -> Text {
+  tab.attribute(css(selector), "transform") else ""
+}
+
+test "pointing at a square shows where the hand would land, and how a tie is settled" {
+  tab = open_tent(1)
+  expect lines(tab) == ["Ada reaches 2 squares."]
+  tab.hover("Fly to E1")
+  expect headline(tab) == "If you whine at E1…" and moves(tab) == "0"
+  expect lines(tab) == ["Ada grabs the zipper at D1. D1 ties with F1 and E2, and is further left."]
+  expect place_of(tab, ".landing") == "translate(350 50)"
+  expect tab.texts(css(".place")) == ["1st", "2nd", "3rd"]
+  expect place_of(tab, ".place:last-child").starts_with("translate(450 150)")
+  expect tab.count(css(".ghost.fatal")) == 0
+}
+
+test "a fatal square is marked before it's too late" {
+  tab = open_tent(1)
+  tab.hover("Fly to F1")
+  expect lines(tab) == ["Ada swats you!"] and tab.count(css(".ghost.fatal")) == 1
+}
+
+test "pointing at a camper shows their reach, and at anything else says why it can't be flown to" {
+  tab = open_tent(1)
+  tab.hover("Look at D3")
+  expect tab.count(css(".reach")) == 16
+  tab.hover("Look at C4")
+  expect headline(tab) == "You can't stop on an arm"
+  tab.hover("Look at C0")
+  expect headline(tab) == "The door isn't open yet"
+  tab.hover("Look at H6")
+  expect headline(tab) == "Too far for now, but from H6…"
+    and lines(tab) == ["Ada is out of earshot."]
+}
+
+test "after a move, the panel tells what happened, and a light lengthens an arm" {
+  tab = open_tent(7)
+  fly(tab, "E2")
+  expect headline(tab) == "You whined at E2"
+  expect lines(tab) == ["Ada slaps D2.", "Bo slaps F2, and lights up Ada."]
+  expect tab.count(css(".flashlight.on")) == 1
+  tab.hover("Look at C3")
+  expect lines(tab) == ["Ada reaches 2 squares, with the light on.", "Bo reaches 1 square."]
+}
+
+test "a finger looks with its first tap, and flies with its second" {
+  tab = open_tent(1)
+  tab.tap("Fly to F1")
+  tab.tap("Fly to E1")
+  expect moves(tab) == "0" and headline(tab) == "If you whine at E1…"
+  tab.tap("Fly to E1")
+  expect moves(tab) == "1"
+  tab.tap("Undo")
+  tab.tap("Fly to E1")
+  expect moves(tab) == "0"
+}
+
+test "a tent can be played from the keyboard" {
+  tab = open_tent(1)
+  for key in ["up", "left", "enter", "left", "left", "enter"] { tab.press(key) }
+  expect moves(tab) == "2" and lines(tab)[0].starts_with("Ada drags the zipper open.")
+  tab.press("z")
+  expect moves(tab) == "1"
+  for key in ["up", "up", "up", "down", "right"] { tab.press(key) }
+  expect headline(tab) == "If you whine at F1…"
+  tab.press("r")
+  expect moves(tab) == "0"
+}

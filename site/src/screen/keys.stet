@@ -1,0 +1,26 @@
+// The keyboard's shortcuts.
+import widgets/shortcuts { Command }
+import ../game
+import ./board { step_cursor }
+
+pub type Action = up | down | left | right | undo | restart
+
+pub const commands: List<Command<Action>> = [
+  Command { id: Action.up, label: "Look up", keys: "up" },
+  Command { id: Action.down, label: "Look down", keys: "down" },
+  Command { id: Action.left, label: "Look left", keys: "left" },
+  Command { id: Action.right, label: "Look right", keys: "right" },
+  Command { id: Action.undo, label: "Undo", keys: "z" },
+  Command { id: Action.restart, label: "Restart", keys: "r" },
+]
+
+pub fn run(action: Action) {
+  match action {
+    :up => step_cursor(0, -1)
+    :down => step_cursor(0, 1)
+    :left => step_cursor(-1, 0)
+    :right => step_cursor(1, 0)
+    :undo => game.undo()
+    :restart => game.restart()
+  }
+}

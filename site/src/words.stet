@@ -1,0 +1,58 @@
+// Puts what the campers do into words.
+import ./rules/grid { Square }
+import ./rules/look { Look }
+import ./rules/swings { Swing }
+import ./rules/tent { Camper }
+
+const names = ["Ada", "Bo", "Cleo", "Dev"]
+
+pub fn name_of(who: Int) -> Str { names[who] }
+
+pub fn headline(look: Look, moves: Int, mosquito: Square) -> Text {
+  match look {
+    :nothing if moves == 0 => "Pick a dot to fly there and whine"
+    :nothing => "You whined at {mosquito.name()}"
+    :camper(who) => "The squares that {name_of(who)} can reach now"
+    :blocked(_, :backpack) => "A backpack stops arms, and you"
+    :blocked(_, :arm) => "You can't stop on an arm"
+    :blocked(_, :shut_door) => "The door isn't open yet"
+    :blocked(_, _) => "The only way out is the door"
+    :whine(outlook) if outlook.is_in_range => "If you whine at {outlook.square.name()}…"
+    :whine(outlook) => "Too far for now, but from {outlook.square.name()}…"
+  }
+}
+
+pub fn at_rest(camper: Camper) -> Text {
+  squares = camper.reach().with_noun("square", "squares")
+  if camper.is_lit { "reaches {squares}, with the light on." } else { "reaches {squares}." }
+}
+
+pub fn deed(swing: Swing, whine: Square) -> Text {
+  if swing.hand == whine { return "swats you!" }
+  hand = swing.hand.name()
+  movement = match swing.zipper {
+    :nothing => "slaps {hand}"
+    :grabs => "grabs the zipper at {hand}"
+    :holds => "keeps hold of the zipper"
+    :unzips => "drags the zipper to {hand}"
+    :opens => "drags the zipper open"
+    :zips_back => "drags the zipper back to {hand}"
+    :lets_go => "lets go of the zipper and slaps {hand}"
+  }
+
+  lit = swing.lights else return "{movement}."
+  "{movement}, and lights up {name_of(lit)}."
+}
+
+// Why the hand lands where it does, if that isn't plain.
+pub fn reason(swing: Swing) -> Text {
+  var reasons = List<Text>()
+  if swing.blocked_from is some(square) { reasons.push("The way to {square.name()} is blocked.") }
+  if swing.runners_up.first() is some(second) {
+    losers = swing.runners_up.map(square => square.name()).join(" and ")
+    edge = if swing.hand.row < second.row { "higher" } else { "further left" }
+    reasons.push("{swing.hand.name()} ties with {losers}, and is {edge}.")
+  }
+
+  reasons.join(" ")
+}
