@@ -5,6 +5,7 @@
 :root {
   color-scheme: dark;
   --font-sans: ui-rounded, "Nunito", "Segoe UI", system-ui, sans-serif;
+  --font-size: 15px;
   --radius: 12px;
 
   --ink: #10142a;

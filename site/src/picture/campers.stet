@@ -27,14 +27,18 @@ pub view CamperArm(who: Int, poses: [Arm]) {
         <path class="stripe" d="M0-5h100M0 5h100"/>
       </g>
       <g class="hand" style.transform="translateX({length.round()}px)">
-        <path class="fingers outline" d={fingers}/>
-        <circle class="palm outline" cx="-3" r="20"/>
-        <path class="fingers" d={fingers}/>
-        <circle class="palm" cx="-3" r="17"/>
+        <Hand/>
         <rect class="cuff" x="-31" y="-18" width="13" height="36" rx="5"/>
       </g>
     </g>
   </g>
+}
+
+pub view Hand() {
+  <path class="fingers outline" d={fingers}/>
+  <circle class="palm outline" cx="-3" r="20"/>
+  <path class="fingers" d={fingers}/>
+  <circle class="palm" cx="-3" r="17"/>
 }
 
 const fingers = "M4-10l19-9M6-3l24-3M6 4l23 4M3 10l17 10M-7-11l5-17"

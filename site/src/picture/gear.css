@@ -11,4 +11,4 @@
 .lens { fill: #6b7391 }
 .beam { fill: #ffe98a00; stroke: #ffe98a66; stroke-width: 2; stroke-dasharray: 3 9; stroke-linecap: round }
 .on .lens { fill: #fff6c4 }
-.on .beam { fill: #ffe98a66 }
+.on .beam { fill: #ffd83d70 }

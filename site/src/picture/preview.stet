@@ -3,8 +3,9 @@ import ../rules/grid { Square }
 import ../rules/look { Look, Outlook }
 import ../rules/swings { Swing }
 import ../rules/tent { Tent }
+import ./campers { Hand }
 import ./marks { earshot_radius }
-import ./measure { at, center_x, center_y }
+import ./measure { at, bearing, center_x, center_y }
 import ./mosquito { Insect }
 
 pub view Preview(tent: Tent, look: Look) {
@@ -35,7 +36,12 @@ view Reach(who: Int, squares: [Square]) {
 }
 
 view Whine(tent: Tent, outlook: Outlook) {
-  <circle class="earshot" transform={at(outlook.square)} r={earshot_radius}/>
+  <g clip-path="url(#tent-floor)">
+    <circle class="earshot" transform={at(outlook.square)} r={earshot_radius}/>
+  </g>
+  <g class="faint">
+    for swing in outlook.swings key swing.who { <Reach who={swing.who} squares={swing.reachable}/> }
+  </g>
   for swing in outlook.swings key swing.who {
     <GhostArm shoulder={tent.campers[swing.who].arm.shoulder} swing={swing}/>
   }
@@ -53,15 +59,15 @@ view Whine(tent: Tent, outlook: Outlook) {
 const places = ["2nd", "3rd", "4th", "5th", "6th", "7th", "8th"]
 
 view GhostArm(shoulder: Square, swing: Swing) {
-  // Each camper has a corner of every square to themselves, so their marks never overlap.
-  (corner_x, corner_y) = (swing.who % 2 * 72 - 36, swing.who / 2 * 72 - 36)
-
   <g class="camper-{swing.who}">
-    for square in swing.reachable key square.name() {
-      <circle class="pip" transform={at(square)} cx={corner_x} cy={corner_y} r="7"/>
-    }
     <path class="path" d={path_between(shoulder, swing.hand)}/>
     <circle class="landing" transform={at(swing.hand)} r="39"/>
+    <g
+      class="ghost-hand"
+      transform="{at(swing.hand)} rotate({bearing(shoulder, swing.hand)}) scale(0.8)"
+    >
+      <Hand/>
+    </g>
     if not swing.runners_up.is_empty() { <Place who={swing.who} square={swing.hand} label="1st"/> }
     for place, square in swing.runners_up key place {
       <Place who={swing.who} square={square} label={places[place]}/>
@@ -69,7 +75,7 @@ view GhostArm(shoulder: Square, swing: Swing) {
   </g>
 }
 
-// A tied square's place in the order.
+// A tied square's place in the order. Each camper has their own corner for it.
 view Place(who: Int, square: Square, label: Str) {
   <g class="place" transform="{at(square)} translate({who % 2 * 48 - 24} {who / 2 * 72 - 36})">
     <rect x="-24" y="-13" width="48" height="26" rx="13"/>

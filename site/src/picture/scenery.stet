@@ -21,6 +21,7 @@ pub view Scenery() {
     <circle class="peg" cx={peg_x} cy={peg_y} r="5"/>
   }
 
+  <clipPath id="tent-floor"><rect width="800" height="600" rx="10"/></clipPath>
   <rect class="wall" x="-28" y="-28" width="856" height="656" rx="30"/>
   <rect class="seam" x="-23" y="-23" width="846" height="646" rx="26"/>
   <rect class="floor" x="-2" y="-2" width="804" height="604" rx="10"/>
