@@ -22,6 +22,10 @@
 
 html, body { background: var(--grass) }
 
+:is(button, .button):not(.primary, .ghost, .plain) { border: 1px solid var(--edge); background: var(--panel) }
+:is(button, .button):not(.primary, .ghost, .plain, :disabled):hover { background: var(--edge) }
+dialog { border: 2px solid var(--edge); background: var(--grass); color: var(--paper) }
+
 .camper-0 { --pajamas: #ff8fa3; --bag: #8f3554; --skin: #f5c9a4; --hair: #b5502a }
 .camper-1 { --pajamas: #6fd3f7; --bag: #23648f; --skin: #a8704a; --hair: #2a1d24 }
 .camper-2 { --pajamas: #c8e86a; --bag: #47722f; --skin: #e9b98a; --hair: #33304a }

@@ -1,10 +1,13 @@
 // The tent that's being played.
+import router
+import ./player
 import ./rules/attempt { Attempt }
 import ./rules/builder { try_layout }
 import ./rules/grid { Square }
 import ./rules/look { Look, look_at }
-import ./rules/puzzle { Puzzle }
-import ./rules/trail { TentNumber, recipe_for }
+import ./rules/puzzle { Puzzle, stars }
+import ./rules/trail { TentNumber, recipe_for, trail_length }
+import ./rules/whine { fate }
 
 pub var number: TentNumber = 1
 
@@ -32,6 +35,11 @@ pub action open(wanted: TentNumber) {
   @attempt = Attempt(await build(wanted))
 }
 
+// Any number would do, but a short one is easier to tell a friend.
+pub fn go_wild() {
+  router.push("?tent={trail_length + 1 + Random.below(90_000)}")
+}
+
 // How many layouts are tried between pauses, which keep the page responsive.
 const layouts_at_a_time = 40
 
@@ -48,7 +56,12 @@ fn build(wanted: TentNumber) -> Puzzle {
 pub fn point_at(square: Square?) { @cursor = square }
 
 pub fn fly(to: Square) {
-  if edit @attempt is some(current) and current.fly(to) { @has_just_moved = true }
+  if edit @attempt is some(current) and current.fly(to) {
+    @has_just_moved = true
+    if fate(current.now()) == :free {
+      player.record(@number, stars(current.moves(), current.puzzle.par()))
+    }
+  }
 }
 
 pub fn undo() {

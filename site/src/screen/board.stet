@@ -3,7 +3,8 @@ import ../game
 import ../picture/scene { Scene }
 import ../rules/attempt { Attempt }
 import ../rules/grid { Square, floor, outside }
-import ../rules/whine { can_fly }
+import ../rules/whine { can_fly, fate }
+import ./ending { Ending }
 
 pub view Board(attempt: Attempt) {
   tent = attempt.now()
@@ -24,6 +25,7 @@ pub view Board(attempt: Attempt) {
         />
       }
     </div>
+    if fate(tent) == :free { <Ending attempt={attempt}/> }
   </div>
 }
 

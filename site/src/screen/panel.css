@@ -2,7 +2,7 @@ aside { display: flex; flex-direction: column; gap: 0.75rem; padding-top: 1rem }
 
 .heading { display: flex; align-items: center; justify-content: space-between; gap: 0.75rem }
 h2 { margin: 0; font-size: 1.3rem; font-weight: 800 }
-hgroup p { margin: 0; color: var(--quiet) }
+hgroup p { display: flex; align-items: center; gap: 0.5rem; margin: 0; color: var(--quiet) }
 
 dl { display: flex; gap: 0.4rem; margin: 0 }
 dl div { width: 3.9rem; padding: 0.3rem 0; border: 1px solid var(--edge); border-radius: var(--radius); background: var(--panel); text-align: center }
@@ -12,7 +12,6 @@ dd { margin: 0; font-size: 1.5rem; font-weight: 800; line-height: 1.15 }
 
 .controls { display: flex; gap: 0.4rem }
 .controls button { flex: 1; min-height: 2.6rem; padding-inline: 0.5rem }
-.controls button:not(.primary) { border-color: var(--edge); background: var(--panel) }
 
 .advice { min-height: 3lh; margin: 0 }
 

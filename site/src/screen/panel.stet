@@ -1,11 +1,13 @@
 // What's beside the board: which tent this is, the score, and the buttons.
 import icons { Icon }
 import ../game
+import ../player
 import ../rules/attempt { Attempt }
 import ../rules/tent { Tent }
 import ../rules/trail { Campground, campground_of }
 import ../rules/whine { fate }
 import ./forecast { Forecast }
+import ./star_row { StarRow }
 
 pub view Panel(attempt: Attempt) {
   campground = campground_of(game.number)
@@ -14,8 +16,13 @@ pub view Panel(attempt: Attempt) {
   <aside>
     <div class="heading">
       <hgroup>
-        <h2>{campground?.title else "In the wild"}</h2>
-        <p>"Tent {game.number}"</p>
+        <h2>
+          {
+            campground?.title
+              else if game.number == player.tonight { "Tonight's tent" } else { "In the wild" }
+          }
+        </h2>
+        <p>"Tent {game.number}" <StarRow earned={player.progress.stars(game.number)}/></p>
       </hgroup>
       <dl>
         <div><dt>"Moves"</dt><dd id="moves">{attempt.moves()}</dd></div>

@@ -1,0 +1,34 @@
+// The stars that someone has earned, which the page saves.
+import json { Json }
+import ./puzzle { Stars }
+import ./trail { TentNumber, trail_length }
+
+pub type Progress { best: Map<TentNumber, Stars> = Map() }
+pub Progress is Json
+
+pub fn Progress.new() -> Progress { Progress {} }
+
+// This is 0 for a tent that hasn't been escaped.
+pub fn Progress.stars(self, tent: TentNumber) -> Int { @best.get(tent) else 0 }
+
+pub fn Progress.record(edit self, tent: TentNumber, stars: Stars) {
+  claim @stars(tent) == max(stars, old @stars(tent))
+  claim every other: TentNumber { other == tent or @stars(other) == (old self).stars(other) }
+
+  if stars > @stars(tent) { @best[tent] = stars }
+}
+
+pub fn Progress.stars_on_trail(self) -> Int {
+  var total = 0
+  for tent in 1..=trail_length { total += @stars(tent) }
+  total
+}
+
+// The first tent of the trail that hasn't been escaped, if there is one.
+pub fn Progress.next_on_trail(self) -> TentNumber? {
+  for tent in 1..=trail_length {
+    if @stars(tent) == 0 { return tent }
+  }
+
+  none
+}

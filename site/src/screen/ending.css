@@ -1,0 +1,29 @@
+.ending {
+  position: absolute;
+  top: 60%;
+  left: 50%;
+  display: grid;
+  gap: 0.5rem;
+  justify-items: center;
+  width: min(23rem, 84%);
+  padding: 1.1rem 1.25rem 1.25rem;
+  border: 2px solid var(--edge);
+  border-radius: 1.25rem;
+  background: var(--grass);
+  box-shadow: 0 1rem 3rem #000a;
+  text-align: center;
+  translate: -50% -50%;
+}
+
+.ending > :global(.stars) { font-size: 2.75rem }
+h2 { margin: 0; font-size: 1.5rem; font-weight: 900 }
+p { margin: 0; color: var(--quiet) }
+.choices { display: flex; flex-wrap: wrap; justify-content: center; gap: 0.5rem; margin-top: 0.4rem }
+.choices > * { min-height: 2.6rem }
+
+/* The card waits for the last swings to miss, and then its stars arrive one by one. */
+@media (prefers-reduced-motion: no-preference) {
+  .ending { animation: pop 0.3s ease-out 0.9s backwards }
+  .ending :global(.earned) { animation: pop 0.3s ease-out calc(1s + var(--place) * 0.15s) backwards }
+}
+@keyframes pop { from { opacity: 0; scale: 0.6 } 70% { scale: 1.05 } }

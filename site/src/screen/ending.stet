@@ -1,0 +1,38 @@
+// The card that covers the tent once the mosquito is out.
+import ../game
+import ../rules/attempt { Attempt }
+import ../rules/puzzle { stars }
+import ../rules/trail { trail_length }
+import ./star_row { StarRow }
+
+pub view Ending(attempt: Attempt) {
+  (moves, par) = (attempt.moves(), attempt.puzzle.par())
+
+  <div class="ending">
+    <StarRow earned={stars(moves, par)}/>
+    <h2>
+      if moves < par { "A perfect getaway!" } else { "Fresh air!" }
+    </h2>
+    <p>{verdict(moves, par)}</p>
+    if game.number == trail_length {
+      <p>"That's the end of the trail, but there are always more tents in the wild."</p>
+    }
+    <div class="choices">
+      <button on.click={game.restart()}>"Play again"</button>
+      if game.number < trail_length {
+        <a class="button primary" autofocus href="?tent={game.number + 1}">"Next tent"</a>
+      } else {
+        <button class="primary" autofocus on.click={game.go_wild()}>"Find a wild tent"</button>
+      }
+    </div>
+  </div>
+}
+
+fn verdict(moves: Int, par: Int) -> Text {
+  if moves < par { return "Out in {moves} moves, which beats par." }
+  if moves == par {
+    return "Out in {moves} moves, level with par. There's a way in {par - 1}."
+  }
+
+  "Out in {moves} moves, {moves - par} over par."
+}

@@ -1,0 +1,17 @@
+header { display: flex; align-items: center; gap: 0.75rem; margin: 0 }
+h2 { margin: 0 auto 0 0; font-weight: 800 }
+p { margin: 0; color: var(--brass) }
+h3 { margin: 0 0 0.25rem; color: var(--quiet); font-size: 0.9rem; text-align: center }
+
+.campgrounds { display: grid; grid-template-columns: 1fr 1fr; gap: 1rem 1.25rem; margin-block: 1rem }
+.tents { display: grid; grid-template-columns: repeat(3, 1fr) }
+.tent { display: grid; gap: 0.15rem; justify-items: center; padding: 0.35rem 0.15rem; border-radius: var(--radius); font-size: 0.8rem; text-decoration: none }
+.tent:hover, .tent[aria-current] { background: #ffffff1c }
+.tent > svg { width: 100%; max-width: 3.6rem }
+path { fill: #2b345b; stroke: #7f8bc4; stroke-width: 2.5; stroke-linecap: round; stroke-linejoin: round }
+text { fill: var(--paper); font-size: 16px; font-weight: 800; text-anchor: middle }
+.escaped path { fill: #f2a054; stroke: #ffc998 }
+.escaped text { fill: var(--ink) }
+
+.wild { display: flex; flex-wrap: wrap; gap: 0.5rem }
+.wild > * { flex: 1 1 auto; min-height: 2.6rem }

@@ -1,0 +1,68 @@
+// The dialog in which to choose a tent.
+import icons { Icon }
+import widgets/dialog
+import ../game
+import ../player
+import ../rules/trail { Campground, TentNumber, trail_length }
+import ./star_row { StarRow }
+
+pub view TrailMap(on.close) {
+  <dialog.Dialog aria-label="The trail" on.close={on.close()}>
+    <header>
+      <h2>"The trail"</h2>
+      <p id="star-total">"{player.progress.stars_on_trail()} of {3 * trail_length} stars"</p>
+      <button class="ghost icon" aria-label="Close" on.click={on.close()}>
+        <Icon name={icons.x}/>
+      </button>
+    </header>
+    <div class="campgrounds">
+      for campground in Campground.all {
+        <div>
+          <h3>{campground.title}</h3>
+          <div class="tents">
+            for number in campground.tents() { <TentLink number={number} on.choose={on.close()}/> }
+          </div>
+        </div>
+      }
+    </div>
+    <div class="wild">
+      <a
+        class="button"
+        href="?tent={player.tonight}"
+        aria-label="Tonight's tent"
+        on.click={on.close()}
+      >
+        <Icon name={icons.moon}/>"Tonight's tent"
+        <StarRow earned={player.progress.stars(player.tonight)}/>
+      </a>
+      <button
+        on.click={
+          game.go_wild()
+          on.close()
+        }
+      >
+        <Icon name={icons.dices}/>"Surprise me"
+      </button>
+    </div>
+  </dialog.Dialog>
+}
+
+view TentLink(number: TentNumber, on.choose) {
+  earned = player.progress.stars(number)
+
+  <a
+    class="tent"
+    class.escaped={earned > 0}
+    href="?tent={number}"
+    aria-label="Tent {number}, {earned.with_noun("star", "stars")}"
+    aria-current={if number == game.number { "page" }}
+    autofocus={number == game.number}
+    on.click={on.choose()}
+  >
+    <svg viewBox="0 0 60 44" aria-hidden="true">
+      <path d="M30 6L4 42h52zM26 1l4 5 4-5"/>
+      <text x="30" y="37">{number}</text>
+    </svg>
+    <StarRow earned={earned}/>
+  </a>
+}

@@ -1,0 +1,82 @@
+import test_tabs { BrowserTab, css, open_tab, wait }
+import ../app { fly, moves, open_tent }
+
+with test_tabs
+
+fn tent_name(tab: BrowserTab) -> List<Text> { tab.texts(css("hgroup > *")) }
+
+fn ending(tab: BrowserTab) -> (List<Text>, Int) {
+  (tab.texts(css(".ending p")), tab.count(css(".ending .earned")))
+}
+
+test "an escape earns stars by how it compares with par, and a worse one takes none away" {
+  tab = open_tent(1)
+  fly(tab, "G2 F2 E1 C1 B0")
+  expect ending(tab) == (["Out in 5 moves, 1 over par."], 1)
+  tab.click("Play again")
+  fly(tab, "E1 C1 D0")
+  expect ending(tab) == (["Out in 3 moves, which beats par."], 3)
+  tab.click("Play again")
+  fly(tab, "G1 E1 C1 C0")
+  expect ending(tab) == (["Out in 4 moves, level with par. There's a way in 3."], 2)
+  expect tab.count(css("hgroup .earned")) == 3
+}
+
+test "stars are kept, and a new visit begins at the first tent that's left" {
+  tab = open_tab("/")
+  wait(1s)
+  fly(tab, "G1 E1 C1 B0")
+  expect tent_name(tab) == ["The Backyard", "Tent 1"]
+  tab.click("Next tent")
+  wait(1s)
+  expect tent_name(tab) == ["The Backyard", "Tent 2"] and moves(tab) == "0"
+  fly(tab, "H2 G1 H2 H0")
+
+  later = open_tab("/")
+  wait(1s)
+  expect tent_name(later) == ["The Backyard", "Tent 3"]
+  later.click("Trail")
+  expect later.texts(css("#star-total")) == ["5 of 54 stars"]
+  expect later.is_visible("Tent 1, 2 stars") and later.is_visible("Tent 2, 3 stars")
+  later.click("Tent 10, 0 stars")
+  wait(1s)
+  expect tent_name(later) == ["Bear Creek", "Tent 10"] and later.count(css("dialog")) == 0
+}
+
+test "a swat earns nothing" {
+  tab = open_tent(1)
+  fly(tab, "F1")
+  expect tab.count(css(".earned")) == 0 and tab.count(css(".ending")) == 0
+}
+
+test "leaving a tent while it's being built doesn't bring it back" {
+  tab = open_tab("/?tent=18")
+  tab.click("Trail")
+  tab.click("Tent 1, 0 stars")
+  wait(5s)
+  expect tent_name(tab) == ["The Backyard", "Tent 1"] and tab.count(css(".head")) == 1
+}
+
+test "there's a tent for tonight, another for tomorrow, and any number in the wild" {
+  tab = open_tent(1)
+  tab.click("Trail")
+  tab.click("Tonight's tent")
+  wait(1s)
+  expect tent_name(tab)[0] == "Tonight's tent"
+  wait(25h)
+  expect tent_name(tab)[0] == "In the wild"
+
+  yesterday = tab.address()
+  tab.click("Trail")
+  tab.click("Surprise me")
+  wait(1s)
+  expect tent_name(tab)[0] == "In the wild" and tab.address() != yesterday
+}
+
+test "an address that names no tent, or a damaged save, starts at the beginning" {
+  tab = open_tab("/?tent={each("0", "-3", "abc", "100000000", "99999999999999999999")}")
+  tab.store(:local, "whine-in-the-tent.progress", `{"best": {"1": 9}}`)
+  tab.reload()
+  wait(1s)
+  expect tent_name(tab) == ["The Backyard", "Tent 1"]
+}
