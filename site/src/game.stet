@@ -4,6 +4,7 @@ import ./player
 import ./rules/attempt { Attempt }
 import ./rules/builder { try_layout }
 import ./rules/grid { Square }
+import ./rules/hint { Hint, hint_for }
 import ./rules/look { Look, look_at }
 import ./rules/puzzle { Puzzle, stars }
 import ./rules/trail { TentNumber, recipe_for, trail_length }
@@ -19,6 +20,12 @@ pub var has_just_moved = false
 
 // The square that the pointer or the keyboard is on.
 pub var cursor: Square? = none
+
+// The hint that was asked for, which lasts until the position changes.
+pub var hint: Hint? = none
+
+// Whether the moves so far are the page's own showing of the escape, which earns no stars.
+pub var is_showing = false
 
 pub live look = if @attempt is some(attempt) {
   look_at(attempt.now(), @cursor)
@@ -56,15 +63,48 @@ fn build(wanted: TentNumber) -> Puzzle {
 pub fn point_at(square: Square?) { @cursor = square }
 
 pub fn fly(to: Square) {
+  if @is_showing or not make_move(to) { return }
+  current = @attempt else return
+  if fate(current.now()) == :free {
+    player.record(@number, stars(current.moves(), current.puzzle.par()))
+  }
+}
+
+fn make_move(to: Square) -> Bool {
   if edit @attempt is some(current) and current.fly(to) {
     @has_just_moved = true
-    if fate(current.now()) == :free {
-      player.record(@number, stars(current.moves(), current.puzzle.par()))
-    }
+    @hint = none
+    return true
+  }
+
+  false
+}
+
+pub fn ask_for_hint() {
+  if @is_showing { return }
+  current = @attempt else return
+  @hint = hint_for(current)
+}
+
+pub fn show_escape() {
+  restart()
+  @is_showing = @attempt is not none
+}
+
+task play_the_escape {
+  run while @is_showing
+
+  escape = @attempt?.puzzle.escape else return
+  await sleep(700ms)
+  for square in escape {
+    _ = make_move(square)
+    await sleep(1800ms)
   }
 }
 
 pub fn undo() {
+  // Stepping back into the page's own moves would hand them to the player.
+  if @is_showing { return restart() }
   if edit @attempt is some(current) { current.undo() }
   settle()
 }
@@ -78,4 +118,6 @@ pub fn restart() {
 fn settle() {
   @cursor = none
   @has_just_moved = false
+  @hint = none
+  @is_showing = false
 }

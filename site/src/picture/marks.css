@@ -4,6 +4,9 @@
 .exit path { fill: none; stroke: var(--ink); stroke-width: 6; stroke-linecap: round; stroke-linejoin: round }
 @keyframes appear { from { opacity: 0 } }
 
+.beacon circle { fill: #ffd45e40; stroke: var(--brass); stroke-width: 7; animation: throb 0.6s ease-in-out infinite alternate }
+@keyframes throb { to { scale: 1.2 } }
+
 .ripple, .thud { fill: none; stroke: #dff4ff; opacity: 0 }
 .ripple { stroke-width: 6; animation: spread 0.55s ease-out var(--flight-time) }
 .echo { animation-delay: calc(var(--flight-time) + 0.1s) }

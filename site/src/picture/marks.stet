@@ -1,4 +1,5 @@
 // Marks that are drawn over the tent: where the mosquito can go, and what its whine just did.
+import ../rules/grid { Square }
 import ../rules/tent { Tent }
 import ../rules/whine { earshot, flights, hears }
 import ./measure { at, square_size }
@@ -17,6 +18,11 @@ pub view Flights(tent: Tent) {
       }
     </g>
   }
+}
+
+// Marks the square that a hint suggests.
+pub view Beacon(square: Square) {
+  <g class="beacon" transform={at(square)}><circle r="36"/></g>
 }
 
 // The whine spreading out, and a puff of dust where each hand comes down.

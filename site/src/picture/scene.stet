@@ -1,18 +1,19 @@
 // The whole picture of a tent. It has no state, and only draws the attempt that it's given.
 import ../rules/attempt { Attempt }
 import ../rules/grid { Square }
+import ../rules/hint { Hint }
 import ../rules/look { Look }
 import ../rules/tent { Tent }
 import ../rules/whine { fate, hears }
 import ./campers { CamperArm, Head, SleepingBag }
 import ./door { Door }
 import ./gear { Backpack, Flashlight }
-import ./marks { Commotion, Flights }
+import ./marks { Beacon, Commotion, Flights }
 import ./mosquito { Mosquito }
 import ./preview { Preview }
 import ./scenery { Scenery }
 
-pub view Scene(attempt: Attempt, look: Look, has_just_moved: Bool) {
+pub view Scene(attempt: Attempt, look: Look, hint: Hint?, has_just_moved: Bool) {
   tent = attempt.now()
 
   <svg viewBox="-50 -120 900 770" aria-hidden="true" class="scene" class.moved={has_just_moved}>
@@ -43,6 +44,7 @@ pub view Scene(attempt: Attempt, look: Look, has_just_moved: Bool) {
       <Commotion tent={tent} key={attempt.moves()}/>
     }
     <Flights tent={tent} key={attempt.moves()}/>
+    if hint is some(:fly(to, _)) { <Beacon square={to}/> }
     <Preview tent={tent} look={look}/>
     <Mosquito square={tent.mosquito} fate={fate(tent)} turn={turn_of_hand_on(tent, tent.mosquito)}/>
   </svg>

@@ -10,7 +10,12 @@ pub view Board(attempt: Attempt) {
   tent = attempt.now()
 
   <div class="board">
-    <Scene attempt={attempt} look={game.look} has_just_moved={game.has_just_moved}/>
+    <Scene
+      attempt={attempt}
+      look={game.look}
+      hint={game.hint}
+      has_just_moved={game.has_just_moved}
+    />
     <div
       class="squares"
       role="group"
@@ -20,12 +25,12 @@ pub view Board(attempt: Attempt) {
       for square in outside + floor key square.name() {
         <SquareButton
           square={square}
-          can_fly={can_fly(tent, square)}
+          can_fly={can_fly(tent, square) and not game.is_showing}
           is_tab_stop={square == (game.cursor else tent.mosquito)}
         />
       }
     </div>
-    if fate(tent) == :free { <Ending attempt={attempt}/> }
+    if fate(tent) == :free and not game.is_showing { <Ending attempt={attempt}/> }
   </div>
 }
 

@@ -3,7 +3,7 @@ import widgets/shortcuts { Command }
 import ../game
 import ./board { step_cursor }
 
-pub type Action = up | down | left | right | undo | restart
+pub type Action = up | down | left | right | undo | restart | hint
 
 pub const commands: List<Command<Action>> = [
   Command { id: Action.up, label: "Look up", keys: "up" },
@@ -12,6 +12,7 @@ pub const commands: List<Command<Action>> = [
   Command { id: Action.right, label: "Look right", keys: "right" },
   Command { id: Action.undo, label: "Undo", keys: "z" },
   Command { id: Action.restart, label: "Restart", keys: "r" },
+  Command { id: Action.hint, label: "Hint", keys: "h" },
 ]
 
 pub fn run(action: Action) {
@@ -22,5 +23,6 @@ pub fn run(action: Action) {
     :right => step_cursor(1, 0)
     :undo => game.undo()
     :restart => game.restart()
+    :hint => game.ask_for_hint()
   }
 }

@@ -11,7 +11,8 @@ dd { margin: 0; font-size: 1.5rem; font-weight: 800; line-height: 1.15 }
 #par { color: var(--brass) }
 
 .controls { display: flex; gap: 0.4rem }
-.controls button { flex: 1; min-height: 2.6rem; padding-inline: 0.5rem }
+.controls button { flex: 1; flex-direction: column; gap: 0.15rem; height: 3.4rem; padding: 0; font-size: 0.85rem }
+.controls button :global(svg) { width: 1.2rem; height: 1.2rem }
 
 .advice { min-height: 3lh; margin: 0 }
 

@@ -1,27 +1,19 @@
-// What's beside the board: which tent this is, the score, and the buttons.
+// What's beside the board: which tent this is, the score, the buttons and some advice.
 import icons { Icon }
 import ../game
 import ../player
 import ../rules/attempt { Attempt }
-import ../rules/tent { Tent }
-import ../rules/trail { Campground, campground_of }
+import ../rules/hint { Hint }
+import ../rules/trail { campground_of }
 import ../rules/whine { fate }
 import ./forecast { Forecast }
 import ./star_row { StarRow }
 
 pub view Panel(attempt: Attempt) {
-  campground = campground_of(game.number)
-  is_at_start = attempt.moves() == 0
-
   <aside>
     <div class="heading">
       <hgroup>
-        <h2>
-          {
-            campground?.title
-              else if game.number == player.tonight { "Tonight's tent" } else { "In the wild" }
-          }
-        </h2>
+        <h2>{@place}</h2>
         <p>"Tent {game.number}" <StarRow earned={player.progress.stars(game.number)}/></p>
       </hgroup>
       <dl>
@@ -29,28 +21,56 @@ pub view Panel(attempt: Attempt) {
         <div><dt>"Par"</dt><dd id="par">{attempt.puzzle.par()}</dd></div>
       </dl>
     </div>
-    <div class="controls">
-      <button
-        class.primary={fate(attempt.now()) == :swatted}
-        disabled={is_at_start}
-        on.click={game.undo()}
-      >
+    <Controls attempt={attempt}/>
+    <p class="advice" role="status">{advice(attempt, game.hint, game.is_showing, @tip)}</p>
+    <Forecast attempt={attempt} look={game.look}/>
+  </aside>
+}
+
+live campground = campground_of(game.number)
+live wild_place = if game.number == player.tonight { "Tonight's tent" } else { "In the wild" }
+live place = @campground?.title else @wild_place
+live tip = @campground?.tip else "Get the zipper dragged to the green ring, and then fly out."
+
+view Controls(attempt: Attempt) {
+  is_at_start = attempt.moves() == 0
+  outcome = fate(attempt.now())
+
+  <div class="controls">
+    if game.is_showing {
+      <button class="primary" autofocus on.click={game.restart()}>"Let me try"</button>
+    } else {
+      <button class.primary={outcome == :swatted} disabled={is_at_start} on.click={game.undo()}>
         <Icon name={icons.undo_2}/>"Undo"
       </button>
       <button disabled={is_at_start} on.click={game.restart()}>
         <Icon name={icons.rotate_ccw}/>"Restart"
       </button>
-    </div>
-    <p class="advice" role="status">{advice(attempt.now(), campground)}</p>
-    <Forecast attempt={attempt} look={game.look}/>
-  </aside>
+      <button disabled={outcome == :free} on.click={game.ask_for_hint()}>
+        <Icon name={icons.lightbulb}/>"Hint"
+      </button>
+      <button on.click={game.show_escape()}><Icon name={icons.play}/>"Show me"</button>
+    }
+  </div>
 }
 
-fn advice(tent: Tent, campground: Campground?) -> Text {
-  match fate(tent) {
+fn advice(attempt: Attempt, hint: Hint?, is_showing: Bool, tip: Str) -> Text {
+  if is_showing {
+    return "Here's one way out, in {attempt.puzzle.escape.size} moves."
+  }
+
+  match hint {
+    some(:fly(to, total)) => return "Try {to.name()}. You could be out in {total} moves in all."
+    some(:undo(moves)) =>
+      return "There's no way out from here. Undo {moves.with_noun("move", "moves")}."
+    none => {}
+  }
+
+  match fate(attempt.now()) {
     :swatted => "Swatted! Undo that move, and try somewhere out of reach."
     :free => "You're out!"
-    :trapped if tent.zipper.is_open() => "The door is open! Fly out before anyone zips it back."
-    :trapped => campground?.tip else "Get the zipper dragged to the green ring, and then fly out."
+    :trapped if attempt.now().zipper.is_open() =>
+      "The door is open! Fly out before it's zipped back."
+    :trapped => tip
   }
 }

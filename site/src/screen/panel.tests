@@ -1,0 +1,55 @@
+import test_tabs { css, wait }
+import ../app { fly, moves, open_tent }
+
+with test_tabs
+
+test "a hint marks the next move, until the position changes" {
+  tab = open_tent(1)
+  fly(tab, "G1")
+  tab.click("Hint")
+  expect app.advice(tab) == "Try E1. You could be out in 4 moves in all."
+  expect tab.attribute(css(".beacon"), "transform") == "translate(450 50)"
+  tab.click("Undo")
+  expect tab.count(css(".beacon")) == 0
+  tab.press("h")
+  expect app.advice(tab) == "Try E1. You could be out in 3 moves in all."
+  fly(tab, "E1")
+  expect tab.count(css(".beacon")) == 0
+}
+
+test "after a swat, the hint is to go back" {
+  tab = open_tent(1)
+  fly(tab, "E1 F1")
+  tab.click("Hint")
+  expect app.advice(tab) == "There's no way out from here. Undo 1 move."
+}
+
+test "the page shows its own escape from the start, and gives no stars for it" {
+  tab = open_tent(7)
+  fly(tab, "F4")
+  tab.click("Show me")
+  expect moves(tab) == "0"
+  tab.click("Look at E2")
+  expect moves(tab) == "0"
+  wait(20s)
+  expect moves(tab) == "5" and tab.count(css(".mosquito.free")) == 1
+  expect tab.count(css(".earned")) == 0
+  tab.press("z")
+  expect moves(tab) == "0" and tab.is_visible("Fly to E2")
+}
+
+test "the showing stops when it's interrupted" {
+  tab = open_tent(7)
+  tab.click("Show me")
+  wait(3s)
+  expect moves(tab) == "2"
+  if each(true, false) {
+    tab.click("Let me try")
+  } else {
+    tab.click("Trail")
+    tab.click("Tent 1, 0 stars")
+  }
+
+  wait(20s)
+  expect moves(tab) == "0" and tab.is_visible("Show me")
+}
