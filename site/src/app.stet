@@ -5,9 +5,11 @@ import ./game
 import ./player
 import ./rules/trail { parse_number }
 import ./screen/board { Board }
+import ./screen/help { Help }
 import ./screen/keys { commands, run }
 import ./screen/map { TrailMap }
 import ./screen/panel { Panel }
+import ./sound
 
 // The address says which tent to play, as in "?tent=7", so a link to one can be shared.
 live linked_tent = parse_number(router.query("tent") else "")
@@ -21,6 +23,7 @@ task follow_address {
 view Page() {
   var listener = shortcuts.Listener()
   var shows_map = false
+  var shows_help = false
 
   <div
     class="page dark"
@@ -29,6 +32,16 @@ view Page() {
     <header>
       <h1>"Whine " <small>"in the"</small> " Tent"</h1>
       <button class="ghost" on.click={@shows_map = true}><Icon name={icons.tent}/>"Trail"</button>
+      <button
+        class="ghost icon"
+        aria-label={if sound.is_muted { "Turn sound on" } else { "Turn sound off" }}
+        on.click={sound.toggle()}
+      >
+        <Icon name={if sound.is_muted { icons.volume_x } else { icons.volume_2 }}/>
+      </button>
+      <button class="ghost icon" aria-label="How to play" on.click={@shows_help = true}>
+        <Icon name={icons.circle_question_mark}/>
+      </button>
     </header>
     <main>
       if game.attempt is some(attempt) {
@@ -38,6 +51,7 @@ view Page() {
         <p class="pitching" role="status">"Pitching the tent…"</p>
       }
     </main>
+    if @shows_help { <Help on.close={@shows_help = false}/> }
     if @shows_map { <TrailMap on.close={@shows_map = false}/> }
   </div>
 }

@@ -67,3 +67,36 @@ test "a swatted mosquito can't move until it starts again" {
   tab.click("Restart")
   expect moves(tab) == "0" and tab.count(css(".flyable")) == 11
 }
+
+test "the sound can be turned off, and stays off" {
+  tab = open_tent(1)
+  tab.click("Turn sound off")
+  tab.reload()
+  wait(1s)
+  fly(tab, "E1")
+  expect tab.is_visible("Turn sound on") and moves(tab) == "1"
+}
+
+test "the game's keys do nothing while the rules are open" {
+  tab = open_tent(1)
+  fly(tab, "E1")
+  tab.click("How to play")
+  expect tab.has_text(css("dialog"), "Ties go in reading order")
+  tab.press("z")
+  tab.press("escape")
+  expect tab.count(css("dialog")) == 0 and moves(tab) == "1"
+}
+
+test "the page fits a small phone, and each button lies over its square" {
+  tab = open_tent(17)
+  tab.resize(340, 700)
+  expect not tab.overflows_horizontally(css("html"))
+  (button, ground) = (tab.bounding_box("Look at H6"), tab.bounding_box(css(".patch:last-of-type")))
+  expect (button.x - ground.x).abs() < 2.0 and (button.y - ground.y).abs() < 2.0
+}
+
+test "nothing that's clicked at random breaks the page" {
+  set_time_limit(120s)
+  tab = open_tent(each(1, 9))
+  tab.run_random_steps(150)
+}

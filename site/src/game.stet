@@ -7,8 +7,10 @@ import ./rules/grid { Square }
 import ./rules/hint { Hint, hint_for }
 import ./rules/look { Look, look_at }
 import ./rules/puzzle { Puzzle, stars }
+import ./rules/swings { swings }
 import ./rules/trail { TentNumber, recipe_for, trail_length }
 import ./rules/whine { fate }
+import ./sound
 
 pub var number: TentNumber = 1
 
@@ -74,6 +76,10 @@ fn make_move(to: Square) -> Bool {
   if edit @attempt is some(current) and current.fly(to) {
     @has_just_moved = true
     @hint = none
+    if current.previous() is some(before) {
+      sound.play_move(swings(before, to), fate(current.now()))
+    }
+
     return true
   }
 

@@ -1,9 +1,10 @@
 .doorway { fill: var(--grass) }
 
+.moonlight { fill: url(#moonlight); opacity: 0; transition: opacity 0.35s calc(var(--swing-at) + var(--swing-time)) }
+.open .moonlight { opacity: 1 }
+.tied-back, .flap { fill: #f2a054; stroke: #7c3512; stroke-width: 3; stroke-linejoin: round }
+
 .flap {
-  fill: #f2a054;
-  stroke: #7c3512;
-  stroke-width: 3;
   transform-origin: 0 -29px;
   transition: transform 0.35s ease-out calc(var(--swing-at) + var(--swing-time));
 }

@@ -12,7 +12,16 @@ pub view Door(zipper: Zipper, turn: Int) {
   unzipped = (column_x(zipper.pull) - shut_x).abs()
 
   <g class="door" class.open={zipper.is_open()} style.--turn={turn}>
+    <linearGradient id="moonlight" x1="0" y1="0" x2="0" y2="1">
+      <stop offset="0" stop-color="#8ff0c4" stop-opacity="0"/>
+      <stop offset="1" stop-color="#8ff0c4" stop-opacity="0.4"/>
+    </linearGradient>
     <rect class="doorway" x={left} y="-31" width={width} height="81"/>
+    <rect class="moonlight" x={left} y="-90" width={width} height="140"/>
+    <path
+      class="tied-back"
+      d="M{left} -29h34q-4 44-26 54l6 25h-14zM{left + width} -29h-34q4 44 26 54l-6 25h14z"
+    />
     <g class="flap">
       <path d="M{left} -29h{width}v65q0 14-14 14h{28 - width}q-14 0-14-14z"/>
       <path class="stitches" d="M{left + 9} -20v50h{width - 18}v-50"/>
@@ -25,8 +34,8 @@ pub view Door(zipper: Zipper, turn: Int) {
       }
     </g>
     <g transform="translate({shut_x} 50) scale({heading} 1)">
-      <path class="tape" d="M-20 0H{length + 20}"/>
-      <path class="teeth" d="M-20 0H{length + 20}"/>
+      <path class="tape" d="M-4 0H{length + 4}"/>
+      <path class="teeth" d="M0 0H{length}"/>
       <rect
         class="slit"
         x="0"

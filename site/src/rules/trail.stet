@@ -11,12 +11,12 @@ pub type TentNumber = Int where 1 <= it <= last_number
 pub fn parse_number(text: Str) -> TentNumber? { TentNumber.of(try text.parse_digits(10)) }
 
 pub table Campground | title: Str     | tip: Str {
-  backyard           | "The Backyard" | "Get the hand onto the zipper's pull, and then lure it along the door."
+  backyard           | "The Backyard" | "You can't work a zipper, but Ada can. Make her miss you and hit the gold pull, then lure her hand to the green ring."
   lakeside           | "Lakeside"     | "Campers swing in number order, and only if your whine reaches their head."
   pines              | "Pine Hollow"  | "A hand switches on a flashlight. Whoever it shines on stretches further."
   creek              | "Bear Creek"   | "Nobody can swing through an arm or a head, so you can hide behind one."
   meadow             | "Long Meadow"  | "No one arm can work this whole zipper. Have one start it, and another finish."
-  summit             | "The Summit"   | "A full tent. Think about whom you want to hear you, and whom you don't."
+  summit             | "The Summit"   | "A full tent. Mind who hears you, and where they leave their arms."
 }
 
 const tents_per_campground = 3
