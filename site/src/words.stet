@@ -11,12 +11,18 @@ pub fn name_of(who: Int) -> Str { names[who] }
 pub fn headline(look: Look, moves: Int, mosquito: Square) -> Text {
   match look {
     :nothing if moves == 0 => "Pick a dot to fly there and whine"
+    :nothing if not mosquito.is_inside() => "You whined from outside"
     :nothing => "You whined at {mosquito.name()}"
     :camper(who) => "The squares that {name_of(who)} can reach now"
     :blocked(_, :backpack) => "A backpack stops arms, and you"
     :blocked(_, :arm) => "You can't stop on an arm"
     :blocked(_, :shut_door) => "The door isn't open yet"
     :blocked(_, _) => "The only way out is the door"
+    :whine(outlook) if not outlook.square.is_inside() => if outlook.is_in_range {
+      "If you fly out here…"
+    } else {
+      "Get closer to fly out here"
+    }
     :whine(outlook) if outlook.is_in_range => "If you whine at {outlook.square.name()}…"
     :whine(outlook) => "Too far for now, but from {outlook.square.name()}…"
   }
@@ -24,7 +30,11 @@ pub fn headline(look: Look, moves: Int, mosquito: Square) -> Text {
 
 pub fn at_rest(camper: Camper) -> Text {
   squares = camper.reach().with_noun("square", "squares")
-  if camper.is_lit { "reaches {squares}, with the light on." } else { "reaches {squares}." }
+  if camper.is_lit {
+    "can reach {squares} away, now the light's on."
+  } else {
+    "can reach {squares} away."
+  }
 }
 
 pub fn deed(swing: Swing, whine: Square) -> Text {

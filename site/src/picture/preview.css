@@ -5,7 +5,7 @@
 
 .ghost-hand { --skin: var(--pajamas) }
 .path { stroke: var(--pajamas); stroke-width: 10; stroke-linecap: round; stroke-dasharray: 1 16; filter: drop-shadow(0 0 2px var(--ink)) }
-.landing { fill: var(--ink); fill-opacity: 0.7; stroke: var(--pajamas); stroke-width: 5; filter: drop-shadow(0 0 2px var(--ink)) }
+.landing { fill: var(--ink); fill-opacity: 0.25; stroke: var(--pajamas); stroke-width: 5; filter: drop-shadow(0 0 2px var(--ink)) }
 .place rect { fill: var(--pajamas); stroke: var(--ink); stroke-width: 2 }
 .place text { fill: var(--ink); font-size: 18px; font-weight: 800; text-anchor: middle }
 

@@ -1,4 +1,4 @@
-.forecast { display: block; padding: 0.75rem 0.85rem 0.4rem; border: 1px solid var(--edge); border-radius: var(--radius); background: var(--panel) }
+.forecast { position: relative; display: block; padding: 0.75rem 0.85rem 0.4rem; border: 1px solid var(--edge); border-radius: var(--radius); background: var(--panel) }
 h3 { margin: 0 0 0.6rem; color: var(--quiet); font-size: 0.95rem; font-weight: 600 }
 ol { margin: 0; padding: 0; list-style: none }
 li { display: flex; gap: 0.55rem; min-height: 3rem; margin: 0; padding-bottom: 0.3rem }
@@ -6,6 +6,8 @@ p { margin: 0 }
 li b { color: var(--pajamas) }
 small { display: block; color: var(--quiet); font-size: 0.8rem }
 .fatal { color: var(--danger); font-weight: 800 }
+.again { position: absolute; top: 0.85rem; right: 0.85rem; color: var(--safe); font-size: 0.8rem }
+@media (hover: hover) { .again { display: none } }
 .deaf { color: var(--quiet) }
 
 .number { flex: none; width: 1.4rem; height: 1.4rem; border-radius: 50%; background: var(--pajamas); color: var(--ink); font-weight: 800; line-height: 1.4rem; text-align: center }

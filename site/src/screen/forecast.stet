@@ -12,6 +12,7 @@ pub view Forecast(attempt: Attempt, look: Look) {
 
   <section class="forecast" aria-live="polite">
     <h3>{words.headline(look, attempt.moves(), tent.mosquito)}</h3>
+    if look is :whine(outlook) and outlook.is_in_range { <p class="again">"Tap again to go"</p> }
     <ol>
       for who, camper in tent.campers key who {
         <li class="camper-{who}">
@@ -40,7 +41,7 @@ fn whine_to_tell(attempt: Attempt, look: Look) -> (Square, List<Swing>)? {
   }
 }
 
-view Deed(swing: Swing?, whine: Square) {
+view Deed(swing: read Swing?, whine: Square) {
   if swing is some(heard) {
     reason = words.reason(heard)
     <span class.fatal={heard.hand == whine}>{words.deed(heard, whine)}</span>

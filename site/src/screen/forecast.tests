@@ -13,7 +13,7 @@ fn place_of(tab: BrowserTab, selector: Str) -> Text {
 
 test "pointing at a square shows where the hand would land, and how a tie is settled" {
   tab = open_tent(1)
-  expect lines(tab) == ["Ada reaches 2 squares."]
+  expect lines(tab) == ["Ada can reach 2 squares away."]
   tab.hover("Fly to E1")
   expect headline(tab) == "If you whine at E1…" and moves(tab) == "0"
   expect lines(tab) == ["Ada grabs the zipper at D1. D1 ties with F1 and E2, and is further left."]
@@ -49,7 +49,8 @@ test "after a move, the panel tells what happened, and a light lengthens an arm"
   expect lines(tab) == ["Ada slaps D2.", "Bo slaps F2, and lights up Ada."]
   expect tab.count(css(".flashlight.on")) == 1
   tab.hover("Look at C3")
-  expect lines(tab) == ["Ada reaches 2 squares, with the light on.", "Bo reaches 1 square."]
+  expect lines(tab)
+    == ["Ada can reach 2 squares away, now the light's on.", "Bo can reach 1 square away."]
 }
 
 test "a finger looks with its first tap, and flies with its second" {

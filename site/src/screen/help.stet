@@ -5,7 +5,7 @@ import widgets/shortcuts
 import ./keys { commands }
 
 pub view Help(on.close) {
-  <dialog.Dialog aria-label="How to play" on.close={on.close()}>
+  <dialog.Dialog class="help" aria-label="How to play" on.close={on.close()}>
     <header>
       <h2>"How to play"</h2>
       <button class="ghost icon" aria-label="Close" on.click={on.close()}>
@@ -15,6 +15,7 @@ pub view Help(on.close) {
     <p>"You're a mosquito, and you can't work a zipper. The campers can."</p>
     <ul>
       <Rule title="Fly and whine.">
+        "You can fly two squares straight, or one diagonally. "
         "Point at any square to see what a whine there would do, and click a dot to go. "
         "On a touch screen, tap once to look and again to go."
       </Rule>

@@ -63,6 +63,7 @@ fn advice(attempt: Attempt, hint: Hint?, is_showing: Bool, tip: Str) -> Text {
   }
 
   match hint {
+    some(:fly(to, _)) if not to.is_inside() => return "Fly out of the door, at the arrow!"
     some(:fly(to, total)) => return "Try {to.name()}. You could be out in {total} moves in all."
     some(:undo(moves)) =>
       return "There's no way out from here. Undo {moves.with_noun("move", "moves")}."

@@ -15,6 +15,9 @@ test "a hint marks the next move, until the position changes" {
   expect app.advice(tab) == "Try E1. You could be out in 3 moves in all."
   fly(tab, "E1")
   expect tab.count(css(".beacon")) == 0
+  fly(tab, "C1")
+  tab.click("Hint")
+  expect app.advice(tab) == "Fly out of the door, at the arrow!"
 }
 
 test "after a swat, the hint is to go back" {
@@ -36,6 +39,13 @@ test "the page shows its own escape from the start, and gives no stars for it" {
   expect tab.count(css(".earned")) == 0
   tab.press("z")
   expect moves(tab) == "0" and tab.is_visible("Fly to E2")
+}
+
+test "a double click on Show me doesn't call the showing off" {
+  tab = open_tent(1)
+  tab.double_click("Show me")
+  wait(10s)
+  expect moves(tab) == "3"
 }
 
 test "the showing stops when it's interrupted" {
