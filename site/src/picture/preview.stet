@@ -10,14 +10,25 @@ import ./mosquito { Insect }
 
 pub view Preview(tent: Tent, look: Look) {
   match look {
-    :camper(who) => <Reach who={who} squares={tent.reachable(who)}/>
     :whine(outlook) => <Whine tent={tent} outlook={outlook}/>
     :blocked(square, _) => <path
       class="no-entry"
       transform={at(square)}
       d="M-14-14l28 28m0-28l-28 28"
     />
-    :nothing => {}
+    :camper(_) | :nothing => {}
+  }
+}
+
+// This part goes under the arms and the gear, which it would otherwise wash out.
+pub view ReachTint(tent: Tent, look: Look) {
+  if look is :camper(who) { <Reach who={who} squares={tent.reachable(who)}/> }
+  if look is :whine(outlook) {
+    <g class="faint">
+      for swing in outlook.swings key swing.who {
+        <Reach who={swing.who} squares={swing.reachable}/>
+      }
+    </g>
   }
 }
 
@@ -38,9 +49,6 @@ view Reach(who: Int, squares: [Square]) {
 view Whine(tent: Tent, outlook: Outlook) {
   <g clip-path="url(#tent-floor)">
     <circle class="earshot" transform={at(outlook.square)} r={earshot_radius}/>
-  </g>
-  <g class="faint">
-    for swing in outlook.swings key swing.who { <Reach who={swing.who} squares={swing.reachable}/> }
   </g>
   for swing in outlook.swings key swing.who {
     <GhostArm shoulder={tent.campers[swing.who].arm.shoulder} swing={swing}/>

@@ -10,7 +10,7 @@ import ./door { Door }
 import ./gear { Backpack, Flashlight }
 import ./marks { Beacon, Commotion, Flights }
 import ./mosquito { Mosquito }
-import ./preview { Preview }
+import ./preview { Preview, ReachTint }
 import ./scenery { Scenery }
 
 pub view Scene(attempt: Attempt, look: Look, hint: Hint?, has_just_moved: Bool) {
@@ -20,6 +20,7 @@ pub view Scene(attempt: Attempt, look: Look, hint: Hint?, has_just_moved: Bool) 
     <Scenery/>
     <Door zipper={tent.zipper} turn={turn_of_hand_on(tent, tent.zipper.square())}/>
     for who, camper in tent.campers key who { <SleepingBag who={who} camper={camper}/> }
+    <ReachTint tent={tent} look={look}/>
     for square in tent.backpacks key square.name() { <Backpack square={square}/> }
     for who, camper in tent.campers key who {
       square = camper.flashlight else continue

@@ -6,7 +6,7 @@
   gap: 0.5rem;
   justify-items: center;
   width: min(23rem, 84%);
-  padding: 1.1rem 1.25rem 1.25rem;
+  padding: min(1.25rem, 3vw);
   border: 2px solid var(--edge);
   border-radius: 1.25rem;
   background: var(--grass);
@@ -15,8 +15,8 @@
   translate: -50% -50%;
 }
 
-.ending > :global(.stars) { font-size: 2.75rem }
-h2 { margin: 0; font-size: 1.5rem; font-weight: 900 }
+.ending > :global(.stars) { font-size: min(2.75rem, 8vw) }
+h2 { margin: 0; font-size: min(1.5rem, 5vw); font-weight: 900 }
 p { margin: 0; color: var(--quiet) }
 .choices { display: flex; flex-wrap: wrap; justify-content: center; gap: 0.5rem; margin-top: 0.4rem }
 .choices > * { min-height: 2.6rem }

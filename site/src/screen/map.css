@@ -3,9 +3,9 @@ h2 { margin: 0 auto 0 0; font-weight: 800 }
 p { margin: 0; color: var(--brass) }
 h3 { margin: 0 0 0.25rem; color: var(--quiet); font-size: 0.9rem; text-align: center }
 
-.campgrounds { display: grid; grid-template-columns: 1fr 1fr; gap: 1rem 1.25rem; margin-block: 1rem }
-.tents { display: grid; grid-template-columns: repeat(3, 1fr) }
-.tent { display: grid; gap: 0.15rem; justify-items: center; padding: 0.35rem 0.15rem; border-radius: var(--radius); font-size: 0.8rem; text-decoration: none }
+.campgrounds { display: grid; grid-template-columns: repeat(2, minmax(0, 1fr)); gap: 1rem min(1.25rem, 3vw); margin-block: 1rem }
+.tents { display: grid; grid-template-columns: repeat(3, minmax(0, 1fr)) }
+.tent { display: grid; gap: 0.15rem; justify-items: center; padding: 0.35rem 0.15rem; border-radius: var(--radius); font-size: min(0.8rem, 3vw); text-decoration: none }
 .tent:hover, .tent[aria-current] { background: #ffffff1c }
 .tent > svg { width: 100%; max-width: 3.6rem }
 path { fill: #2b345b; stroke: #7f8bc4; stroke-width: 2.5; stroke-linecap: round; stroke-linejoin: round }

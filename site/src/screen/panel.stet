@@ -38,10 +38,7 @@ view Controls(attempt: Attempt) {
 
   <div class="controls">
     if game.is_showing {
-      // This appears under the pointer, so the second half of a double click mustn't count.
-      <button class="primary" autofocus on.click={if event.click_count < 2 { game.restart() }}>
-        "Let me try"
-      </button>
+      <button class="primary" autofocus on.click={game.restart()}>"Let me try"</button>
     } else {
       <button class.primary={outcome == :swatted} disabled={is_at_start} on.click={game.undo()}>
         <Icon name={icons.undo_2}/>"Undo"
