@@ -1,10 +1,22 @@
 import ./grid { square }
 import ./tent { camper, tent }
 
-// Tries every sequence of moves, and remembers nothing.
+// Works out every tent that each number of moves can lead to, and compares them whole.
 pub fn can_escape_within(start: Tent, moves: Int) -> Bool {
-  fate(start) == :free
-    or (moves > 0 and flights(start).any(to => can_escape_within(whine(start, to), moves - 1)))
+  var tents = Set.of([start])
+  for _ in 0..moves {
+    var next = Set<Tent>()
+    for from in tents {
+      for to in flights(from) {
+        if not to.is_inside() { return true }
+        _ = next.add(whine(from, to))
+      }
+    }
+
+    tents = next
+  }
+
+  false
 }
 
 test "the solver finds a short escape, and no shorter one exists" {

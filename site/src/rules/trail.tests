@@ -23,7 +23,8 @@ expect tent_of_the_night(time.Date { year: 2027, month: 1, day: 8 }) == 20270108
 test "each tent of the trail can be built, and has no shorter escape than its own" {
   set_time_limit(120s)
   puzzle = build(each(1..=trail_length))
-  expect not can_escape_within(puzzle.start, min(puzzle.escape.size - 1, 6))
+  expect not can_escape_within(puzzle.start, puzzle.escape.size - 1)
+  expect can_escape_within(puzzle.start, puzzle.escape.size)
 }
 
 test "a month of nightly tents can be built, and so can the last tent of all" {

@@ -35,6 +35,10 @@ pub fn obstacle(tent: Tent, to: Square) -> Obstacle? {
 }
 
 pub fn can_fly(tent: Tent, to: Square) -> Bool {
+  claim if result {
+    tent.mosquito.steps_to(to) <= 2 and not tent.backpacks.has(to)
+  }
+
   // The only way out is through the door, once it's all the way open.
   claim if result and not to.is_inside() {
     tent.zipper.pull == tent.zipper.open and tent.zipper.spans(to.column)
@@ -112,4 +116,15 @@ pub proof fn hands_never_share_a_square(tent: Tent) {
   }
 
   prove every camper in tent.campers { camper.arm.covers(camper.arm.hand) }
+}
+
+// Nobody is swatted unfairly. A whine from a clear square is only ever hit by a camper who heard it
+// and whose arm, as long as it was before the move, spans that square.
+pub proof fn swats_are_fair(tent: Tent, to: Square) {
+  require can_fly(tent, to)
+  claim every who, camper in whine(tent, to).campers {
+    if camper.arm.hand == to {
+      hears(tent.campers[who], to) and tent.campers[who].spans(to, tent.backpacks)
+    }
+  }
 }
