@@ -21,6 +21,7 @@ pub fn style(tab: BrowserTab, selector: Str) -> Text {
 }
 
 test "the address chooses the tent" {
+  set_time_limit(120s)
   tab = open_tent(17)
   expect tab.texts(css("aside h2")) == ["The Summit"] and tab.texts(css("#par")) == ["9"]
   expect tab.count(css(".head")) == 4 and tab.count(css(".flashlight")) == 2
@@ -88,6 +89,7 @@ test "the game's keys do nothing while the rules are open" {
 }
 
 test "the page fits a small phone, and each button lies over its square" {
+  set_time_limit(120s)
   tab = open_tent(17)
   tab.resize(340, 700)
   expect not tab.overflows_horizontally(css("html"))

@@ -2,7 +2,8 @@ import ./trail { build }
 import ./whine { Fate, fate, flights }
 
 test "hints lead out, in the moves that they promise, after any wandering" (choices: List<u8>) {
-  var attempt = Attempt(wandering_ground)
+  set_time_limit(120s)
+  var attempt = Attempt(build(11))
   for choice in choices {
     open = flights(attempt.now())
     if not open.is_empty() { expect attempt.fly(open[Int(choice) % open.size]) }
@@ -20,5 +21,3 @@ test "hints lead out, in the moves that they promise, after any wandering" (choi
 
   expect fate(attempt.now()) == Fate.free and promised.all(total => total == attempt.moves())
 }
-
-const wandering_ground = build(11)

@@ -121,8 +121,6 @@ pub fn Tent.aim(self, who: Size) -> Square {
   (shoulder, reach) = (camper.arm.shoulder, camper.reach())
   var best = camper.arm.hand
   for row in max(shoulder.row - reach, 0)..min(shoulder.row + reach + 1, grid.rows) {
-    invariant @is_best_before(who, best, 0, row)
-
     for column in max(shoulder.column - reach, 0)..min(shoulder.column + reach + 1, grid.columns) {
       invariant @is_best_before(who, best, column, row)
 

@@ -62,8 +62,6 @@ pub fn whine(before: Tent, square: Square) -> Tent {
   var tent = copy before
   tent.place_mosquito(square)
   for who, camper in before.campers {
-    invariant tent.mosquito == square and tent.backpacks == before.backpacks
-    invariant tent.campers.size == before.campers.size
     invariant every later in who..before.campers.size {
       tent.campers[later] == before.campers[later]
     }

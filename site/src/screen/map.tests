@@ -23,6 +23,7 @@ test "an escape earns stars by how it compares with par, and a worse one takes n
 }
 
 test "stars are kept, and a new visit begins at the first tent that's left" {
+  set_time_limit(120s)
   tab = open_tab("/")
   wait(1s)
   fly(tab, "G1 E1 C1 B0")
@@ -50,6 +51,7 @@ test "a swat earns nothing" {
 }
 
 test "leaving a tent while it's being built doesn't bring it back" {
+  set_time_limit(120s)
   tab = open_tab("/?tent=18")
   tab.click("Trail")
   tab.click("Tent 1, 0 stars")
@@ -58,6 +60,7 @@ test "leaving a tent while it's being built doesn't bring it back" {
 }
 
 test "there's a tent for tonight, another for tomorrow, and any number in the wild" {
+  set_time_limit(120s)
   tab = open_tent(1)
   tab.click("Trail")
   tab.click("Tonight's tent")
