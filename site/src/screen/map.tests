@@ -83,3 +83,13 @@ test "an address that names no tent, or a damaged save, starts at the beginning"
   wait(1s)
   expect tent_name(tab) == ["The Backyard", "Tent 1"]
 }
+
+test "the last tent of the trail leads into the wild" {
+  set_time_limit(120s)
+  tab = open_tent(18)
+  fly(tab, "E5 G5 H4 H2 G1 E1 D1 E1 D0")
+  expect ending(tab).0[1].starts_with("That's the end of the trail")
+  tab.click("Find a wild tent")
+  wait(5s)
+  expect tent_name(tab)[0] == "In the wild" and moves(tab) == "0"
+}

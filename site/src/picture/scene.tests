@@ -1,0 +1,35 @@
+import test_tabs { BrowserTab, css }
+import ../app { fly, open_tent, style }
+
+with test_tabs
+
+fn placed(tab: BrowserTab, selector: Str) -> Text {
+  tab.attribute(css(selector), "transform") else ""
+}
+
+// In tent 7, Ada lies at C3 and Bo at G2. The flashlight is at F2, and the door runs from A1 to C1.
+test "everything is drawn on its own square, and faces the right way" {
+  tab = open_tent(7)
+  expect placed(tab, ".head.camper-0") == "translate(250 250)"
+  expect placed(tab, ".head.camper-1") == "translate(650 150)"
+  expect placed(tab, ".flashlight").starts_with("translate(550 150) rotate(161.5")
+  expect placed(tab, ".door > g:last-child") == "translate(50 50) scale(1 1)"
+  expect tab.attribute(css(".goal"), "cx") == "200"
+  expect placed(open_tent(1), ".door > g:last-child") == "translate(350 50) scale(-1 1)"
+}
+
+test "the flashlight comes on, and the arm that it wakes stretches to the zipper" {
+  tab = open_tent(7)
+  expect tab.count(css(".flashlight.on")) == 0
+  fly(tab, "E2 D1 B1")
+  expect tab.count(css(".flashlight.on")) == 1
+
+  // From C3 to A1 is two squares up and to the left.
+  expect style(tab, ".arm.camper-0 .swivel").contains("rotate(-135deg)")
+  expect style(tab, ".arm.camper-0 .hand").contains("translateX(283px)")
+
+  // Bo is too far from B1 to hear.
+  expect tab.count(css(".stirring.camper-0")) == 1 and tab.count(css(".stirring.camper-1")) == 0
+  tab.click("Restart")
+  expect tab.count(css(".flashlight.on")) == 0
+}
