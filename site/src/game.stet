@@ -53,9 +53,18 @@ pub fn go_wild() {
 const layouts_at_a_time = 40
 
 fn build(wanted: TentNumber) -> Puzzle {
+  // It's the first layout that suits, so the tent depends on nothing but its number.
+  claim any tried: Int {
+    try_layout(recipe_for(wanted), wanted, tried) == result
+      and every earlier in 0..tried { try_layout(recipe_for(wanted), wanted, earlier) is none }
+  }
+
   recipe = recipe_for(wanted)
   var tried = 0
   loop {
+    invariant 0 <= tried
+      and every earlier in 0..tried { try_layout(recipe, wanted, earlier) is none }
+
     if try_layout(recipe, wanted, tried) is some(puzzle) { return puzzle }
     tried += 1
     if tried % layouts_at_a_time == 0 { await sleep(1ms) }

@@ -1,4 +1,4 @@
-import test_tabs { BrowserTab, css }
+import test_tabs { BrowserTab, css, open_tab, wait }
 import ../app { fly, open_tent, style }
 
 with test_tabs
@@ -32,4 +32,18 @@ test "the flashlight comes on, and the arm that it wakes stretches to the zipper
   expect tab.count(css(".stirring.camper-0")) == 1 and tab.count(css(".stirring.camper-1")) == 0
   tab.click("Restart")
   expect tab.count(css(".flashlight.on")) == 0
+}
+
+// The page builds its tents in JavaScript, and numbers.tests builds them in native code.
+test "a link gives a friend the tent that numbers.txt has, on any day" {
+  set_time_limit(120s)
+  wait(each(0h, 1000h))
+  tab = open_tab("/?tent=4242", browser: "friend")
+  wait(1s)
+  heads = List.filled_by(4, who => placed(tab, ".head.camper-{who}"))
+  expect heads
+    == ["translate(250 250)", "translate(550 550)", "translate(750 450)", "translate(50 250)"]
+  expect placed(tab, ".backpack").starts_with("translate(350 350)")
+  expect style(tab, ".mosquito").contains("translate(450px, 350px)")
+  expect tab.texts(css("#par")) == ["8"]
 }
