@@ -1,7 +1,7 @@
 // A move: a short flight, a whine, and all that the campers do about it.
 import ./arm { Arm, are_apart }
 import ./grid { Square, floor, outside }
-import ./tent { Camper, Tent }
+import ./tent { Camper, Tent, Zipper }
 
 // Both are squared distances. The mosquito flies up to two squares, or one diagonally, and is
 // heard from a little under four.
@@ -16,6 +16,11 @@ pub fn fate(tent: Tent) -> Fate {
 }
 
 pub fn hears(camper: Camper, whine: Square) -> Bool {
+  // A whine carries three squares one way, and two the other.
+  spec across = (camper.arm.shoulder.column - whine.column).abs()
+  spec down = (camper.arm.shoulder.row - whine.row).abs()
+  claim result == (max(across, down) <= 3 and min(across, down) <= 2)
+
   camper.arm.shoulder.distance_squared(whine) <= earshot
 }
 
@@ -35,9 +40,8 @@ pub fn obstacle(tent: Tent, to: Square) -> Obstacle? {
 }
 
 pub fn can_fly(tent: Tent, to: Square) -> Bool {
-  claim if result {
-    tent.mosquito.steps_to(to) <= 2 and not tent.backpacks.has(to)
-  }
+  claim result
+    == (is_still_flying(tent) and is_short_flight(tent.mosquito, to) and is_clear(tent, to))
 
   // The only way out is through the door, once it's all the way open.
   claim if result and not to.is_inside() {
@@ -49,9 +53,33 @@ pub fn can_fly(tent: Tent, to: Square) -> Bool {
     and obstacle(tent, to) is none
 }
 
+spec fn is_still_flying(tent: Tent) -> Bool {
+  tent.mosquito.row >= 0 and every camper in tent.campers { camper.arm.hand != tent.mosquito }
+}
+
+// One or two squares straight, or one diagonally. It's spelled out, so that it checks flight_range.
+spec fn is_short_flight(from: Square, to: Square) -> Bool {
+  (across, down) = ((to.column - from.column).abs(), (to.row - from.row).abs())
+  (across, down) is (1, 0) | (2, 0) | (0, 1) | (0, 2) | (1, 1)
+}
+
+// Whether a square has no backpack, head or arm on it, and is inside or beyond the open door.
+spec fn is_clear(tent: Tent, square: Square) -> Bool {
+  Zipper { shut, open, pull } = tent.zipper
+  is_doorway = pull == open and min(shut, open) <= square.column <= max(shut, open)
+  (square.row >= 0 or is_doorway)
+    and not tent.backpacks.has(square)
+    and every camper in tent.campers { not camper.arm.covers(square) }
+}
+
 const everywhere = outside + floor
 
-pub fn flights(tent: Tent) -> List<Square> { everywhere.filter(to => can_fly(tent, to)) }
+pub fn flights(tent: Tent) -> List<Square> {
+  claim every to: Square { result.has(to) == can_fly(tent, to) }
+
+  prove every to: Square { everywhere[(to.row + 1) * grid.columns + to.column] == to }
+  everywhere.filter(to => can_fly(tent, to))
+}
 
 // The tent after a whine at `square`. The campers swing one at a time, in the order of their
 // numbers. A light that comes on makes no difference until the next whine.

@@ -14,6 +14,11 @@ test "a flight is short, and can't end on an arm, a head or a backpack" {
   expect flights(start).map(it => it.name()).join(" ") == "B1 C1 A2 D2 A3 B3 B4"
 }
 
+test "over open floor, a flight is two squares straight or one diagonally" {
+  expect flights(tent([], "D3")).map(it => it.name()).join(" ")
+    == "D1 C2 D2 E2 B3 C3 E3 F3 C4 D4 E4 D5"
+}
+
 test "only campers in earshot swing, and the others leave their arms where they are" {
   start = tent([camper("A3", "A4"), camper("H3", "H4")], "D6")
   expect hands(after(start, ["D5"])) == "C5 H4"
