@@ -18,6 +18,13 @@ pub fn Zipper.squares_left(self) -> Int { (@open - @pull).abs() }
 
 pub fn Zipper.width(self) -> Int { (@open - @shut).abs() + 1 }
 
+// Whether a hand that goes between these squares starts on the pull, and lands along the door.
+pub spec fn Zipper.is_dragged(self, from: Square, to: Square) -> Bool {
+  from == Square { column: @pull, row: 0 }
+    and to.row == 0
+    and (@shut <= to.column <= @open or @open <= to.column <= @shut)
+}
+
 pub type ArmLength = Int where 1 <= it <= 2
 
 pub data Camper {
@@ -30,8 +37,18 @@ pub data Camper {
   is_lit: Bool = false,
 }
 
+// Whether two campers differ in no more than where the hand is, and whether the light is on.
+pub spec fn Camper.is_same_sleeper(self, other: Camper) -> Bool {
+  @arm.shoulder == other.arm.shoulder
+    and @feet == other.feet
+    and @arm_length == other.arm_length
+    and @flashlight == other.flashlight
+}
+
 // Light in the face makes a camper stretch one square further.
 pub fn Camper.reach(self) -> Int {
+  claim result == @arm_length + Int(@is_lit)
+
   if @is_lit { @arm_length + 1 } else { @arm_length }
 }
 
@@ -56,6 +73,16 @@ pub type Tent {
   }
   // No arm is ever overstretched, outside the tent, or across a backpack.
   claim every camper in @campers { camper.spans(camper.arm.hand, @backpacks) }
+
+// Whether two tents differ in no more than a move can change: the mosquito, the hands, the lights
+// and the pull.
+pub spec fn Tent.has_layout_of(self, other: Tent) -> Bool {
+  @backpacks == other.backpacks
+    and @zipper.shut == other.zipper.shut
+    and @zipper.open == other.zipper.open
+    and @campers.size == other.campers.size
+    and every who, camper in @campers { camper.is_same_sleeper(other.campers[who]) }
+}
 
 // Returns none if the arms couldn't lie like that.
 pub fn Tent.of(
@@ -157,7 +184,14 @@ pub fn Tent.swing(edit self, who: Size) {
   claim @mosquito == old @mosquito
   claim every other, camper in old @campers { other == who or @campers[other] == camper }
   claim (old self).is_nearest(who, @campers[who].arm.hand)
-  claim @campers[who].arm.shoulder == old @campers[who].arm.shoulder
+  claim @campers[who].is_same_sleeper(old @campers[who])
+  claim @campers[who].is_lit == old @campers[who].is_lit
+  claim @zipper.shut == old @zipper.shut and @zipper.open == old @zipper.open
+  claim if (old @zipper).is_dragged(old @campers[who].arm.hand, @campers[who].arm.hand) {
+    @zipper.pull == @campers[who].arm.hand.column
+  } else {
+    @zipper.pull == old @zipper.pull
+  }
 
   // The zipper never moves by itself. The same hand is on it before and after.
   claim @zipper == old @zipper
@@ -174,10 +208,19 @@ pub fn Tent.has_hand_on(self, square: Square) -> Bool {
   @campers.any(camper => camper.arm.hand == square)
 }
 
+// Whether there's a flashlight, with a hand on it.
+pub spec fn Tent.is_pressed(self, flashlight: Square?) -> Bool {
+  any camper in @campers { flashlight == camper.arm.hand }
+}
+
 // Switches on each flashlight that has a hand on it. Nothing switches one off.
 pub fn Tent.switch_on_flashlights(edit self) {
   claim @campers.size == old @campers.size and @mosquito == old @mosquito
-  claim every who, camper in old @campers { @campers[who].arm == camper.arm }
+  claim @backpacks == old @backpacks and @zipper == old @zipper
+  claim every who, camper in old @campers {
+    @campers[who]
+      == Camper { ..camper, is_lit: camper.is_lit or (old self).is_pressed(camper.flashlight) }
+  }
 
   for who in 0..@campers.size {
     if @campers[who].flashlight is some(flashlight) and @has_hand_on(flashlight) {

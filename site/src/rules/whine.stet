@@ -86,6 +86,15 @@ pub fn flights(tent: Tent) -> List<Square> {
 pub fn whine(before: Tent, square: Square) -> Tent {
   claim result.mosquito == square and result.campers.size == before.campers.size
   claim every who in 0..before.campers.size { has_answered(before, result, who) }
+  claim result.has_layout_of(before)
+
+  // The pull goes with a hand that was on it and lands along the door, and otherwise stays put.
+  claim has_zipper_followed(before, result)
+
+  // A light is on if it was before, or if a hand is now on its flashlight.
+  claim every who, camper in before.campers {
+    result.campers[who].is_lit == (camper.is_lit or result.is_pressed(camper.flashlight))
+  }
 
   var tent = copy before
   tent.place_mosquito(square)
@@ -95,6 +104,15 @@ pub fn whine(before: Tent, square: Square) -> Tent {
     }
 
     invariant every earlier in 0..who { has_answered(before, tent, earlier) }
+    invariant tent.has_layout_of(before) and has_zipper_followed(before, tent)
+    invariant every other, it in before.campers { tent.campers[other].is_lit == it.is_lit }
+
+    // Only one hand can be on the pull, so it's dragged at most once in a whine.
+    proof hands_never_share_a_square(before)
+    proof hands_never_share_a_square(tent)
+    prove if camper.arm.hand == before.zipper.square() or camper.arm.hand == tent.zipper.square() {
+      tent.zipper == before.zipper
+    }
 
     if hears(camper, square) { tent.swing(who) }
   }
@@ -135,6 +153,19 @@ spec fn has_answered(before: Tent, after: Tent, who: Size) -> Bool {
   after.campers[who].arm == before.campers[who].arm
 }
 
+spec fn has_zipper_followed(before: Tent, after: Tent) -> Bool {
+  if after.campers.size != before.campers.size { return false }
+  is_carried = every who, camper in before.campers {
+    hand = after.campers[who].arm.hand
+    if before.zipper.is_dragged(camper.arm.hand, hand) { after.zipper.pull == hand.column }
+  }
+
+  is_carried
+    and (after.zipper.pull == before.zipper.pull or any who, camper in before.campers {
+      before.zipper.is_dragged(camper.arm.hand, after.campers[who].arm.hand)
+    })
+}
+
 // The brief's second rule, for every tent that there can be.
 pub proof fn hands_never_share_a_square(tent: Tent) {
   claim every i, a in tent.campers {
@@ -142,6 +173,32 @@ pub proof fn hands_never_share_a_square(tent: Tent) {
   }
 
   prove every camper in tent.campers { camper.arm.covers(camper.arm.hand) }
+}
+
+// No arm is longer than its owner's, or than one square more once their light is on.
+pub proof fn arms_are_never_overstretched(tent: Tent) {
+  claim every camper in tent.campers {
+    camper.arm.length() <= camper.arm_length + Int(camper.is_lit)
+  }
+}
+
+// The door never opens or shuts by itself. Someone who heard the whine had a hand on the pull, and
+// still has.
+pub proof fn only_a_hand_moves_the_zipper(before: Tent, square: Square) {
+  spec after = whine(before, square)
+  claim after.zipper == before.zipper or any who, camper in before.campers {
+    hears(camper, square)
+      and camper.arm.hand == before.zipper.square()
+      and after.campers[who].arm.hand == after.zipper.square()
+  }
+}
+
+// The mosquito is never under an arm without the page counting it as a swat.
+pub proof fn an_arm_on_the_mosquito_is_a_swat(tent: Tent, to: Square) {
+  require can_fly(tent, to)
+
+  spec after = whine(tent, to)
+  claim (fate(after) == :swatted) == any camper in after.campers { camper.arm.covers(to) }
 }
 
 // Nobody is swatted unfairly. A whine from a clear square is only ever hit by a camper who heard it
