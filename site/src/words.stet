@@ -58,11 +58,18 @@ pub fn deed(swing: Swing, whine: Square) -> Text {
 pub fn reason(swing: Swing) -> Text {
   var reasons = List<Text>()
   if swing.blocked_from is some(square) { reasons.push("The way to {square.name()} is blocked.") }
-  if swing.runners_up.first() is some(second) {
-    losers = swing.runners_up.map(square => square.name()).join(" and ")
-    edge = if swing.hand.row < second.row { "higher" } else { "further left" }
-    reasons.push("{swing.hand.name()} ties with {losers}, and is {edge}.")
-  }
-
+  if not swing.runners_up.is_empty() { reasons.push(tie(swing.hand, swing.runners_up)) }
   reasons.join(" ")
 }
+
+// Height settles a tie if it can, so being further left only counts against the same row.
+fn tie(winner: Square, losers: [Square]) -> Text {
+  level = losers.filter(square => square.row == winner.row)
+  lower = losers.filter(square => square.row > winner.row)
+  opening = "{winner.name()} ties with {listed(losers)}"
+  if level.is_empty() { return "{opening}, and is higher." }
+  if lower.is_empty() { return "{opening}, and is further left." }
+  "{opening}. It's further left than {listed(level)}, and higher than {listed(lower)}."
+}
+
+fn listed(squares: [Square]) -> Text { squares.map(square => square.name()).join(" and ") }

@@ -16,11 +16,21 @@ test "pointing at a square shows where the hand would land, and how a tie is set
   expect lines(tab) == ["Ada can reach 2 squares away."]
   tab.hover("Fly to E1")
   expect headline(tab) == "If you whine at E1…" and moves(tab) == "0"
-  expect lines(tab) == ["Ada grabs the zipper at D1. D1 ties with F1 and E2, and is further left."]
+  expect lines(tab) == [
+    "Ada grabs the zipper at D1. D1 ties with F1 and E2. It's further left than F1, and higher than E2.",
+  ]
   expect place_of(tab, ".landing") == "translate(350 50)"
   expect tab.texts(css(".place")) == ["1st", "2nd", "3rd"]
   expect place_of(tab, ".place:last-child").starts_with("translate(450 150)")
   expect tab.count(css(".ghost.fatal")) == 0
+}
+
+test "a tie with a square that's lower and further left is explained truly" {
+  tab = open_tent(47)
+  fly(tab, "E5")
+  tab.hover("Fly to G5")
+  tie = "F3 ties with H3 and E4. It's further left than H3, and higher than E4."
+  expect lines(tab)[0] == "Ada slaps F3. The way to G4 is blocked. {tie}"
 }
 
 test "a fatal square is marked before it's too late" {
