@@ -2,7 +2,7 @@
 import ./grid { Square }
 import ./swings { Swing, swings }
 import ./tent { Tent }
-import ./whine { Obstacle, fate, obstacle }
+import ./whine { Obstacle, can_fly, fate, obstacle, whine }
 
 pub data Outlook { square: Square, swings: List<Swing>, is_in_range: Bool }
 
@@ -12,6 +12,17 @@ pub type Look = nothing | camper(Size) | blocked(Square, Obstacle) | whine(Outlo
 
 // A square that's too far for one flight still has an outlook, which helps with planning ahead.
 pub fn look_at(tent: Tent, cursor: Square?) -> Look {
+  // Every square that can be flown to has an outlook, which is fatal just if the move would be.
+  claim if cursor is some(to) {
+    can_fly(tent, to) == (result is :whine(outlook) and outlook.is_in_range)
+  }
+
+  claim if result is :whine(outlook) {
+    outlook.square == cursor
+      and outlook.swings == swings(tent, outlook.square)
+      and outlook.is_fatal() == (fate(whine(tent, outlook.square)) == :swatted)
+  }
+
   square = cursor else return :nothing
   if fate(tent) != :trapped { return :nothing }
   match obstacle(tent, square) {

@@ -2,7 +2,7 @@
 // builder uses it to tell an interesting tent from a dull one.
 import ./grid { Square, floor }
 import ./tent { Tent, Zipper }
-import ./whine { hears }
+import ./whine { could_reach, hears }
 
 pub type ZipperDeed = nothing | grabs | holds | unzips | opens | zips_back | lets_go
 
@@ -24,13 +24,48 @@ pub data Swing {
 
 // The swings that a whine at `square` sets off, in the order in which they happen.
 pub fn swings(before: Tent, square: Square) -> List<Swing> {
+  // There's one for each camper who hears, and it tells what the whine would really do.
+  spec after = whine.whine(before, square)
+  claim every who, camper in before.campers {
+    result.any(swing => swing.who == who) == hears(camper, square)
+  }
+
+  claim every at in 1..result.size { result[at - 1].who < result[at].who }
+  claim every swing in result { swing.is_true_of(before, after) }
+
   var tent = copy before, found = List<Swing>()
   tent.place_mosquito(square)
   for who, camper in before.campers {
+    invariant tent.mosquito == square and tent.has_layout_of(before)
+    invariant every other, it in tent.campers {
+      if other < who { it.arm == after.campers[other].arm } else { it == before.campers[other] }
+    }
+
+    invariant every swing in found { swing.who < who and swing.is_true_of(before, after) }
+    invariant every at in 1..found.size { found[at - 1].who < found[at].who }
+    invariant every other in 0..before.campers.size {
+      found.any(swing => swing.who == other)
+        == (other < who and hears(before.campers[other], square))
+    }
+
+    prove every it: Square {
+      tent.can_reach(who, it) == could_reach(before, after, who, it)
+    }
+
     if hears(camper, square) { found.push(watch_swing(edit tent, who)) }
   }
 
   found
+}
+
+// Whether the hand, its choices and its ties are those of the whine that led to `after`.
+spec fn Swing.is_true_of(self, before: Tent, after: Tent) -> Bool {
+  if @who >= after.campers.size or @hand != after.campers[@who].arm.hand { return false }
+  every square: Square {
+    is_as_near = square.distance_squared(after.mosquito) == @hand.distance_squared(after.mosquito)
+    @reachable.has(square) == could_reach(before, after, @who, square)
+      and @runners_up.has(square) == (@reachable.has(square) and square != @hand and is_as_near)
+  }
 }
 
 fn watch_swing(edit tent: Tent, who: Size) -> Swing {

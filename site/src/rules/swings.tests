@@ -1,5 +1,6 @@
 import ./grid { square }
 import ./tent { camper, tent }
+import ./trail { build }
 import ./whine { whine }
 
 test "a swing names the squares that lost a tie" {
@@ -43,5 +44,43 @@ test "the account agrees with what the whines do" (whines: List<Square>) {
     now = whine(now, at)
     expect told.all(swing => now.campers[swing.who].arm.hand == swing.hand)
     expect told.all(swing => swing.runners_up.all(loser => swing.hand.reads_before(loser)))
+  }
+}
+
+// What a camper did with the zipper, judged from the tent before and after the whole whine.
+fn deed_seen(before: Tent, after: Tent, who: Size) -> ZipperDeed {
+  was_holding = before.campers[who].arm.hand == before.zipper.square()
+  is_holding = after.campers[who].arm.hand == after.zipper.square()
+  if not was_holding {
+    return if is_holding { :grabs } else { :nothing }
+  }
+
+  if not is_holding { return :lets_go }
+  if after.zipper == before.zipper { return :holds }
+  if after.zipper.pull == after.zipper.open { return :opens }
+  is_onward = (after.zipper.pull > before.zipper.pull) == (after.zipper.open > after.zipper.shut)
+  if is_onward { :unzips } else { :zips_back }
+}
+
+test "in real tents, the account has the zipper, the lights and the order of ties right" {
+  set_time_limit(120s)
+  puzzle = build(each(9, 13, 15, 19, 21, 47))
+  var before = copy puzzle.start
+  for step in puzzle.escape {
+    for at in floor {
+      (told, after) = (swings(before, at), whine(before, at))
+      for swing in told {
+        expect swing.zipper == deed_seen(before, after, swing.who)
+        expect swing.runners_up == swing.runners_up.sorted_by(it => (it.row, it.column))
+        expect not (swing.blocked_from is some(wanted) and swing.reachable.has(wanted))
+      }
+
+      for who, sleeper in after.campers {
+        is_newly_lit = sleeper.is_lit and not before.campers[who].is_lit
+        expect told.count(swing => swing.lights == who) == Int(is_newly_lit)
+      }
+    }
+
+    before = whine(before, step)
   }
 }

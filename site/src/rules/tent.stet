@@ -170,6 +170,11 @@ spec fn Tent.is_best_before(self, who: Size, best: Square, column: Int, row: Int
 // The squares that a camper could swing to now, in reading order.
 pub fn Tent.reachable(self, who: Size) -> List<Square> {
   require who < @campers.size
+  claim every square: Square { result.has(square) == @can_reach(who, square) }
+
+  prove every square: Square {
+    square.row < 0 or floor[square.row * grid.columns + square.column] == square
+  }
 
   floor.filter(square => @can_reach(who, square))
 }

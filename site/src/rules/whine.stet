@@ -123,7 +123,7 @@ pub fn whine(before: Tent, square: Square) -> Tent {
 
 // Whether a camper could reach a square when their turn came, by which time the campers before them
 // had swung and the others hadn't.
-spec fn could_reach(before: Tent, after: Tent, who: Size, square: Square) -> Bool {
+pub spec fn could_reach(before: Tent, after: Tent, who: Size, square: Square) -> Bool {
   who < before.campers.size
     and after.campers.size == before.campers.size
     and before.campers[who].spans(square, before.backpacks)
