@@ -1,8 +1,8 @@
 // One try at a puzzle: the moves made so far, which can be taken back.
 import ./grid { Square }
-import ./puzzle { Puzzle }
+import ./puzzle { Puzzle, is_under_an_arm, leads_out, stars }
 import ./tent { Tent }
-import ./whine { can_fly, whine }
+import ./whine { an_arm_on_the_mosquito_is_a_swat, can_fly, fate, whine }
 
 // `tents` has the start, and then the tent after each move.
 pub type Attempt { pub readonly puzzle: Puzzle, pub readonly tents: List<Tent> }
@@ -14,7 +14,11 @@ spec fn follows(before: Tent, after: Tent) -> Bool {
   can_fly(before, after.mosquito) and after == whine(before, after.mosquito)
 }
 
-pub fn Attempt.new(take puzzle: Puzzle) -> Attempt { Attempt { tents: [puzzle.start], puzzle } }
+pub fn Attempt.new(take puzzle: Puzzle) -> Attempt {
+  claim result.puzzle == puzzle and result.moves() == 0
+
+  Attempt { tents: [puzzle.start], puzzle }
+}
 
 pub fn Attempt.moves(self) -> Size { @tents.size - 1 }
 
@@ -44,4 +48,36 @@ pub fn Attempt.restart(edit self) {
   claim @moves() == 0
 
   @tents.truncate(1)
+}
+
+// Nobody who plays gets out more than one move under par, and three stars are for doing just that.
+pub proof fn three_stars_are_for_a_shortest_escape(attempt: Attempt) {
+  require fate(attempt.now()) == :free
+
+  spec shortest = attempt.puzzle.par() - 1
+  claim attempt.moves() >= shortest
+  claim (stars(attempt.moves(), attempt.puzzle.par()) == 3) == (attempt.moves() == shortest)
+
+  route = attempt.tents[1..].map(tent => tent.mosquito)
+  rest_leads_out(attempt, route, 0)
+  prove leads_out(attempt.puzzle.start, route)
+}
+
+proof fn rest_leads_out(attempt: Attempt, route: [Square], move: Size) {
+  require fate(attempt.now()) == :free and move <= attempt.moves()
+  require route == attempt.tents[1..].map(tent => tent.mosquito)
+  claim leads_out(attempt.tents[move], route[move..])
+  decreases attempt.moves() - move
+
+  every_hit_is_a_swat(attempt, move)
+  if move < attempt.moves() { rest_leads_out(attempt, route, move + 1) }
+}
+
+pub proof fn every_hit_is_a_swat(attempt: Attempt, move: Size) {
+  require move <= attempt.moves()
+  claim is_under_an_arm(attempt.tents[move]) == (fate(attempt.tents[move]) == :swatted)
+
+  if move > 0 {
+    an_arm_on_the_mosquito_is_a_swat(attempt.tents[move - 1], attempt.tents[move].mosquito)
+  }
 }

@@ -33,6 +33,13 @@ test "a month of nightly tents can be built, and so can the last tent of all" {
   expect build(last_number).start.campers.size >= 3
 }
 
+test "a wild tent of each recipe has no escape that's more than one move under par" {
+  set_time_limit(120s)
+  puzzle = build(each(20270101..=20270105))
+  expect not can_escape_within(puzzle.start, puzzle.par() - 2)
+  expect can_escape_within(puzzle.start, puzzle.par() - 1)
+}
+
 test "a tent with flashlights can't be escaped without them" {
   start = build(each(7, 8, 9, 16, 17)).start
   campers = start.campers.map(camper => Camper { ..camper, flashlight: none })
