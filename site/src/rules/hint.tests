@@ -1,3 +1,4 @@
+import ./grid { square }
 import ./trail { build }
 import ./whine { Fate, fate, flights }
 
@@ -20,4 +21,15 @@ test "hints lead out, in the moves that they promise, after any wandering" (choi
   }
 
   expect fate(attempt.now()) == Fate.free and promised.all(total => total == attempt.moves())
+}
+
+test "at a dead end, the hint counts back to the last place with a way out" {
+  // In tent 19, there's no way out after the third of these moves, and the last is a swat.
+  var attempt = Attempt(build(19)), to_undo = List<Int>()
+  for name in "E5 D4 D6 E6 F6 G5".words() {
+    expect attempt.fly(square(name))
+    to_undo.push(if hint_for(attempt) is some(:undo(moves)) { moves } else { 0 })
+  }
+
+  expect to_undo == [0, 0, 1, 2, 3, 4] and fate(attempt.now()) == :swatted
 }

@@ -17,6 +17,8 @@ pub fn shortest_escape(start: Tent, max_moves: Int = Int.max_value()) -> List<Sq
     takes_more_than(start, max_moves)
   }
 
+  claim if fate(start) == :swatted { result is none }
+
   if fate(start) == :free { return [] }
 
   var visits: List<Visit> = [Visit { tent: start, previous: none, moves: 0 }]
@@ -24,6 +26,7 @@ pub fn shortest_escape(start: Tent, max_moves: Int = Int.max_value()) -> List<Sq
   var at = 0
   while at < visits.size and visits[at].moves < max_moves {
     invariant has_searched(start, visits, seen, at)
+    invariant if fate(start) == :swatted { visits.size == 1 }
 
     spec from = visits[at]
     squares = flights(visits[at].tent)

@@ -27,6 +27,17 @@ test "after a swat, the hint is to go back" {
   expect app.advice(tab) == "There's no way out from here. Undo 1 move."
 }
 
+test "deep in a dead end, the hint says how many moves to undo, and then leads on" {
+  set_time_limit(120s)
+  tab = open_tent(19)
+  fly(tab, "E5 D4 D6 E6 F6")
+  tab.click("Hint")
+  expect app.advice(tab) == "There's no way out from here. Undo 3 moves."
+  for _ in 0..3 { tab.press("z") }
+  tab.click("Hint")
+  expect app.advice(tab) == "Try D2. You could be out in 8 moves in all."
+}
+
 test "the page shows its own escape from the start, and gives no stars for it" {
   tab = open_tent(7)
   fly(tab, "F4")
