@@ -11,6 +11,9 @@ import ./screen/map { TrailMap }
 import ./screen/panel { Panel }
 import ./sound
 
+// Nothing earns stars but a move that the player makes.
+claim never uses player.record except [game.fly]
+
 // The address says which tent to play, as in "?tent=7", so a link to one can be shared.
 live linked_tent = parse_number(router.query("tent") else "")
 

@@ -27,4 +27,4 @@ fn tent_for_now() -> TentNumber {
 }
 
 // Where to begin, if the address doesn't say.
-pub fn suggested_tent() -> TentNumber { @progress.next_on_trail() else @tonight }
+pub fn suggested_tent() -> TentNumber { @progress.suggested_tent(@tonight) }

@@ -24,11 +24,19 @@ pub fn Progress.stars_on_trail(self) -> Int {
   total
 }
 
-// The first tent of the trail that hasn't been escaped, if there is one.
-pub fn Progress.next_on_trail(self) -> TentNumber? {
+// Where a visit begins: the first tent of the trail that hasn't been escaped, or else tonight's.
+pub fn Progress.suggested_tent(self, tonight: TentNumber) -> TentNumber {
+  claim if every tent in 1..=trail_length { @best.has(tent) } {
+    result == tonight
+  } else {
+    not @best.has(result)
+      and result <= trail_length
+      and every earlier in 1..result { @best.has(earlier) }
+  }
+
   for tent in 1..=trail_length {
     if @stars(tent) == 0 { return tent }
   }
 
-  none
+  tonight
 }

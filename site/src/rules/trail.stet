@@ -37,6 +37,15 @@ pub fn tent_of_the_night(date: time.Date) -> TentNumber? {
   TentNumber.of(Int(date.year) * 10_000 + Int(date.month) * 100 + Int(date.day))
 }
 
+// No two nights share a tent, or its stars, and no night's tent is one of the trail's.
+pub proof fn each_night_has_its_own_tent(night: time.Date, other: time.Date) {
+  claim if tent_of_the_night(night) is some(number) {
+    number > trail_length and (night == other or tent_of_the_night(other) != number)
+  }
+
+  claim if 0 <= night.year <= 9999 { tent_of_the_night(night) is not none }
+}
+
 pub fn recipe_for(number: TentNumber) -> Recipe {
   trail_recipes.get(number - 1) else wild_recipes[number % wild_recipes.size]
 }

@@ -1,4 +1,4 @@
-import test_tabs { BrowserTab, css, open_tab, wait }
+import test_tabs { BrowserTab, css, open_blank_tab, open_tab, wait }
 import ../app { fly, moves, open_tent }
 
 with test_tabs
@@ -44,6 +44,38 @@ test "stars are kept, and a new visit begins at the first tent that's left" {
   expect tent_name(later) == ["Bear Creek", "Tent 10"] and later.count(css("dialog")) == 0
 }
 
+// The tests' clock starts at 09:00 UTC on 1 March 2027, when it's still February in Honolulu.
+test "someone who has finished the trail begins at tonight's tent, by their own date" {
+  set_time_limit(120s)
+  (zone, expected) = each(("UTC", "Tent 20270301"), ("Pacific/Honolulu", "Tent 20270228"))
+  tab = open_blank_tab()
+  tab.set_time_zone(zone)
+  tab.visit("/?tent=1")
+  best = List.filled_by(18, at => "[{at + 1},1]").join(",")
+  tab.store(:local, "whine-in-the-tent.progress", "\{\"best\":[{best}]}")
+  tab.visit("/")
+  wait(5s)
+  expect tent_name(tab) == ["Tonight's tent", expected]
+  tab.click("Trail")
+  expect tab.texts(css("#star-total")) == ["18 of 54 stars"]
+}
+
+test "tabs that are played side by side keep each other's stars" {
+  set_time_limit(120s)
+  (quick, other, slow) = (open_tent(1), open_tent(2), open_tent(1))
+  fly(quick, "E1 C1")
+  fly(other, "H2 G1 H2")
+  fly(slow, "G2 F2 E1 C1")
+  fly(quick, "D0")
+  fly(other, "H0")
+  fly(slow, "B0")
+  for tab in [quick, other, slow] {
+    tab.click("Trail")
+    expect tab.is_visible("Tent 1, 3 stars") and tab.is_visible("Tent 2, 3 stars")
+    expect tab.texts(css("#star-total")) == ["6 of 54 stars"]
+  }
+}
+
 test "a swat earns nothing" {
   tab = open_tent(1)
   fly(tab, "F1")
@@ -82,6 +114,16 @@ test "an address that names no tent, or a damaged save, starts at the beginning"
   tab.reload()
   wait(1s)
   expect tent_name(tab) == ["The Backyard", "Tent 1"]
+}
+
+// The save above isn't even in the right form. These are, apart from the first tent's stars.
+test "a save is believed only if its stars could have been earned" {
+  (stars, expected) = each((3, "Tent 2"), (4, "Tent 1"), (0, "Tent 1"))
+  tab = open_tab("/")
+  tab.store(:local, "whine-in-the-tent.progress", "\{\"best\":[[1,{stars}]]}")
+  tab.reload()
+  wait(1s)
+  expect tent_name(tab) == ["The Backyard", expected]
 }
 
 test "the last tent of the trail leads into the wild" {
