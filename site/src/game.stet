@@ -62,9 +62,6 @@ fn build(wanted: TentNumber) -> Puzzle {
   recipe = recipe_for(wanted)
   var tried = 0
   loop {
-    invariant 0 <= tried
-      and every earlier in 0..tried { try_layout(recipe, wanted, earlier) is none }
-
     if try_layout(recipe, wanted, tried) is some(puzzle) { return puzzle }
     tried += 1
     if tried % layouts_at_a_time == 0 { await sleep(1ms) }

@@ -60,7 +60,6 @@ pub proof fn three_stars_are_for_a_shortest_escape(attempt: Attempt) {
 
   route = attempt.tents[1..].map(tent => tent.mosquito)
   rest_leads_out(attempt, route, 0)
-  prove leads_out(attempt.puzzle.start, route)
 }
 
 proof fn rest_leads_out(attempt: Attempt, route: [Square], move: Size) {

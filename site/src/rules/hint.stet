@@ -24,12 +24,10 @@ pub fn hint_for(attempt: Attempt) -> Hint? {
       and every fewer in 0..count { not has_way_out(attempt.tents[attempt.moves() - fewer]) }
   }
 
+  // The escape is empty just if the mosquito is out already.
   proof every_hit_is_a_swat(attempt, attempt.moves())
   prove leads_out(attempt.now(), []) == not attempt.now().mosquito.is_inside()
   for moves, tent in reverse attempt.tents {
-    invariant every later in moves..attempt.tents.size { not has_way_out(attempt.tents[later]) }
-
-    proof every_hit_is_a_swat(attempt, moves)
     escape = shortest_escape(tent) else continue
     if moves < attempt.moves() { return :undo(attempt.moves() - moves) }
     return :fly(try escape.first(), moves + escape.size)

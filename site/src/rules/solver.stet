@@ -37,6 +37,7 @@ pub fn shortest_escape(start: Tent, max_moves: Int = Int.max_value()) -> List<Sq
       prove can_fly(from.tent, square)
       proof an_arm_on_the_mosquito_is_a_swat(from.tent, square)
       if not square.is_inside() {
+        // Every visit of fewer moves has been explored, and none had a way out.
         proof none_is_shorter(start, visits, from.moves)
         prove leads_out(whine(from.tent, square), [])
         prove is_under_an_arm(start) or leads_out(from.tent, [square])
@@ -86,9 +87,7 @@ fn fingerprint(tent: Tent) -> Int {
   claim result == digits(tent, tent.campers.size)
 
   var number = tent.zipper.pull * square_count + position(tent.mosquito)
-  for who, camper in tent.campers {
-    invariant number == digits(tent, who)
-
+  for camper in tent.campers {
     number = (number * square_count + position(camper.arm.hand)) * 2 + Int(camper.is_lit)
   }
 

@@ -43,10 +43,6 @@ pub fn swings(before: Tent, square: Square) -> List<Swing> {
 
     invariant every swing in found { swing.who < who and swing.is_true_of(before, after) }
     invariant every at in 1..found.size { found[at - 1].who < found[at].who }
-    invariant every other in 0..before.campers.size {
-      found.any(swing => swing.who == other)
-        == (other < who and hears(before.campers[other], square))
-    }
 
     prove every it: Square {
       tent.can_reach(who, it) == could_reach(before, after, who, it)

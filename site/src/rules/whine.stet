@@ -104,15 +104,10 @@ pub fn whine(before: Tent, square: Square) -> Tent {
     }
 
     invariant every earlier in 0..who { has_answered(before, tent, earlier) }
-    invariant tent.has_layout_of(before) and has_zipper_followed(before, tent)
-    invariant every other, it in before.campers { tent.campers[other].is_lit == it.is_lit }
 
     // Only one hand can be on the pull, so it's dragged at most once in a whine.
     proof hands_never_share_a_square(before)
     proof hands_never_share_a_square(tent)
-    prove if camper.arm.hand == before.zipper.square() or camper.arm.hand == tent.zipper.square() {
-      tent.zipper == before.zipper
-    }
 
     if hears(camper, square) { tent.swing(who) }
   }

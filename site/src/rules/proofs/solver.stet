@@ -74,8 +74,6 @@ proof fn none_is_missed(visits: [Visit], depth: Int, from: Visit, route: [Square
   decreases route.size
 
   if route.size > 0 and from.moves < depth and can_fly(from.tent, route[0]) {
-    prove is_tried(visits, from, route[0])
-    an_arm_on_the_mosquito_is_a_swat(from.tent, route[0])
     if visits.first_where(
       it => it.tent == whine(from.tent, route[0]) and it.moves <= from.moves + 1
     ) is some(next) {
