@@ -1,4 +1,5 @@
 import ./rules/grid { floor, square }
+import ./rules/look { look_at }
 import ./rules/swings { swings }
 import ./rules/tent { Tent, camper, tent }
 import ./rules/trail { build }
@@ -14,6 +15,35 @@ test "a tie is explained by whichever part of the order settled it" {
     == "C1 ties with E1, and is further left."
   expect explained(tent([camper("C3", "C4")], "H6"), "D1")
     == "C1 ties with E1 and D2. It's further left than E1, and higher than D2."
+}
+
+test "each thing that a hand does with the zipper has its own words" {
+  var now = tent([camper("C2", "C3", arm_length: 1)], "H6"), told = List<Text>()
+  for at in ["C5", "A1", "A1", "C0", "E1", "C0", "C5"].map(square) {
+    told.push(deed(swings(now, at)[0], at))
+    now = whine(now, at)
+  }
+
+  expect told == [
+    "slaps C3.",
+    "grabs the zipper at B1.",
+    "keeps hold of the zipper.",
+    "drags the zipper to C1.",
+    "drags the zipper open.",
+    "drags the zipper back to C1.",
+    "lets go of the zipper and slaps C3.",
+  ]
+}
+
+test "pointing at a square says what keeps the mosquito from it" {
+  start = tent([camper("C3", "C4")], "H6", backpacks: ["G6"])
+  said = ["G6", "C4", "C0", "H0"].map(at => headline(look_at(start, square(at)), 0, start.mosquito))
+  expect said == [
+    "A backpack stops arms, and you",
+    "You can't stop on an arm",
+    "The door isn't open yet",
+    "The only way out is the door",
+  ]
 }
 
 test "a camper who's kept from the nearest square says which it was" {

@@ -34,6 +34,19 @@ test "the flashlight comes on, and the arm that it wakes stretches to the zipper
   expect tab.count(css(".flashlight.on")) == 0
 }
 
+// In tent 13, Ada lies at C3 and Bo at G3, and the door opens from G1 to C1.
+test "each camper's own arm is drawn, and so is a zipper that's half open" {
+  tab = open_tent(13)
+  fly(tab, "F1 D1")
+
+  // Ada's hand is at C1, and Bo's has dragged the pull to E1.
+  expect style(tab, ".arm.camper-0 .swivel").contains("rotate(-90deg)")
+  expect style(tab, ".arm.camper-0 .hand").contains("translateX(200px)")
+  expect style(tab, ".arm.camper-1 .swivel").contains("rotate(225deg)")
+  expect style(tab, ".arm.camper-1 .hand").contains("translateX(283px)")
+  expect style(tab, ".pull").contains("translateX(200px)") and tab.count(css(".door.open")) == 0
+}
+
 // The page builds its tents in JavaScript, and numbers.tests builds them in native code.
 test "a link gives a friend the tent that numbers.txt has, on any day" {
   set_time_limit(120s)

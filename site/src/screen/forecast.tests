@@ -23,6 +23,14 @@ test "pointing at a square shows where the hand would land, and how a tie is set
   expect tab.texts(css(".place")) == ["1st", "2nd", "3rd"]
   expect place_of(tab, ".place:last-child").starts_with("translate(450 150)")
   expect tab.count(css(".ghost.fatal")) == 0
+  expect tab.count(css(".reach")) == 16
+}
+
+test "the order of ties is stated beside the board, and in the rules" {
+  tab = open_tent(1)
+  expect tab.has_text(css(".ties"), "Ties go in reading order: higher first, then left.")
+  tab.click("How to play")
+  expect tab.has_text(css("dialog"), "the higher square first, and then the left one.")
 }
 
 test "a tie with a square that's lower and further left is explained truly" {

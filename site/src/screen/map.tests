@@ -16,9 +16,11 @@ test "an escape earns stars by how it compares with par, and a worse one takes n
   tab.click("Play again")
   fly(tab, "E1 C1 D0")
   expect ending(tab) == (["Out in 3 moves, which beats par."], 3)
+  expect tab.texts(css(".ending h2")) == ["A perfect getaway!"]
   tab.click("Play again")
   fly(tab, "G1 E1 C1 C0")
   expect ending(tab) == (["Out in 4 moves, level with par. There's a way in 3."], 2)
+  expect tab.texts(css(".ending h2")) == ["Fresh air!"]
   expect tab.count(css("hgroup .earned")) == 3
 }
 
@@ -58,6 +60,15 @@ test "someone who has finished the trail begins at tonight's tent, by their own 
   expect tent_name(tab) == ["Tonight's tent", expected]
   tab.click("Trail")
   expect tab.texts(css("#star-total")) == ["18 of 54 stars"]
+}
+
+test "tonight's stars are shown on the map, apart from the trail's" {
+  set_time_limit(120s)
+  tab = open_tent(20270301)
+  fly(tab, "D3 D2 C1 E1 D0")
+  tab.visit("/?tent=1")
+  tab.click("Trail")
+  expect tab.count(css(".wild .earned")) == 3 and tab.texts(css("#star-total")) == ["0 of 54 stars"]
 }
 
 test "tabs that are played side by side keep each other's stars" {

@@ -43,8 +43,10 @@ test "the page shows its own escape from the start, and gives no stars for it" {
   fly(tab, "F4")
   tab.click("Show me")
   expect moves(tab) == "0"
+  expect app.advice(tab) == "Here's one way out, in 5 moves."
   tab.click("Look at E2")
-  expect moves(tab) == "0"
+  tab.press("h")
+  expect moves(tab) == "0" and tab.count(css(".beacon")) == 0
   wait(20s)
   expect moves(tab) == "5" and tab.count(css(".mosquito.free")) == 1
   expect tab.count(css(".earned")) == 0
