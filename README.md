@@ -34,33 +34,58 @@ It's written in Stet, whose pages are experimental. It has only been tried in Ch
   reaches one square further.
 - Par is "the move count to beat", so it's one more than the shortest escape. Beating it earns three
   stars, matching it two, and any other escape one. Hints are free. "Show me" earns nothing.
+- A hint gives the next move of a shortest escape, or else the fewest moves to undo.
+- A number always stands for the same tent. If the address has none, a visit begins at the first
+  tent of the trail that hasn't been escaped, or else at tonight's, by the player's own date.
 
 ## What's proved
 
+Moves:
+
+- A flight is accepted just when the rules above allow it, so the only way out is the open door.
 - After any whine, each camper in earshot has their hand on the nearest square that they could reach
   when their turn came, with ties in reading order. No other camper's arm has moved.
 - Two hands never share a square. No arms touch or cross, and none is overstretched.
-- Every puzzle has an escape that's shorter than its par, in which each flight is allowed and no arm
-  is ever on the mosquito. That holds because the escape is replayed each time a tent is built, and
-  the tent is thrown away if it fails. It's proved that the replay accepts exactly such escapes.
-- A hand only lands on the mosquito if its camper heard the whine and had the reach for it.
-- A swing only moves the zipper if that hand is on the pull both before and after, and the mosquito
-  only leaves by the open door.
-- An attempt is always a chain of allowed moves from its puzzle's start, whatever is undone.
-- Recording an escape never lowers that tent's stars, or changes another's.
+- In a whine, the pull goes with a hand that was on it and lands along the door, and otherwise stays
+  put. A light comes on just when a hand ends up on its flashlight, and never goes off. Heads, bags,
+  backpacks, flashlights and the door stay where they are, and only a light lengthens an arm.
+- A hand only lands on the mosquito if its camper heard the whine and had the reach for it. If any
+  part of an arm is on the mosquito, that counts as a swat.
+- The preview has the right campers, the squares that each could reach, where each hand would land,
+  which squares would tie with it, and whether the whine would be fatal.
 
-The claims share some definitions with the code: distance, earshot, reach, and which points an arm
-passes through. Those are only tested, against a second version in `model.tests` that walks each arm
-out square by square.
+Tents, hints and stars:
+
+- Every tent has an escape in which each flight is allowed and no arm is ever on the mosquito. The
+  escape is also replayed each time a tent is built, and the replay accepts exactly such escapes.
+- No escape is shorter, and par is one more, in every tent. So three stars take a shortest escape.
+- An attempt is always a chain of allowed moves from its puzzle's start, whatever is undone.
+- There's a hint until the mosquito is out. It begins a shortest escape from there and gives its
+  true score, or at a dead end it gives the fewest moves to undo.
+- The page builds the first layout that suits a number, and no two nights share a number.
+- Recording an escape never lowers that tent's stars, or changes another's. The tent that's
+  suggested is the trail's first without stars, or tonight's if there's none.
+
+The proofs stop at the values that the page is given to draw. They say nothing of a call that
+panics or never ends, so it isn't proved that a tent or a hint is ever found. The search has room
+for seven campers, and the recipes have at most four.
+
+The claims share three definitions with the code: the distance between squares, reading order, and
+which squares an arm could span on an empty floor or past backpacks. Those are only tested, against
+a second version in `model.tests` that walks each arm out square by square.
 
 ## What's only tested
 
-- That a hand on the pull does drag it, and that flashlights come on.
-- That the builder finds a tent. It keeps trying until it does, and the tests try the trail and a
-  month of nights. The slowest tent of the trail takes a second or two.
-- That no escape is shorter than the one that comes with a tent, for the 18 on the trail.
-- That hints lead out, and that stars are worked out and saved correctly.
-- All that the page draws and says, including the preview of a move.
+- That the builder finds a tent. It keeps trying until it does, and the tests try the trail, a month
+  of nights and some wild tents. The slowest tent of the trail takes a second or two.
+- That a number keeps its tent, for the 82 in `rules/numbers.txt`, which cover every recipe.
+- That the trail's flashlights are needed, and that Long Meadow's zippers take two campers.
+- What the preview says about the zipper, the lights and blocked squares, and the order in which it
+  lists tied squares.
+- That the page gives stars for the player's own escapes and no others, saves them, adds them up,
+  and takes tonight's tent from the local date.
+- All that the page draws and says. The sentence about a tie is read back and checked against the
+  rule, for every square along the escapes of six tents.
 
 No test hears the sounds or watches the animations.
 
@@ -69,13 +94,15 @@ No test hears the sounds or watches the animations.
 | In site/src | What's there |
 |-|-|
 | rules/ | The game, the solver and the builder, as plain functions with their claims |
+| rules/proofs/ | Why the solver's escape is a shortest one |
 | game.stet, player.stet | The tent that's being played, and what's remembered between visits |
 | picture/ | The SVG drawing of a tent, which has no state |
 | screen/ | The board's buttons, the panel and the dialogs |
 | words.stet, sound.stet | A move in sentences, and in sound |
 
 A tent depends on its recipe and on the order in which the builder draws random numbers. Changing
-either changes which tent a number stands for, though saved stars stay with the number.
+either, or the rules of a move, changes which tent a number stands for, while links and saved stars
+stay with the number. `numbers.tests` is there to stop that.
 
 The page uses Stet's look, icons, dialogs and shortcuts. It leaves out extra/undo, because the list
 of moves is also the score and carries a claim, and widgets/list_keys, which moves along one axis
