@@ -70,9 +70,9 @@ The proofs stop at the values that the page is given to draw. They say nothing o
 panics or never ends, so it isn't proved that a tent or a hint is ever found. The search has room
 for seven campers, and the recipes have at most four.
 
-The claims share three definitions with the code: the distance between squares, reading order, and
-which squares an arm could span on an empty floor or past backpacks. Those are only tested, against
-a second version in `model.tests` that walks each arm out square by square.
+The claims share some definitions with the code: the distance between squares, reading order, and
+which squares an arm spans and lies on. Those are only tested, by examples and against a second
+version in `model.tests` that walks each arm out square by square.
 
 ## What's only tested
 
