@@ -3,7 +3,7 @@ import ../app { fly, moves, open_tent }
 
 with test_tabs
 
-fn headline(tab: BrowserTab) -> Text { tab.texts(css(".forecast h3")).join("") }
+pub fn headline(tab: BrowserTab) -> Text { tab.texts(css(".forecast h3")).join("") }
 
 fn lines(tab: BrowserTab) -> List<Text> { tab.texts(css(".forecast li p")) }
 
