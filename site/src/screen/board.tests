@@ -1,5 +1,6 @@
-import test_tabs
+import test_tabs { BrowserTab, css }
 import ../app { moves, open_tent }
+import ../rules/grid { Square }
 import ./forecast { headline }
 
 with test_tabs
@@ -19,4 +20,54 @@ test "after an undo, Enter looks at the square that has the focus before it flie
   expect moves(tab) == "0" and headline(tab) == "If you whine at F1…"
   tab.press("enter")
   expect moves(tab) == "1"
+}
+
+table Key | name_on_keyboard: Str {
+  up      | "up"
+  down    | "down"
+  left    | "left"
+  right   | "right"
+  undo    | "z"
+  restart | "r"
+  hint    | "h"
+}
+
+// A square near the mosquito's start in tent 1, so that many of them can be flown to.
+type Near = Square where it.column >= 4 and 0 <= it.row <= 2
+type Step = press(Key) | point(Near) | click(Near) | point_away | enter | space
+type Steps = List<Step> where it.size <= 12
+
+fn button(square: Square) -> Text { css("#square-{square.column}-{square.row}") }
+
+fn take_step(tab: BrowserTab, step: Step) {
+  match step {
+    :press(key) => tab.press(key.name_on_keyboard)
+    :point(square) => tab.hover(button(square))
+    :click(square) => tab.click(button(square))
+    :point_away => tab.hover(css("h1"))
+    :enter => tab.press("enter")
+    :space => tab.press("space")
+  }
+}
+
+test "however keys and mouse are mixed, a key flies just where the panel says" (steps: Steps) {
+  set_time_limit(120s)
+  tab = open_tent(1)
+  tab.click("Turn sound off")
+  tab.reload()
+  for step in steps + [Step.enter] {
+    (offer, moves_before) = (headline(tab), moves(tab))
+
+    // Space presses a square as it would any button. With none focused, it's left to scroll.
+    is_go = step is :enter or (step is :space and tab.count(css(".squares :focus")) == 1)
+    take_step(tab, step)
+    if is_go and offer == "If you fly out here…" {
+      expect headline(tab) == "You whined from outside"
+      return
+    } else if is_go and offer.strip_prefix("If you whine at ") is some(rest) {
+      expect "{headline(tab)}…" == "You whined at {rest}" and moves(tab) != moves_before
+    } else if step is :enter | :space {
+      expect moves(tab) == moves_before
+    }
+  }
 }
