@@ -30,7 +30,15 @@ view Page() {
 
   <div
     class="page dark"
-    on.keydown={if @listener.press(event, commands) is some(command) { run(command) }}
+    on.keydown={
+      if @listener.press(event, commands) is some(command) { run(command) }
+
+      // A control that has the focus answers Enter itself.
+      if event.key == "Enter" and event.target_is_self {
+        event.prevent_default()
+        game.fly_to_cursor()
+      }
+    }
   >
     <header>
       <h1>"Whine " <small>"in the"</small> " Tent"</h1>

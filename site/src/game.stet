@@ -78,6 +78,10 @@ pub fn fly(to: Square) {
   }
 }
 
+pub fn fly_to_cursor() {
+  if @cursor is some(square) { fly(square) }
+}
+
 fn make_move(to: Square) -> Bool {
   if edit @attempt is some(current) and current.fly(to) {
     @has_just_moved = true

@@ -46,6 +46,12 @@ view SquareButton(square: Square, can_fly: Bool, is_tab_stop: Bool) {
     aria-label={if can_fly { "Fly to {square.name()}" } else { "Look at {square.name()}" }}
     on.pointerenter={if not event.touch { game.point_at(square) }}
     on.focus={game.point_at(square)}
+    on.keydown={
+      // The mouse and Undo both move the cursor, and leave the focus behind.
+      if event.key is not "Enter" | " " { return }
+      event.prevent_default()
+      if game.cursor is none { game.point_at(square) } else { game.fly_to_cursor() }
+    }
     on.pointerdown={@is_only_looking = event.touch and game.cursor != square}
     on.pointercancel={@is_only_looking = false}
     on.click={
@@ -56,7 +62,7 @@ view SquareButton(square: Square, can_fly: Bool, is_tab_stop: Bool) {
   ></button>
 }
 
-// Moves the cursor by one square, starting from the mosquito. Enter then presses that square.
+// Moves the cursor by one square, starting from the mosquito.
 pub fn step_cursor(across: Int, down: Int) {
   attempt = game.attempt else return
   from = game.cursor else attempt.now().mosquito

@@ -1,5 +1,5 @@
-import test_tabs { BrowserTab, css }
-import ../app { moves, open_tent }
+import test_tabs { BrowserTab, css, wait }
+import ../app { fly, moves, open_tent }
 import ../rules/grid { Square }
 import ./forecast { headline }
 
@@ -20,6 +20,18 @@ test "after an undo, Enter looks at the square that has the focus before it flie
   expect moves(tab) == "0" and headline(tab) == "If you whine at F1…"
   tab.press("enter")
   expect moves(tab) == "1"
+}
+
+test "the key that flies out doesn't press the ending's button too" {
+  set_time_limit(120s)
+  (key, has_focus) = each(("enter", true), ("space", true), ("enter", false))
+  tab = open_tent(19)
+  fly(tab, "E5 D4 D2 E1 G1 H2 G1")
+  if not has_focus { tab.click(css("h1")) }
+  tab.hover("Fly to G0")
+  tab.press(key)
+  wait(2s)
+  expect tab.address() == "/?tent=19" and tab.is_focused("Find a wild tent")
 }
 
 table Key | name_on_keyboard: Str {
@@ -61,13 +73,15 @@ test "however keys and mouse are mixed, a key flies just where the panel says" (
     // Space presses a square as it would any button. With none focused, it's left to scroll.
     is_go = step is :enter or (step is :space and tab.count(css(".squares :focus")) == 1)
     take_step(tab, step)
-    if is_go and offer == "If you fly out here…" {
-      expect headline(tab) == "You whined from outside"
-      return
-    } else if is_go and offer.strip_prefix("If you whine at ") is some(rest) {
-      expect "{headline(tab)}…" == "You whined at {rest}" and moves(tab) != moves_before
+    if is_go and offer.starts_with("If you ") {
+      told = offer
+        .replace("If you whine at", "You whined at")
+        .replace("If you fly out here", "You whined from outside")
+      expect "{headline(tab)}…" == told and moves(tab) != moves_before
     } else if step is :enter | :space {
       expect moves(tab) == moves_before
     }
+
+    if tab.count(css(".ending")) == 1 { return }
   }
 }
