@@ -146,3 +146,26 @@ test "the last tent of the trail leads into the wild" {
   wait(5s)
   expect tent_name(tab)[0] == "In the wild" and moves(tab) == "0"
 }
+
+test "choosing the tent that's being played keeps its moves, even if the address didn't name it" {
+  tab = open_tab("/")
+  wait(1s)
+  fly(tab, "E1")
+  tab.click("Trail")
+  tab.click("Tent 1, 0 stars")
+  wait(1s)
+  expect tent_name(tab) == ["The Backyard", "Tent 1"] and moves(tab) == "1"
+}
+
+test "Back returns to the tent that the visit began with, once that's been escaped" {
+  set_time_limit(120s)
+  tab = open_tab("/")
+  wait(1s)
+  fly(tab, "E1 C1 D0")
+  tab.click("Next tent")
+  wait(1s)
+  fly(tab, "H2")
+  tab.back()
+  wait(1s)
+  expect tent_name(tab) == ["The Backyard", "Tent 1"]
+}
