@@ -8,6 +8,14 @@ pub fn open_tent(number: Int) -> BrowserTab {
   tab
 }
 
+// Without sound, a test can make moves in the simulated browser, which is much quicker.
+pub fn open_silently(address: Str) -> BrowserTab {
+  tab = open_tab(address)
+  tab.store(:local, "whine-in-the-tent.muted", "true")
+  wait(1s)
+  tab
+}
+
 pub fn fly(tab: BrowserTab, route: Str) {
   for name in route.words() { tab.click("Fly to {name}") }
 }

@@ -1,5 +1,5 @@
 import test_tabs { BrowserTab, css, wait }
-import ../app { fly, moves, open_tent }
+import ../app { fly, moves, open_silently, open_tent }
 import ../rules/grid { Square }
 import ./forecast { headline }
 
@@ -64,9 +64,7 @@ fn take_step(tab: BrowserTab, step: Step) {
 
 test "however keys and mouse are mixed, a key flies just where the panel says" (steps: Steps) {
   set_time_limit(120s)
-  tab = open_tent(1)
-  tab.click("Turn sound off")
-  tab.reload()
+  tab = open_silently("/?tent=1")
   for step in steps + [Step.enter] {
     (offer, moves_before) = (headline(tab), moves(tab))
 

@@ -1,5 +1,5 @@
 import test_tabs { BrowserTab, css, open_blank_tab, open_tab, wait }
-import ../app { fly, moves, open_tent }
+import ../app { fly, moves, open_silently, open_tent }
 
 with test_tabs
 
@@ -168,4 +168,44 @@ test "Back returns to the tent that the visit began with, once that's been escap
   tab.back()
   wait(1s)
   expect tent_name(tab) == ["The Backyard", "Tent 1"]
+}
+
+type Early = Int where 1 <= it <= 2
+type Errand = choose(Early) | make_a_move | escape | back
+type Errands = List<Errand> where it.size <= 8
+
+const escapes = ["E1 C1 D0", "H2 G1 H2 H0"]
+
+fn run_errand(tab: BrowserTab, errand: Errand) {
+  route = escapes[if tent_name(tab)[1] == "Tent 1" { 0 } else { 1 }]
+  match errand {
+    :choose(number) => {
+      tab.click("Trail")
+      tab.click(css(".tent[href='?tent={number}']"))
+    }
+    :make_a_move => if moves(tab) == "0" { fly(tab, route.cut(' ').0) }
+    :escape => {
+      tab.press("r")
+      fly(tab, route)
+    }
+    :back => if tab.address() != "/" { tab.back() }
+  }
+
+  wait(1s)
+}
+
+test "in a visit, an address keeps its tent, and only leaving a tent clears it" (errands: Errands) {
+  set_time_limit(120s)
+  tab = open_silently("/")
+  var tent_at = Map<Text, Text>()
+  tent_at["/"] = "Tent 1"
+  for number in 1..=2 { tent_at["/?tent={number}"] = "Tent {number}" }
+  for errand in errands {
+    (tent_before, moves_before) = (tent_name(tab), moves(tab))
+    run_errand(tab, errand)
+    expect tent_at.get(tab.address()) == tent_name(tab)[1]
+    if errand is :choose(_) | :back {
+      expect moves(tab) == if tent_name(tab) == tent_before { moves_before } else { "0" }
+    }
+  }
 }
