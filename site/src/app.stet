@@ -15,12 +15,12 @@ import ./sound
 claim never uses player.record except [game.fly]
 
 // The address says which tent to play, as in "?tent=7", so a link to one can be shared.
-live linked_tent = parse_number(router.query("tent") else "")
+live wanted_tent = parse_number(router.query("tent") else "") else player.first_tent
 
 task follow_address {
-  restart on @linked_tent
+  restart on @wanted_tent
 
-  game.open(@linked_tent else player.suggested_tent())
+  game.open(@wanted_tent)
 }
 
 view Page() {

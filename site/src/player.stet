@@ -26,5 +26,6 @@ fn tent_for_now() -> TentNumber {
   tent_of_the_night(date) else trail_length + 1
 }
 
-// Where to begin, if the address doesn't say.
-pub fn suggested_tent() -> TentNumber { @progress.suggested_tent(@tonight) }
+// Where to begin, if the address doesn't say. It's chosen once in a visit, so that Back returns
+// there even after that tent has been escaped.
+pub var first_tent: TentNumber = @progress.suggested_tent(@tonight)
