@@ -60,3 +60,12 @@ test "a link gives a friend the tent that numbers.txt has, on any day" {
   expect style(tab, ".mosquito").contains("translate(450px, 350px)")
   expect tab.texts(css("#par")) == ["8"]
 }
+
+// SVG paints its elements in order, so the ring has to come after the mosquito.
+test "a hand that would land where the mosquito is now isn't hidden under it" {
+  tab = open_tent(2)
+  tab.hover("Fly to H4")
+  expect placed(tab, ".landing") == "translate(750 250)"
+  expect style(tab, ".mosquito").contains("translate(750px, 250px)")
+  expect tab.count(css(".mosquito ~ * .landing")) == 1
+}
