@@ -1,5 +1,6 @@
 import test_tabs { BrowserTab, css, open_tab, wait }
 import ../app { fly, open_tent, style }
+import ../rules/grid { floor }
 
 with test_tabs
 
@@ -68,4 +69,33 @@ test "a hand that would land where the mosquito is now isn't hidden under it" {
   expect placed(tab, ".landing") == "translate(750 250)"
   expect style(tab, ".mosquito").contains("translate(750px, 250px)")
   expect tab.count(css(".mosquito ~ * .landing")) == 1
+}
+
+// Counts the shapes that are painted over any of `marks`, leaving out those that match `allowed`.
+fn shapes_over(tab: BrowserTab, marks: Str, allowed: Str) -> Int {
+  if tab.count(css(marks)) == 0 { return 0 }
+  mark_boxes = tab.bounding_boxes(css(marks))
+  others = ".scene :is(circle, ellipse, path, rect):not(#tent-floor *, {allowed})"
+  boxes = tab.bounding_boxes(css("{marks}, {others}"))
+  var covering = 0
+  for at, box in boxes {
+    if not mark_boxes.has(box) { continue }
+    covering += boxes[at..].count(later => later.overlaps(box) and not mark_boxes.has(later))
+  }
+
+  covering
+}
+
+test "nothing in the tent covers a hand's landing, and nothing at all covers a place in a tie" {
+  set_time_limit(120s)
+  tab = open_tent(each(2, 10, 21))
+  var ties = 0
+  for square in floor {
+    tab.hover(css("#square-{square.column}-{square.row}"))
+    expect shapes_over(tab, ".landing", allowed: ".path, :is(.ghost, .ghost-hand, .place) *") == 0
+    expect shapes_over(tab, ".place rect", allowed: ".place *") == 0
+    ties += tab.count(css(".place"))
+  }
+
+  expect ties > 10
 }
