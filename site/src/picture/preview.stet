@@ -62,9 +62,9 @@ view Whine(tent: Tent, outlook: Outlook) {
     <circle r="30"/>
     <g transform="scale(0.7)"><Insect/></g>
   </g>
+  // These come after every hand, since one camper may land on a square that ties for another.
+  for swing in outlook.swings key swing.who { <Tie swing={swing}/> }
 }
-
-const places = ["2nd", "3rd", "4th", "5th", "6th", "7th", "8th"]
 
 view GhostArm(shoulder: Square, swing: Swing) {
   <g class="camper-{swing.who}">
@@ -76,8 +76,16 @@ view GhostArm(shoulder: Square, swing: Swing) {
     >
       <Hand/>
     </g>
-    if not swing.runners_up.is_empty() { <Place who={swing.who} square={swing.hand} label="1st"/> }
-    for place, square in swing.runners_up key place {
+  </g>
+}
+
+const places = ["1st", "2nd", "3rd", "4th", "5th", "6th", "7th", "8th"]
+
+view Tie(swing: Swing) {
+  if swing.runners_up.is_empty() { return }
+
+  <g class="camper-{swing.who}">
+    for place, square in [swing.hand] + swing.runners_up key place {
       <Place who={swing.who} square={square} label={places[place]}/>
     }
   </g>

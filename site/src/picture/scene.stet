@@ -46,8 +46,9 @@ pub view Scene(attempt: Attempt, look: Look, hint: Hint?, has_just_moved: Bool) 
     }
     <Flights tent={tent} key={attempt.moves()}/>
     if hint is some(:fly(to, _)) { <Beacon square={to}/> }
-    <Preview tent={tent} look={look}/>
     <Mosquito square={tent.mosquito} fate={fate(tent)} turn={turn_of_hand_on(tent, tent.mosquito)}/>
+    // This comes last, since a hand may be about to land where the mosquito is now.
+    <Preview tent={tent} look={look}/>
   </svg>
 }
 
