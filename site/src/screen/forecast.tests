@@ -1,4 +1,4 @@
-import test_tabs { BrowserTab, css }
+import test_tabs { BrowserTab, css, open_blank_tab, wait }
 import ../app { fly, moves, open_tent }
 
 with test_tabs
@@ -81,6 +81,23 @@ test "a finger looks with its first tap, and flies with its second" {
   tab.tap("Undo")
   tab.tap("Fly to E1")
   expect moves(tab) == "0"
+}
+
+fn open_on_phone() -> BrowserTab {
+  tab = open_blank_tab()
+  tab.add_touch_screen()
+  tab.visit("/?tent=1")
+  wait(1s)
+  tab
+}
+
+test "a finger isn't told to tap again while the page is showing its own escape" {
+  tab = open_on_phone()
+  tab.tap("Fly to E1")
+  expect tab.is_visible("Tap again to go")
+  tab.tap("Show me")
+  tab.tap("Look at E1")
+  expect not tab.is_visible("Tap again to go")
 }
 
 test "a tent can be played from the keyboard" {
