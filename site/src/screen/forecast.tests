@@ -1,5 +1,6 @@
 import test_tabs { BrowserTab, css, open_blank_tab, wait }
 import ../app { fly, moves, open_tent }
+import ../rules/grid { square }
 
 with test_tabs
 
@@ -98,6 +99,28 @@ test "a finger isn't told to tap again while the page is showing its own escape"
   tab.tap("Show me")
   tab.tap("Look at E1")
   expect not tab.is_visible("Tap again to go")
+}
+
+// The squares are safe, fatal, too far, a head, the mosquito's own and beyond the shut door.
+test "a finger is told to tap again just when that would make a move" {
+  set_time_limit(120s)
+  lead_up =
+    each("", "Show me", "Show me, Let me try", "Fly to F1, Fly to F1", "Fly to F1, Fly to F1, Undo")
+  tab = open_on_phone()
+  for name in "E1 F1 A6 D3 F2 C0".words() {
+    tab.reload()
+    wait(1s)
+    for label in lead_up.split_text(", ").filter(it => not it.is_empty()) {
+      tab.tap(label)
+      wait(1s)
+    }
+
+    target = css("#square-{square(name).column}-{square(name).row}")
+    tab.tap(target)
+    (is_invited, moves_before) = (tab.is_visible("Tap again to go"), moves(tab))
+    tab.tap(target)
+    expect is_invited == (moves(tab) != moves_before)
+  }
 }
 
 test "a tent can be played from the keyboard" {
