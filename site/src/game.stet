@@ -8,7 +8,7 @@ import ./rules/hint { Hint, hint_for }
 import ./rules/look { Look, look_at }
 import ./rules/puzzle { Puzzle, stars }
 import ./rules/swings { swings }
-import ./rules/trail { TentNumber, recipe_for, trail_length }
+import ./rules/trail { TentNumber, recipe_for, surprise_tent, surprises }
 import ./rules/whine { fate }
 import ./sound
 
@@ -44,9 +44,8 @@ pub action open(wanted: TentNumber) {
   @attempt = Attempt(await build(wanted))
 }
 
-// Any number would do, but a short one is easier to tell a friend.
 pub fn go_wild() {
-  router.push("?tent={trail_length + 1 + Random.below(90_000)}")
+  router.push("?tent={surprise_tent(Random.below(surprises))}")
 }
 
 // How many layouts are tried between pauses, which keep the page responsive.

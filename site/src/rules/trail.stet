@@ -32,6 +32,17 @@ pub fn Campground.tents(self) -> List<TentNumber> {
   List.filled_by(tents_per_campground, at => Int(self) * tents_per_campground + at + 1)
 }
 
+// The wild tents that "Surprise me" picks from. Any number would do, but a short one is easier to
+// tell a friend.
+pub const surprises = 90_000
+
+pub fn surprise_tent(draw: Int) -> TentNumber {
+  require 0 <= draw < surprises
+  claim campground_of(result) is none
+
+  trail_length + 1 + draw
+}
+
 // Everyone gets the same tent on the same date. On 8 January 2027, it's number 20270108.
 pub fn tent_of_the_night(date: time.Date) -> TentNumber? {
   TentNumber.of(Int(date.year) * 10_000 + Int(date.month) * 100 + Int(date.day))

@@ -18,6 +18,7 @@ pub fn build(number: TentNumber) -> Puzzle {
 expect trail_recipes.size == trail_length
 expect Campground.lakeside.tents() == [4, 5, 6]
 expect campground_of(3) == :backyard and campground_of(18) == :summit and campground_of(19) is none
+expect [0, 1, surprises - 1].map(surprise_tent) == [19, 20, 90_018]
 expect tent_of_the_night(time.Date { year: 2027, month: 1, day: 8 }) == 20270108
 
 test "each tent of the trail can be built, and has no shorter escape than its own" {
