@@ -42,6 +42,18 @@ test "a tie with a square that's lower and further left is explained truly" {
   expect lines(tab)[0] == "Ada slaps F3. The way to G4 is blocked. {tie}"
 }
 
+test "each square of a four-way tie has its own place" {
+  tab = open_tent(10)
+  fly(tab, "C2")
+  tab.hover("Fly to C3")
+  expect tab.texts(css(".place")) == ["1st", "2nd", "3rd", "4th"]
+
+  // These are D1, E2, E4 and D5.
+  for at, center in ["350 50", "450 150", "450 350", "350 450"] {
+    expect place_of(tab, ".place:nth-child({at + 1})").starts_with("translate({center})")
+  }
+}
+
 test "a fatal square is marked before it's too late" {
   tab = open_tent(1)
   tab.hover("Fly to F1")
