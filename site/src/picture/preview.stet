@@ -62,6 +62,7 @@ view Whine(tent: Tent, outlook: Outlook) {
     <circle r="30"/>
     <g transform="scale(0.7)"><Insect/></g>
   </g>
+
   // These come after every hand, since one camper may land on a square that ties for another.
   for swing in outlook.swings key swing.who { <Tie swing={swing}/> }
 }

@@ -99,3 +99,20 @@ test "nothing in the tent covers a hand's landing, and nothing at all covers a p
 
   expect ties > 10
 }
+
+test "the campers' numbers, and the names on the tent's edges, are those that the panel uses" {
+  tab = open_tent(7)
+  expect tab.texts(css(".digit")) == ["1", "2"]
+    and tab.texts(css(".forecast .number")) == ["1", "2"]
+  expect tab.texts(css(".label")).join("") == "ABCDEFGH123456"
+  expect tab.attribute(css(".label", text: "C"), "x") == "250"
+  expect tab.attribute(css(".label", text: "3"), "y") == "256"
+}
+
+// Tent 7's door opens from A1 to C1, and tent 1's from D1 back to B1.
+test "the doorway spans the zipper, whichever way that opens" {
+  (number, left) = each((7, "8"), (1, "108"))
+  tab = open_tent(number)
+  expect tab.attribute(css(".doorway"), "x") == left
+  expect tab.attribute(css(".doorway"), "width") == "284"
+}
