@@ -102,6 +102,22 @@ test "leaving a tent while it's being built doesn't bring it back" {
   expect tent_name(tab) == ["The Backyard", "Tent 1"] and tab.count(css(".head")) == 1
 }
 
+// Stars go to the tent in the address, so the old board mustn't be left there to be played.
+test "the tent that was left can't be escaped while the next is being built" {
+  set_time_limit(120s)
+  tab = open_silently("/?tent=1")
+  fly(tab, "E1 C1")
+  tab.click("Trail")
+  tab.click("Tent 14, 0 stars")
+  expect tab.is_visible("Pitching the tent…") and tab.count(css(".flyable")) == 0
+}
+
+test "the panel has the stars of the tent that's being played" {
+  tab = open_silently("/?tent=2")
+  tab.store(:local, "whine-in-the-tent.progress", `{"best":[[1,3],[2,1]]}`)
+  expect tab.count(css("hgroup .earned")) == 1
+}
+
 test "there's a tent for tonight, another for tomorrow, and any number in the wild" {
   set_time_limit(120s)
   tab = open_tent(1)
