@@ -23,6 +23,14 @@ pub fn look_at(tent: Tent, cursor: Square?) -> Look {
       and outlook.is_fatal() == (fate(whine(tent, outlook.square)) == :swatted)
   }
 
+  // Pointing at a head shows that camper's reach, and nobody else's.
+  claim every who, camper in tent.campers {
+    (result == :camper(who)) == (fate(tent) == :trapped and cursor == camper.arm.shoulder)
+  }
+
+  // No two heads share a square, since each is part of an arm.
+  prove every camper in tent.campers { camper.arm.covers(camper.arm.shoulder) }
+
   square = cursor else return :nothing
   if fate(tent) != :trapped { return :nothing }
   match obstacle(tent, square) {

@@ -62,7 +62,13 @@ fn deed_seen(before: Tent, after: Tent, who: Size) -> ZipperDeed {
   if is_onward { :unzips } else { :zips_back }
 }
 
-test "in real tents, the account has the zipper, the lights and the order of ties right" {
+// Where a camper's hand would land with nobody else in the tent.
+fn aim_alone(before: Tent, who: Size, at: Square) -> Square {
+  alone = Tent.of([before.campers[who]], before.backpacks, before.zipper, at)
+  alone?.aim(0) else panic("the arm fitted with the others there")
+}
+
+test "in real tents, the account has the zipper, the lights, blocks and the order of ties right" {
   set_time_limit(120s)
   puzzle = build(each(9, 13, 15, 19, 21, 47))
   var before = copy puzzle.start
@@ -73,6 +79,8 @@ test "in real tents, the account has the zipper, the lights and the order of tie
         expect swing.zipper == deed_seen(before, after, swing.who)
         expect swing.runners_up == swing.runners_up.sorted_by(it => (it.row, it.column))
         expect not (swing.blocked_from is some(wanted) and swing.reachable.has(wanted))
+        unhindered = aim_alone(before, swing.who, at)
+        expect swing.blocked_from == if unhindered == swing.hand { none } else { some(unhindered) }
       }
 
       for who, sleeper in after.campers {
