@@ -55,7 +55,12 @@ fn take_step(tab: BrowserTab, step: Step) {
   match step {
     :press(key) => tab.press(key.name_on_keyboard)
     :point(square) => tab.hover(button(square))
-    :click(square) => tab.click(button(square))
+    :click(square) => {
+      // With the square looked at first, the press redraws nothing, so this needn't run in Chromium.
+      tab.hover(css("h1"))
+      tab.hover(button(square))
+      tab.click(button(square))
+    }
     :point_away => tab.hover(css("h1"))
     :enter => tab.press("enter")
     :space => tab.press("space")

@@ -186,11 +186,12 @@ test "Back returns to the tent that the visit began with, once that's been escap
   expect tent_name(tab) == ["The Backyard", "Tent 1"]
 }
 
-type Early = Int where 1 <= it <= 2
-type Errand = choose(Early) | make_a_move | escape | back
+// These two tents are the quickest to build.
+type Quick = Int where it == 1 or it == 4
+type Errand = choose(Quick) | make_a_move | escape | back
 type Errands = List<Errand> where it.size <= 8
 
-const escapes = ["E1 C1 D0", "H2 G1 H2 H0"]
+const escapes = ["E1 C1 D0", "B1 D1 F1 E0"]
 
 fn run_errand(tab: BrowserTab, errand: Errand) {
   route = escapes[if tent_name(tab)[1] == "Tent 1" { 0 } else { 1 }]
@@ -215,7 +216,7 @@ test "in a visit, an address keeps its tent, and only leaving a tent clears it" 
   tab = open_silently("/")
   var tent_at = Map<Text, Text>()
   tent_at["/"] = "Tent 1"
-  for number in 1..=2 { tent_at["/?tent={number}"] = "Tent {number}" }
+  for number in [1, 4] { tent_at["/?tent={number}"] = "Tent {number}" }
   for errand in errands {
     (tent_before, moves_before) = (tent_name(tab), moves(tab))
     run_errand(tab, errand)
