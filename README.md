@@ -19,6 +19,20 @@ It's written in Stet, whose pages are experimental. It has only been tried in Ch
     stet prove
     stet release        # writes the site to site/dist
 
+## Open questions
+
+The spec doesn't settle these.
+
+- Should a tent's moves be kept? Only stars are saved, so a reload or a visit to another tent clears
+  the moves. So do Restart and "Show me", and Undo can't bring them back.
+- Should the page say when the mosquito is boxed in? In about one wild tent in a thousand, a whine
+  can leave it alive with nowhere to fly, as H6 does in tent 9453. There are then no dots and no
+  word of why, though Hint says to undo.
+- Should a visit put its tent's number in an address that has none? It doesn't, so a bookmark goes
+  on to the next tent of the trail, but a friend who's sent that address gets a tent of their own.
+- Should a damaged save keep its good stars? One bad entry makes the page start from none, without
+  saying so. The old text is set aside in the browser, and nothing reads it again.
+
 ## The rules
 
 - The mosquito flies up to two squares straight, or one diagonally. It can't stop on an arm, a head
@@ -36,7 +50,10 @@ It's written in Stet, whose pages are experimental. It has only been tried in Ch
   stars, matching it two, and any other escape one. Hints are free. "Show me" earns nothing.
 - A hint gives the next move of a shortest escape, or else the fewest moves to undo.
 - A number always stands for the same tent. If the address has none, a visit begins at the first
-  tent of the trail that hasn't been escaped, or else at tonight's, by the player's own date.
+  tent of the trail that hasn't been escaped, or else at tonight's, by the player's own date. Back
+  returns to that tent for the rest of the visit.
+- Enter flies to the square that's being looked at, whether by the keys or the mouse, unless a
+  control off the board has the focus. If none is, as after an undo, it only looks.
 
 ## What's proved
 
@@ -52,7 +69,8 @@ Moves:
 - A hand only lands on the mosquito if its camper heard the whine and had the reach for it. If any
   part of an arm is on the mosquito, that counts as a swat.
 - The preview has the right campers, the squares that each could reach, where each hand would land,
-  which squares would tie with it, and whether the whine would be fatal.
+  which squares would tie with it, and whether the whine would be fatal. Pointing at a head picks
+  that camper, and no other.
 
 Tents, hints and stars:
 
@@ -63,6 +81,7 @@ Tents, hints and stars:
 - There's a hint until the mosquito is out. It begins a shortest escape from there and gives its
   true score, or at a dead end it gives the fewest moves to undo.
 - The page builds the first layout that suits a number, and no two nights share a number.
+  "Surprise me" never picks a tent of the trail.
 - Recording an escape never lowers that tent's stars, or changes another's. The tent that's
   suggested is the trail's first without stars, or tonight's if there's none.
 
@@ -77,17 +96,23 @@ version in `model.tests` that walks each arm out square by square.
 ## What's only tested
 
 - That the builder finds a tent. It keeps trying until it does, and the tests try the trail, a month
-  of nights and some wild tents. The slowest tent of the trail takes a second or two.
+  of nights and some wild tents. The slowest tent of the trail takes a second or two. A run by hand
+  built all 90,000 surprises and every night from 2027 to 2036, and the one that needed the most
+  layouts, 64819, took under three seconds in Chromium.
 - That a number keeps its tent, for the 82 in `rules/numbers.txt`, which cover every recipe.
 - That the trail's flashlights are needed, and that Long Meadow's zippers take two campers.
 - What the preview says about the zipper, the lights and blocked squares, and the order in which it
   lists tied squares.
 - That the page gives stars for the player's own escapes and no others, saves them, adds them up,
   and takes tonight's tent from the local date.
-- All that the page draws and says. The sentence about a tie is read back and checked against the
-  rule, for every square along the escapes of six tents.
+- That a key flies just where the panel says, and that an address keeps its tent through a visit.
+  Both are tried on generated runs of steps.
+- What the page draws and says, in a sample of tents. The sentence about a tie is read back and
+  checked against the rule, for every square along the escapes of six tents. The dots and the
+  preview's marks are read back along two escapes, and checked for anything that's painted over a
+  landing or a place in a tie at the start of three tents.
 
-No test hears the sounds or watches the animations.
+No test hears the sounds, or their absence when they're turned off, or watches the animations.
 
 ## The code
 

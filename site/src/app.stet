@@ -11,7 +11,7 @@ import ./screen/map { TrailMap }
 import ./screen/panel { Panel }
 import ./sound
 
-// Nothing earns stars but a move that the player makes.
+// Only game.fly records stars. That it does so for the player's own escapes alone is only tested.
 claim never uses player.record except [game.fly]
 
 // The address says which tent to play, as in "?tent=7", so a link to one can be shared.

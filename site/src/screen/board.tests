@@ -56,7 +56,8 @@ fn take_step(tab: BrowserTab, step: Step) {
     :press(key) => tab.press(key.name_on_keyboard)
     :point(square) => tab.hover(button(square))
     :click(square) => {
-      // With the square looked at first, the press redraws nothing, so this needn't run in Chromium.
+      // With the square looked at first, the press redraws nothing, so this needn't run in
+      // Chromium.
       tab.hover(css("h1"))
       tab.hover(button(square))
       tab.click(button(square))
