@@ -19,20 +19,6 @@ It's written in Stet, whose pages are experimental. It has only been tried in Ch
     stet prove
     stet release        # writes the site to site/dist
 
-## Open questions
-
-The spec doesn't settle these.
-
-- Should a tent's moves be kept? Only stars are saved, so a reload or a visit to another tent clears
-  the moves. So do Restart and "Show me", and Undo can't bring them back.
-- Should the page say when the mosquito is boxed in? In about one wild tent in a thousand, a whine
-  can leave it alive with nowhere to fly, as H6 does in tent 9453. There are then no dots and no
-  word of why, though Hint says to undo.
-- Should a visit put its tent's number in an address that has none? It doesn't, so a bookmark goes
-  on to the next tent of the trail, but a friend who's sent that address gets a tent of their own.
-- Should a damaged save keep its good stars? One bad entry makes the page start from none, without
-  saying so. The old text is set aside in the browser, and nothing reads it again.
-
 ## The rules
 
 - The mosquito flies up to two squares straight, or one diagonally. It can't stop on an arm, a head
@@ -48,12 +34,32 @@ The spec doesn't settle these.
   reaches one square further.
 - Par is "the move count to beat", so it's one more than the shortest escape. Beating it earns three
   stars, matching it two, and any other escape one. Hints are free. "Show me" earns nothing.
+- When the mosquito is alive inside with nowhere to fly, the advice is "Boxed in! Undo that move.",
+  and Undo stands out as it does after a swat.
 - A hint gives the next move of a shortest escape, or else the fewest moves to undo.
 - A number always stands for the same tent. If the address has none, a visit begins at the first
   tent of the trail that hasn't been escaped, or else at tonight's, by the player's own date. Back
-  returns to that tent for the rest of the visit.
+  returns to that tent for the rest of the visit. A bare address stays bare, so that a bookmark goes
+  on along the trail.
 - Enter flies to the square that's being looked at, whether by the keys or the mouse, unless a
   control off the board has the focus. If none is, as after an undo, it only looks.
+
+What's kept in the browser:
+
+- Each tent's unfinished moves are kept. After a reload, or a visit to another tent, it's exactly as
+  the player's own moves left it, swatted or not, and Undo goes back to the start. Nothing is
+  replayed in sound or motion. A tent whose last attempt got out opens fresh, with its stars.
+- Restart clears that tent's moves for good.
+- "Show me" plays from the start, and none of its moves ever becomes the player's. "Let me try", Z, R
+  or a reload ends it, and returns the player to their own position.
+- Tabs on different tents leave each other's moves alone. On the same tent, each tab goes on with its
+  own position, and the latest change is the one that's kept.
+- Kept moves that are unreadable, or aren't allowed in their tent, are all dropped, and that tent
+  opens fresh. That touches no stars and no other tent. If the browser won't store a move, the game
+  plays on, and that tent next opens fresh.
+- Stars are never lost or lowered while their entry can be read, so a damaged save keeps its good
+  ones. If an entry is dropped, or the whole save is unreadable, the page says so once, and not again
+  at the next visit.
 
 ## What's proved
 
