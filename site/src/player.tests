@@ -1,0 +1,44 @@
+import test_tabs { BrowserTab, css, wait }
+import ./app { fly, open_silently }
+
+with test_tabs
+
+fn open_with_save(save: Str) -> BrowserTab {
+  tab = open_silently("/")
+  tab.store(:local, "whine-in-the-tent.progress", save, is_heard: false)
+  tab.reload()
+  wait(1s)
+  tab
+}
+
+fn warnings(tab: BrowserTab) -> Int {
+  tab.screen().split_text("Some saved stars couldn't be read.").size - 1
+}
+
+fn first_three_tents(tab: BrowserTab) -> List<Text> {
+  tab.click("Trail")
+  labels = List.filled_by(3, at => tab.name_of(css(".tent[href='?tent={at + 1}']")))
+  tab.click("Close")
+  labels
+}
+
+test "one bad entry in a save costs no other tent its stars, even after the next escape" {
+  set_time_limit(120s)
+  kept: List<Text> = ["Tent 1, 3 stars", "Tent 2, 0 stars", "Tent 3, 2 stars"]
+  tab = open_with_save(`{"best":[[1,3],[2,7],[3,2]]}`)
+  expect tab.texts(css("hgroup p")) == ["Tent 2"] and tab.address() == "/"
+  expect warnings(tab) == 1 and first_three_tents(tab) == kept
+
+  tab.visit("/?tent=19")
+  wait(1s)
+  fly(tab, "E5 D4 D2 E1 G1 H2 G1 F0")
+  tab.reload()
+  wait(1s)
+  expect first_three_tents(tab) == kept and tab.count(css("hgroup .earned")) == 3
+}
+
+test "a save that can't be read at all is reported, and the trail begins again" {
+  tab = open_with_save(`{"best":[[1,3],[3,2`)
+  expect warnings(tab) == 1
+  expect tab.texts(css("hgroup p")) == ["Tent 1"] and tab.count(css(".earned")) == 0
+}
