@@ -42,3 +42,42 @@ test "a save that can't be read at all is reported, and the trail begins again" 
   expect warnings(tab) == 1
   expect tab.texts(css("hgroup p")) == ["Tent 1"] and tab.count(css(".earned")) == 0
 }
+
+const bad_entries = [
+  "[2,7]", "[1,0]", "[0,3]", "[100000000,1]", "[3,2.5]", `["1",3]`, "[2]", "[2,3,1]", "[3,null]",
+  "null", "3", `"\ud800"`, `{"1":3,"1":3}`, "[1,1e999]", "[99999999999999999999,1]", "[[1,3]]",
+]
+
+// With only three tents, some are often named twice.
+type OneToThree = Int where 1 <= it <= 3
+type Fault = Int where 0 <= it < bad_entries.size
+type Entry = good(tent: OneToThree, stars: OneToThree) | bad(Fault)
+type Entries = List<Entry> where it.size <= 6
+
+fn written(entry: Entry) -> Text {
+  match entry {
+    :good(tent, stars) => "[{tent},{stars}]"
+    :bad(fault) => bad_entries[fault]
+  }
+}
+
+test "whatever else a save holds, its good stars last, and a loss is told once" (entries: Entries) {
+  set_time_limit(120s)
+  var best = [0, 0, 0]
+  for entry in entries {
+    if entry is :good(tent, stars) { best[tent - 1] = max(best[tent - 1], stars) }
+  }
+
+  kept = List.filled_by(3, at => "Tent {at + 1}, {best[at].with_noun("star", "stars")}")
+  tab = open_with_save("\{\"best\":[{entries.map(written).join(",")}]}")
+  expect warnings(tab) == Int(entries.any(entry => entry is :bad(_)))
+  expect first_three_tents(tab) == kept
+
+  tab.visit("/?tent=4")
+  wait(1s)
+  fly(tab, "B1 D1 F1 E0")
+  expect warnings(tab) == 0
+  tab.reload()
+  wait(1s)
+  expect warnings(tab) == 0 and first_three_tents(tab) == kept
+}
