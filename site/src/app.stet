@@ -1,6 +1,7 @@
 import icons { Icon }
 import router
 import widgets/shortcuts
+import widgets/toasts
 import ./game
 import ./player
 import ./rules/trail { parse_number }
@@ -64,5 +65,6 @@ view Page() {
     </main>
     if @shows_help { <Help on.close={@shows_help = false}/> }
     if @shows_map { <TrailMap on.close={@shows_map = false}/> }
+    <toasts.ToastList/>
   </div>
 }

@@ -1,15 +1,41 @@
 // What the page remembers about the person who's playing.
+import json
 import locale
 import storage
-import ./rules/progress { Progress }
+import widgets/toasts
+import ./rules/progress { Progress, is_damaged }
 import ./rules/puzzle { Stars }
 import ./rules/trail { TentNumber, tent_of_the_night, trail_length }
 
-live saved = storage.slot("whine-in-the-tent.progress", Progress())
+const progress_key = "whine-in-the-tent.progress"
+
+live saved = storage.slot(progress_key, Progress(), from_text: Progress.read)
 
 pub live progress = @saved.value
 
-pub fn record(tent: TentNumber, stars: Stars) { @saved.change(it => it.record(tent, stars)) }
+pub fn record(tent: TentNumber, stars: Stars) {
+  mend_stars()
+  @saved.change(it => it.record(tent, stars))
+}
+
+task check_stars { mend_stars() }
+
+var has_told_of_loss = false
+
+// Tells of a damaged save, sets its text aside, and saves the good stars by themselves, so that the
+// next visit has nothing to tell. The slot wouldn't write those, since they're its value already.
+fn mend_stars() {
+  save = Storage.get(:local, progress_key) else return
+  if not is_damaged(save) { return }
+  if not @has_told_of_loss {
+    toasts.show("Some saved stars couldn't be read.", kind: :warning, duration: 0s)
+    @has_told_of_loss = true
+  }
+
+  if Storage.set(:local, "{progress_key}.unread", save) {
+    _ = Storage.set(:local, progress_key, json.encode(Progress.read(save) else Progress()))
+  }
+}
 
 pub var tonight: TentNumber = tent_for_now()
 

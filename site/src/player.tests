@@ -1,12 +1,13 @@
-import test_tabs { BrowserTab, css, wait }
+import test_tabs { BrowserTab, css, open_blank_tab, wait }
 import ./app { fly, open_silently }
 
 with test_tabs
 
-fn open_with_save(save: Str) -> BrowserTab {
-  tab = open_silently("/")
-  tab.store(:local, "whine-in-the-tent.progress", save, is_heard: false)
-  tab.reload()
+fn open_with_save(address: Str, save: Str) -> BrowserTab {
+  tab = open_blank_tab()
+  tab.store(:local, "whine-in-the-tent.muted", "true")
+  tab.store(:local, "whine-in-the-tent.progress", save)
+  tab.visit(address)
   wait(1s)
   tab
 }
@@ -17,15 +18,18 @@ fn warnings(tab: BrowserTab) -> Int {
 
 fn first_three_tents(tab: BrowserTab) -> List<Text> {
   tab.click("Trail")
-  labels = List.filled_by(3, at => tab.name_of(css(".tent[href='?tent={at + 1}']")))
-  tab.click("Close")
-  labels
+  found = List.filled_by(
+    3,
+    at => tab.attribute(css(".tent[href='?tent={at + 1}']"), "aria-label") else "",
+  )
+  tab.press("escape")
+  found
 }
 
 test "one bad entry in a save costs no other tent its stars, even after the next escape" {
   set_time_limit(120s)
   kept: List<Text> = ["Tent 1, 3 stars", "Tent 2, 0 stars", "Tent 3, 2 stars"]
-  tab = open_with_save(`{"best":[[1,3],[2,7],[3,2]]}`)
+  tab = open_with_save("/", `{"best":[[1,3],[2,7],[3,2]]}`)
   expect tab.texts(css("hgroup p")) == ["Tent 2"] and tab.address() == "/"
   expect warnings(tab) == 1 and first_three_tents(tab) == kept
 
@@ -38,9 +42,35 @@ test "one bad entry in a save costs no other tent its stars, even after the next
 }
 
 test "a save that can't be read at all is reported, and the trail begins again" {
-  tab = open_with_save(`{"best":[[1,3],[3,2`)
+  tab = open_with_save("/", `{"best":[[1,3],[3,2`)
   expect warnings(tab) == 1
   expect tab.texts(css("hgroup p")) == ["Tent 1"] and tab.count(css(".earned")) == 0
+  expect tab.stored(:local, "whine-in-the-tent.progress.unread") == `{"best":[[1,3],[3,2`
+  tab.reload()
+  wait(1s)
+  expect warnings(tab) == 0
+}
+
+test "a save that's damaged during a visit is reported before an escape is saved over it" {
+  tab = open_silently("/?tent=1")
+  is_heard = each(true, false)
+  tab.store(:local, "whine-in-the-tent.progress", `{"best":[[2,7],[3,2]]}`, is_heard: is_heard)
+  fly(tab, "E1 C1 B0")
+  expect warnings(tab) == 1
+  expect first_three_tents(tab) == ["Tent 1, 3 stars", "Tent 2, 0 stars", "Tent 3, 2 stars"]
+}
+
+test "a damaged save that can't be mended still shows its good stars, and is reported once" {
+  tab = open_silently("/?tent=1")
+  tab.store(:local, "whine-in-the-tent.progress", `{"best":[[2,7],[3,2]]}`)
+  tab.set_storage_full(true)
+  tab.reload()
+  wait(1s)
+  expect warnings(tab) == 1 and first_three_tents(tab)[2] == "Tent 3, 2 stars"
+  tab.click("Dismiss")
+  fly(tab, "E1 C1 B0")
+  wait(1s)
+  expect warnings(tab) == 0
 }
 
 const bad_entries = [
@@ -61,6 +91,10 @@ fn written(entry: Entry) -> Text {
   }
 }
 
+fn labels(stars: [Int]) -> List<Text> {
+  List.filled_by(stars.size, at => "Tent {at + 1}, {stars[at].with_noun("star", "stars")}")
+}
+
 test "whatever else a save holds, its good stars last, and a loss is told once" (entries: Entries) {
   set_time_limit(120s)
   var best = [0, 0, 0]
@@ -68,16 +102,15 @@ test "whatever else a save holds, its good stars last, and a loss is told once" 
     if entry is :good(tent, stars) { best[tent - 1] = max(best[tent - 1], stars) }
   }
 
-  kept = List.filled_by(3, at => "Tent {at + 1}, {best[at].with_noun("star", "stars")}")
-  tab = open_with_save("\{\"best\":[{entries.map(written).join(",")}]}")
-  expect warnings(tab) == Int(entries.any(entry => entry is :bad(_)))
-  expect first_three_tents(tab) == kept
+  tab = open_with_save("/?tent=1", "\{\"best\":[{entries.map(written).join(",")}]}")
+  told = Int(entries.any(entry => entry is :bad(_)))
+  expect warnings(tab) == told and first_three_tents(tab) == labels(best)
 
-  tab.visit("/?tent=4")
-  wait(1s)
-  fly(tab, "B1 D1 F1 E0")
-  expect warnings(tab) == 0
+  // This escape is worth one star.
+  fly(tab, "G2 F2 E1 C1 B0")
+  best[0] = max(best[0], 1)
+  expect warnings(tab) == told
   tab.reload()
   wait(1s)
-  expect warnings(tab) == 0 and first_three_tents(tab) == kept
+  expect warnings(tab) == 0 and first_three_tents(tab) == labels(best)
 }

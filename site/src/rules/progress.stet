@@ -40,3 +40,41 @@ pub fn Progress.suggested_tent(self, tonight: TentNumber) -> TentNumber {
 
   tonight
 }
+
+// Returns none if nothing at all can be made of the save.
+pub fn Progress.read(save: Str) -> Progress? { read_whole(save) else salvage(try entries_of(save)) }
+
+// Whether reading the save drops anything.
+pub fn is_damaged(save: Str) -> Bool {
+  read_whole(save) is none and (entries_of(save) else return true).has(none)
+}
+
+fn read_whole(save: Str) -> Progress? {
+  json.decode_saved<Progress>(save) catch _ { none }
+}
+
+// A save whose entries are still text, so that each can be read or dropped by itself.
+data Save is Json { best: List<json.RawJson> }
+
+type Entry = (TentNumber, Stars)
+
+// Returns none if the save can't even be split into entries. An entry that's bad is none.
+fn entries_of(save: Str) -> List<Entry?>? {
+  (try json.try_decode<Save>(save)).best.map(entry => json.try_decode<Entry>(entry.text()))
+}
+
+fn salvage(entries: [Entry?]) -> Progress {
+  // No good entry is lost or lowered, and no stars come from anywhere else.
+  claim every entry in entries {
+    if entry is some((tent, stars)) { result.stars(tent) >= stars }
+  }
+
+  claim every tent, stars in result.best { entries.has((tent, stars)) }
+
+  var progress = Progress()
+  for entry in entries {
+    if entry is some((tent, stars)) { progress.record(tent, stars) }
+  }
+
+  progress
+}
