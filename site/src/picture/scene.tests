@@ -100,6 +100,18 @@ test "nothing in the tent covers a hand's landing, and nothing at all covers a p
   expect ties > 10
 }
 
+// Dev lies at G3, and the path to F2 leaves that head by the corner that has its number.
+test "a camper's number isn't hidden under the path that their hand would take" {
+  set_time_limit(120s)
+  tab = open_tent(17)
+  fly(tab, "E3 E5 D4 D3 E2")
+  tab.hover("Fly to F1")
+  (number, path) = (".scene .camper-3 > .number", ".camper-3 > .path")
+  expect tab.texts(css("{number} + .digit")) == ["4"]
+  expect tab.bounding_box(css(number)).overlaps(tab.bounding_box(css(path)))
+  expect shapes_over(tab, number, allowed: ".number") == 0
+}
+
 test "the campers' numbers, and the names on the tent's edges, are those that the panel uses" {
   tab = open_tent(7)
   expect tab.texts(css(".digit")) == ["1", "2"]
