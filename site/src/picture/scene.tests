@@ -86,7 +86,7 @@ fn shapes_over(tab: BrowserTab, marks: Str, allowed: Str) -> Int {
   covering
 }
 
-test "nothing in the tent covers a hand's landing, and nothing at all covers a place in a tie" {
+test "nothing in the tent covers a landing, and nothing at all a tie's place or a camper's number" {
   set_time_limit(120s)
   tab = open_tent(each(2, 10, 21))
   var ties = 0
@@ -94,10 +94,11 @@ test "nothing in the tent covers a hand's landing, and nothing at all covers a p
     tab.hover(css("#square-{square.column}-{square.row}"))
     expect shapes_over(tab, ".landing", allowed: ".path, :is(.ghost, .ghost-hand, .place) *") == 0
     expect shapes_over(tab, ".place rect", allowed: ".place *") == 0
+    expect shapes_over(tab, ".scene .number", allowed: ".number") == 0
     ties += tab.count(css(".place"))
   }
 
-  expect ties > 10
+  expect ties > 10 and tab.count(css(".scene .number")) == tab.count(css(".head"))
 }
 
 // Dev lies at G3, and the path to F2 leaves that head by the corner that has its number.
