@@ -1,4 +1,4 @@
-// A camper is drawn in three layers, so that every arm lies over every bag and under every head.
+// A camper is drawn in layers, so that every arm lies over every bag and under every head.
 import ../rules/arm { Arm }
 import ../rules/tent { Camper }
 import ./measure { at, bearing, span, swung_bearing }
@@ -59,6 +59,11 @@ pub view Head(who: Int, camper: Camper, is_stirring: Bool) {
       <ellipse class="snore" cy="19" rx="4" ry="4.5"/>
       <text class="zzz" x="26" y="-24" style.animation-delay="{-who * 700}ms">"z"</text>
     }
+  </g>
+}
+
+pub view CamperNumber(who: Int, camper: Camper) {
+  <g class="camper-{who}" transform={at(camper.arm.shoulder)}>
     <circle class="number" cx="-32" cy="-31" r="14"/>
     <text class="digit" x="-32" y="-24">"{who + 1}"</text>
   </g>

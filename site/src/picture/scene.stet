@@ -5,7 +5,7 @@ import ../rules/hint { Hint }
 import ../rules/look { Look }
 import ../rules/tent { Tent }
 import ../rules/whine { fate, hears }
-import ./campers { CamperArm, Head, SleepingBag }
+import ./campers { CamperArm, CamperNumber, Head, SleepingBag }
 import ./door { Door }
 import ./gear { Backpack, Flashlight }
 import ./marks { Beacon, Commotion, Flights }
@@ -47,8 +47,10 @@ pub view Scene(attempt: Attempt, look: Look, hint: Hint?, has_just_moved: Bool) 
     <Flights tent={tent} key={attempt.moves()}/>
     if hint is some(:fly(to, _)) { <Beacon square={to}/> }
     <Mosquito square={tent.mosquito} fate={fate(tent)} turn={turn_of_hand_on(tent, tent.mosquito)}/>
-    // This comes last, since a hand may be about to land where the mosquito is now.
+    // This goes over the mosquito, since a hand may be about to land where that is now.
     <Preview tent={tent} look={look}/>
+    // These come last, since a preview is read by the order in which the campers swing.
+    for who, camper in tent.campers key who { <CamperNumber who={who} camper={camper}/> }
   </svg>
 }
 

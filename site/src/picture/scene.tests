@@ -101,7 +101,7 @@ test "nothing in the tent covers a landing, and nothing at all a tie's place or 
   expect ties > 10 and tab.count(css(".scene .number")) == tab.count(css(".head"))
 }
 
-// Dev lies at G3, and the path to F2 leaves that head by the corner that has its number.
+// Dev lies at G3, and the path to E1 leaves that head by the corner that has its number.
 test "a camper's number isn't hidden under the path that their hand would take" {
   set_time_limit(120s)
   tab = open_tent(17)
@@ -117,6 +117,8 @@ test "the campers' numbers, and the names on the tent's edges, are those that th
   tab = open_tent(7)
   expect tab.texts(css(".digit")) == ["1", "2"]
     and tab.texts(css(".forecast .number")) == ["1", "2"]
+  expect tab.texts(css("[transform='translate(250 250)'] > .digit")) == ["1"]
+  expect tab.texts(css("[transform='translate(650 150)'] > .digit")) == ["2"]
   expect tab.texts(css(".label")).join("") == "ABCDEFGH123456"
   expect tab.attribute(css(".label", text: "C"), "x") == "250"
   expect tab.attribute(css(".label", text: "3"), "y") == "256"
