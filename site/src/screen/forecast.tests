@@ -113,6 +113,21 @@ test "a finger isn't told to tap again while the page is showing its own escape"
   expect not tab.is_visible("Tap again to go")
 }
 
+test "a finger is told to tap again on a touch screen that also has a mouse" {
+  tab = open_tent(1)
+  tab.tap("Fly to E1")
+  expect tab.is_visible("Tap again to go") and moves(tab) == "0"
+}
+
+test "a mouse is never told to tap again, even on a tablet, and flies with one click" {
+  tab = if each("tablet", "laptop") == "tablet" { open_on_phone() } else { open_tent(1) }
+  if each(true, false) { tab.tap("Fly to E1") }
+  tab.hover("Fly to E2")
+  expect headline(tab) == "If you whine at E2…" and not tab.is_visible("Tap again to go")
+  tab.click("Fly to E2")
+  expect headline(tab) == "You whined at E2"
+}
+
 // The squares are safe, fatal, too far, a head, the mosquito's own and beyond the shut door.
 test "a finger is told to tap again just when that would make a move" {
   set_time_limit(120s)
