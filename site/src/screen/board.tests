@@ -1,7 +1,7 @@
 import test_tabs { BrowserTab, css, wait }
 import ../app { fly, moves, open_silently, open_tent }
-import ../rules/grid { Square }
-import ./forecast { headline }
+import ../rules/grid { Square, square }
+import ./forecast { headline, open_on_phone }
 
 with test_tabs
 
@@ -89,3 +89,48 @@ test "however keys and mouse are mixed, a key flies just where the panel says" (
     if tab.count(css(".ending")) == 1 { return }
   }
 }
+
+type Input = tap(Square) | other(Step)
+
+// Tapping E1 ends each run, to find out what a tap there would do after any two inputs.
+test "however finger, mouse and keys are mixed, a tap flies just when the panel asks for it" {
+  set_time_limit(120s)
+  tab = if each("tablet", "laptop") == "tablet" { open_on_phone() } else { open_tent(1) }
+  (dot, next_dot) = (square("E1"), square("G1"))
+  inputs: List<Input> = [
+    :tap(dot),
+    :tap(next_dot),
+    :tap(square("A6")),
+    :other(:point(dot)),
+    :other(:point(next_dot)),
+    :other(:point_away),
+    :other(:press(:left)),
+    :other(:press(:up)),
+    :other(:press(:hint)),
+  ]
+
+  first = inputs[each(0..9)]
+  for second in inputs {
+    for input in [first, second, Input.tap(dot)] {
+      (was_asked, offer, moves_before) = (asks_for_a_tap(tab), headline(tab), moves(tab))
+      match input {
+        :tap(square) => {
+          could_fly = tab.count(css(".flyable[aria-label$='{square.name()}']")) == 1
+          goes = was_asked and offer == "If you whine at {square.name()}…"
+          tab.tap(button(square))
+          expect (moves(tab) != moves_before) == goes
+          expect asks_for_a_tap(tab) == (could_fly and not goes)
+        }
+        :other(step) => {
+          take_step(tab, step)
+          expect asks_for_a_tap(tab) == (was_asked and headline(tab) == offer)
+        }
+      }
+    }
+
+    take_step(tab, :point_away)
+    tab.press("r")
+  }
+}
+
+fn asks_for_a_tap(tab: BrowserTab) -> Bool { tab.is_visible("Tap again to go") }

@@ -96,7 +96,7 @@ test "a finger looks with its first tap, and flies with its second" {
   expect moves(tab) == "0"
 }
 
-fn open_on_phone() -> BrowserTab {
+pub fn open_on_phone() -> BrowserTab {
   tab = open_blank_tab()
   tab.add_touch_screen()
   tab.visit("/?tent=1")
