@@ -23,6 +23,9 @@ pub var has_just_moved = false
 // The square that the pointer or the keyboard is on.
 pub var cursor: Square? = none
 
+// Whether a tap chose the cursor's square, so that the next tap there will fly.
+var is_tapped = false
+
 // The hint that was asked for, which lasts until the position changes.
 pub var hint: Hint? = none
 
@@ -34,6 +37,9 @@ pub live look = if @attempt is some(attempt) {
 } else {
   Look.nothing
 }
+
+pub live awaits_second_tap =
+  @is_tapped and not @is_showing and @look is :whine(outlook) and outlook.is_in_range
 
 pub action open(wanted: TentNumber) {
   restart if running
@@ -67,7 +73,15 @@ fn build(wanted: TentNumber) -> Puzzle {
   }
 }
 
-pub fn point_at(square: Square?) { @cursor = square }
+pub fn point_at(square: Square?) {
+  if square != @cursor { @is_tapped = false }
+  @cursor = square
+}
+
+// The first tap on the cursor's square only looks, even if the mouse or the keys were there already.
+pub fn tap() {
+  if @is_tapped { fly_to_cursor() } else { @is_tapped = true }
+}
 
 pub fn fly(to: Square) {
   if @is_showing or not make_move(to) { return }
@@ -131,7 +145,7 @@ pub fn restart() {
 
 // Clears away whatever belonged to the position that's been left behind.
 fn settle() {
-  @cursor = none
+  point_at(none)
   @has_just_moved = false
   @hint = none
   @is_showing = false

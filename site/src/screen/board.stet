@@ -35,8 +35,8 @@ pub view Board(attempt: Attempt) {
 }
 
 view SquareButton(square: Square, can_fly: Bool, is_tab_stop: Bool) {
-  // A finger can't hover, so its first tap on a square only looks, and its second flies.
-  var is_only_looking = false
+  // Not every browser says what made a click, so this is noted as the press begins.
+  var is_tap = false
 
   <button
     id="square-{square.column}-{square.row}"
@@ -52,12 +52,12 @@ view SquareButton(square: Square, can_fly: Bool, is_tab_stop: Bool) {
       event.prevent_default()
       if game.cursor is none { game.point_at(square) } else { game.fly_to_cursor() }
     }
-    on.pointerdown={@is_only_looking = event.touch and game.cursor != square}
-    on.pointercancel={@is_only_looking = false}
+    on.pointerdown={@is_tap = event.touch}
+    on.pointercancel={@is_tap = false}
     on.click={
       game.point_at(square)
-      if not @is_only_looking { game.fly(square) }
-      @is_only_looking = false
+      if @is_tap { game.tap() } else { game.fly(square) }
+      @is_tap = false
     }
   ></button>
 }

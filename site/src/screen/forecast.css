@@ -7,7 +7,6 @@ li b { color: var(--pajamas) }
 small { display: block; color: var(--quiet); font-size: 0.8rem }
 .fatal { color: var(--danger); font-weight: 800 }
 .again { position: absolute; top: 0.85rem; right: 0.85rem; color: var(--safe); font-size: 0.8rem }
-@media (hover: hover) { .again { display: none } }
 .deaf { color: var(--quiet) }
 
 .number { flex: none; width: 1.4rem; height: 1.4rem; border-radius: 50%; background: var(--pajamas); color: var(--ink); font-weight: 800; line-height: 1.4rem; text-align: center }

@@ -6,15 +6,13 @@ import ../rules/look { Look }
 import ../rules/swings { Swing, swings }
 import ../words
 
-pub view Forecast(attempt: Attempt, look: Look, is_showing: Bool) {
+pub view Forecast(attempt: Attempt, look: Look, awaits_second_tap: Bool) {
   tent = attempt.now()
   told = whine_to_tell(attempt, look)
 
   <section class="forecast" aria-live="polite">
     <h3>{words.headline(look, attempt.moves(), tent.mosquito)}</h3>
-    if look is :whine(outlook) and outlook.is_in_range and not is_showing {
-      <p class="again">"Tap again to go"</p>
-    }
+    if awaits_second_tap { <p class="again">"Tap again to go"</p> }
     <ol>
       for who, camper in tent.campers key who {
         <li class="camper-{who}">

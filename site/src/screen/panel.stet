@@ -23,7 +23,7 @@ pub view Panel(attempt: Attempt) {
     </div>
     <Controls attempt={attempt}/>
     <p class="advice" role="status">{advice(attempt, game.hint, game.is_showing, @tip)}</p>
-    <Forecast attempt={attempt} look={game.look} is_showing={game.is_showing}/>
+    <Forecast attempt={attempt} look={game.look} awaits_second_tap={game.awaits_second_tap}/>
   </aside>
 }
 
