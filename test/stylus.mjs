@@ -36,10 +36,14 @@ async function checkInput(tab, { how, name, by }, story) {
     const goes = before.asks && before.headline === `If you whine at ${name}…`
     assert.equal(after.moves, before.moves + Number(goes), story)
     assert.equal(after.asks, couldFly && !goes, story)
+  } else if (by === "pen" && name === "Trail" && !before.asks) {
+    // Chromium says that the mouse has left the board too, which may end the mouse's own look.
+    assert.deepEqual([after.moves, after.asks], [before.moves, false], story)
   } else if (by === "pen") {
     assert.deepEqual(after, before, story)
   } else {
     assert.equal(after.asks, before.asks && after.headline === before.headline, story)
+    if (couldFly) assert.equal(after.headline, `If you whine at ${name}…`, story)
   }
 }
 
@@ -57,4 +61,8 @@ await withTab(async tab => {
   await fliesJustWhenAsked(tab)
   await tab.press("Restart")
   await looksAndThenGoes(tab)
+
+  // The mouse takes over again with one click.
+  await tab.press("C1")
+  assert.deepEqual(await panel(tab), { moves: 2, headline: "You whined at C1", asks: false })
 })

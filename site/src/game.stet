@@ -78,7 +78,7 @@ pub fn point_at(square: Square?) {
   @cursor = square
 }
 
-// The first tap on the cursor's square only looks, even if the mouse or the keys were there already.
+// The first tap on a square only looks, even if the mouse or the keys had the cursor there.
 pub fn tap() {
   if @is_tapped { fly_to_cursor() } else { @is_tapped = true }
 }

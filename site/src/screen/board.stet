@@ -6,6 +6,13 @@ import ../rules/grid { Square, floor, outside }
 import ../rules/whine { can_fly, fate }
 import ./ending { Ending }
 
+// Whether a finger or a stylus has been on the board since the mouse last was. Chromium has the
+// mouse seem to enter and leave wherever a stylus goes, so only a move or a press shows it's back.
+var is_tapping = false
+
+// Not every stylus can hover, so each is taken for a finger, and only a mouse looks by pointing.
+fn is_mouse(pointer: PointerEvent) -> Bool { not pointer.touch and not pointer.pen }
+
 pub view Board(attempt: Attempt) {
   tent = attempt.now()
 
@@ -20,7 +27,8 @@ pub view Board(attempt: Attempt) {
       class="squares"
       role="group"
       aria-label="The tent"
-      on.pointerleave={if not event.touch { game.point_at(none) }}
+      on.pointerdown={@is_tapping = not is_mouse(event)}
+      on.pointerleave={if is_mouse(event) and not @is_tapping { game.point_at(none) }}
     >
       for square in outside + floor key square.name() {
         <SquareButton
@@ -35,16 +43,17 @@ pub view Board(attempt: Attempt) {
 }
 
 view SquareButton(square: Square, can_fly: Bool, is_tab_stop: Bool) {
-  // Not every browser says what made a click, so this is noted as the press begins.
-  var is_tap = false
-
   <button
     id="square-{square.column}-{square.row}"
     class="plain"
     class.flyable={can_fly}
     tabindex={if is_tab_stop { 0 } else { -1 }}
     aria-label={if can_fly { "Fly to {square.name()}" } else { "Look at {square.name()}" }}
-    on.pointerenter={if not event.touch { game.point_at(square) }}
+    on.pointerenter={if is_mouse(event) and not @is_tapping { game.point_at(square) }}
+    on.pointermove={
+      if is_mouse(event) and @is_tapping { game.point_at(square) }
+      @is_tapping = not is_mouse(event)
+    }
     on.focus={game.point_at(square)}
     on.keydown={
       // The mouse and Undo both move the cursor, and leave the focus behind.
@@ -52,12 +61,9 @@ view SquareButton(square: Square, can_fly: Bool, is_tab_stop: Bool) {
       event.prevent_default()
       if game.cursor is none { game.point_at(square) } else { game.fly_to_cursor() }
     }
-    on.pointerdown={@is_tap = event.touch}
-    on.pointercancel={@is_tap = false}
     on.click={
       game.point_at(square)
-      if @is_tap { game.tap() } else { game.fly(square) }
-      @is_tap = false
+      if @is_tapping { game.tap() } else { game.fly(square) }
     }
   ></button>
 }
