@@ -15,6 +15,9 @@ import ./sound
 // Only game.fly records stars. That it does so for the player's own escapes alone is only tested.
 claim never uses player.record except [game.fly]
 
+// Every sound goes through sound.play_move, which is proved to start none while the sound is off.
+claim never uses sound.play except [sound.play_move]
+
 // The address says which tent to play, as in "?tent=7", so a link to one can be shared.
 live wanted_tent = parse_number(router.query("tent") else "") else player.first_tent
 

@@ -22,6 +22,8 @@ const swing_time = 0.2
 data Note { start: F64, length: F64, from: F64, to: F64, volume: F64, is_buzzy: Bool = false }
 
 pub fn play_move(swings: [Swing], fate: Fate) {
+  claim if old @is_muted { play never called }
+
   if @is_muted { return }
   if @audio is none and window.supports("AudioContext") { @audio = AudioContext() }
   context = @audio else return
