@@ -9,6 +9,7 @@ function listen() {
   const start = AudioScheduledSourceNode.prototype.start
   AudioScheduledSourceNode.prototype.start = function (...args) {
     heard.push(this)
+    this.addEventListener("ended", () => { this.hasPlayed = true })
     start.apply(this, args)
   }
 }
@@ -38,4 +39,22 @@ await withTab(async tab => {
   assert.equal(await notesStarted(tab), 0)
   await fly(tab, "E1")
   assert.ok(await notesStarted(tab) > 0)
+
+  // An escape's notes go on for two seconds, and none may play out once the sound is off.
+  await fly(tab, "C1")
+  const notesPlayed = await tab.run(async () => {
+    const earlier = heard.length
+    for (const label of ["Fly to B0", "Turn sound off"]) {
+      document.querySelector(`[aria-label="${label}"]`).click()
+    }
+
+    await new Promise(done => setTimeout(done, 3000))
+    return heard.slice(earlier).map(note => note.hasPlayed === true)
+  })
+  assert.deepEqual(new Set(notesPlayed), new Set([false]))
+
+  await tab.press("Turn sound on")
+  await tab.press("Play again")
+  await fly(tab, "E1")
+  assert.notEqual(await tab.run(() => heard.at(-1).context.state), "closed")
 })
