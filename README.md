@@ -45,6 +45,7 @@ It's written in Stet, whose pages are experimental. It has only been tried in Ch
   between starts that again. "Tap again to go" shows just when a second tap would fly, on any device.
   A stylus works as a finger does, so its hovering does nothing.
 - No part of a preview hides a camper's number.
+- Nothing sounds while the sound is off, not even the rest of a move that had begun.
 - Enter flies to the square that's being looked at, whether by the keys or the mouse, unless a
   control off the board has the focus. If none is, as after an undo, it only looks.
 

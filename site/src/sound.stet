@@ -13,6 +13,14 @@ pub fn toggle() { @saved_mute.set(not @is_muted) }
 // A browser allows sound only after a click or a key press, so this is made for the first move.
 var audio: AudioContext? = none
 
+// A move's notes are scheduled all at once, so some may still be due when the sound is turned off.
+task fall_silent {
+  run while @is_muted
+
+  context = @audio.take() else return
+  await context.close()
+}
+
 // In seconds. These match the times in style.css, so that a slap is heard as it's seen.
 const first_swing = 0.45
 const turn_time = 0.18
