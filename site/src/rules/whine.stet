@@ -81,6 +81,12 @@ pub fn flights(tent: Tent) -> List<Square> {
   everywhere.filter(to => can_fly(tent, to))
 }
 
+pub fn is_boxed_in(tent: Tent) -> Bool {
+  claim result == (is_still_flying(tent) and every to: Square { not can_fly(tent, to) })
+
+  fate(tent) == :trapped and flights(tent).is_empty()
+}
+
 // The tent after a whine at `square`. The campers swing one at a time, in the order of their
 // numbers. A light that comes on makes no difference until the next whine.
 pub fn whine(before: Tent, square: Square) -> Tent {

@@ -5,7 +5,7 @@ import ../player
 import ../rules/attempt { Attempt }
 import ../rules/hint { Hint }
 import ../rules/trail { campground_of }
-import ../rules/whine { fate }
+import ../rules/whine { fate, is_boxed_in }
 import ./forecast { Forecast }
 import ./star_row { StarRow }
 
@@ -35,12 +35,13 @@ live tip = @campground?.tip else "Get the zipper dragged to the green ring, and 
 view Controls(attempt: Attempt) {
   is_at_start = attempt.moves() == 0
   outcome = fate(attempt.now())
+  is_stuck = outcome == :swatted or is_boxed_in(attempt.now())
 
   <div class="controls">
     if game.is_showing {
       <button class="primary" autofocus on.click={game.restart()}>"Let me try"</button>
     } else {
-      <button class.primary={outcome == :swatted} disabled={is_at_start} on.click={game.undo()}>
+      <button class.primary={is_stuck} disabled={is_at_start} on.click={game.undo()}>
         <Icon name={icons.undo_2}/>"Undo"
       </button>
       <button disabled={is_at_start} on.click={game.restart()}>
@@ -70,6 +71,7 @@ fn advice(attempt: Attempt, hint: Hint?, is_showing: Bool, tip: Str) -> Text {
   match fate(attempt.now()) {
     :swatted => "Swatted! Undo that move, and try somewhere out of reach."
     :free => "You're out!"
+    :trapped if is_boxed_in(attempt.now()) => "Boxed in! Undo that move."
     :trapped if attempt.now().zipper.is_open() =>
       "The door is open! Fly out before it's zipped back."
     :trapped => tip

@@ -27,6 +27,29 @@ test "after a swat, the hint is to go back" {
   expect app.advice(tab) == "There's no way out from here. Undo 1 move."
 }
 
+test "a mosquito with nowhere to fly is told so, and Undo stands out" {
+  set_time_limit(120s)
+  tab = open_tent(9453)
+  usual = app.advice(tab)
+  fly(tab, "H6")
+  expect tab.count(css(".flight")) == 0 and app.advice(tab) == "Boxed in! Undo that move."
+  expect tab.texts(css(".controls .primary")) == ["Undo"]
+  tab.click("Hint")
+  expect app.advice(tab) == "There's no way out from here. Undo 1 move."
+  tab.click("Undo")
+  expect app.style(tab, ".mosquito").contains("translate(750px, 350px)")
+  expect app.advice(tab) == usual and usual.starts_with("Get the zipper")
+  expect tab.count(css(".controls .primary")) == 0
+}
+
+test "Undo stands out after a swat, but not after an escape, though neither leaves any dots" {
+  (route, advice, standing_out) = each(("F1", "Swatted!", 1), ("E1 C1 B0", "You're out!", 0))
+  tab = app.open_silently("/?tent=1")
+  fly(tab, route)
+  expect app.advice(tab).starts_with(advice)
+  expect tab.count(css(".controls .primary", text: "Undo")) == standing_out
+}
+
 test "deep in a dead end, the hint says how many moves to undo, and then leads on" {
   set_time_limit(120s)
   tab = open_tent(19)
