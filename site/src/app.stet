@@ -35,7 +35,7 @@ view Page() {
   <div
     class="page dark"
     on.keydown={
-      if @listener.press(event, commands) is some(command) { run(command) }
+      if @listener.press(event, commands) is some(command) { run(command, event.repeat) }
 
       // A control that has the focus answers Enter itself.
       if event.key == "Enter" and event.target_is_self {

@@ -6,6 +6,7 @@ import ./rules/builder { try_layout }
 import ./rules/grid { Square }
 import ./rules/hint { Hint, hint_for }
 import ./rules/look { Look, look_at }
+import ./rules/play { Play }
 import ./rules/puzzle { Puzzle, stars }
 import ./rules/swings { swings }
 import ./rules/trail { TentNumber, recipe_for, surprise_tent, surprises }
@@ -15,7 +16,13 @@ import ./sound
 pub var number: TentNumber = 1
 
 // This is none while the tent is being built.
-pub var attempt: Attempt? = none
+var play: Play? = none
+
+// What's on the board.
+pub live attempt: Attempt? = @play?.on_board()
+
+// Whether that's the page's own showing of the escape, which earns no stars.
+pub live is_showing = @play?.shown is not none
 
 // Whether the latest change was a move, which is shown swing by swing. Any other is shown at once.
 pub var has_just_moved = false
@@ -28,9 +35,6 @@ var is_tapped = false
 
 // The hint that was asked for, which lasts until the position changes.
 pub var hint: Hint? = none
-
-// Whether the moves so far are the page's own showing of the escape, which earns no stars.
-pub var is_showing = false
 
 pub live look = if @attempt is some(attempt) {
   look_at(attempt.now(), @cursor)
@@ -45,9 +49,9 @@ pub action open(wanted: TentNumber) {
   restart if running
 
   @number = wanted
-  @attempt = none
+  @play = none
   settle()
-  @attempt = Attempt(await build(wanted))
+  @play = Play(Attempt(await build(wanted)))
 }
 
 pub fn go_wild() {
@@ -84,10 +88,10 @@ pub fn tap() {
 }
 
 pub fn fly(to: Square) {
-  if @is_showing or not make_move(to) { return }
-  current = @attempt else return
-  if fate(current.now()) == :free {
-    player.record(@number, stars(current.moves(), current.puzzle.par()))
+  if edit @play is some(current) and current.fly(to) {
+    own = current.own
+    if fate(own.now()) == :free { player.record(@number, stars(own.moves(), own.puzzle.par())) }
+    present_move()
   }
 }
 
@@ -95,18 +99,12 @@ pub fn fly_to_cursor() {
   if @cursor is some(square) { fly(square) }
 }
 
-fn make_move(to: Square) -> Bool {
-  if edit @attempt is some(current) and current.fly(to) {
-    @has_just_moved = true
-    @hint = none
-    if current.previous() is some(before) {
-      sound.play_move(swings(before, to), fate(current.now()))
-    }
-
-    return true
+fn present_move() {
+  @has_just_moved = true
+  @hint = none
+  if @attempt is some(current) and current.previous() is some(before) {
+    sound.play_move(swings(before, current.now().mosquito), fate(current.now()))
   }
-
-  false
 }
 
 pub fn ask_for_hint() {
@@ -116,8 +114,8 @@ pub fn ask_for_hint() {
 }
 
 pub fn show_escape() {
-  restart()
-  @is_showing = @attempt is not none
+  if edit @play is some(current) { current.begin_showing() }
+  settle()
 }
 
 task play_the_escape {
@@ -126,20 +124,18 @@ task play_the_escape {
   escape = @attempt?.puzzle.escape else return
   await sleep(700ms)
   for square in escape {
-    _ = make_move(square)
+    if edit @play is some(current) and current.show_move(square) { present_move() }
     await sleep(1800ms)
   }
 }
 
 pub fn undo() {
-  // Stepping back into the page's own moves would hand them to the player.
-  if @is_showing { return restart() }
-  if edit @attempt is some(current) { current.undo() }
+  if edit @play is some(current) { _ = current.undo() }
   settle()
 }
 
 pub fn restart() {
-  if edit @attempt is some(current) { current.restart() }
+  if edit @play is some(current) { _ = current.restart() }
   settle()
 }
 
@@ -148,5 +144,4 @@ fn settle() {
   point_at(none)
   @has_just_moved = false
   @hint = none
-  @is_showing = false
 }

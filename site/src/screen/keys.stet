@@ -15,14 +15,15 @@ pub const commands: List<Command<Action>> = [
   Command { id: Action.hint, label: "Hint", keys: "h" },
 ]
 
-pub fn run(action: Action) {
+pub fn run(action: Action, is_repeat: Bool) {
   match action {
     :up => step_cursor(0, -1)
     :down => step_cursor(0, 1)
     :left => step_cursor(-1, 0)
     :right => step_cursor(1, 0)
     :undo => game.undo()
-    :restart => game.restart()
+    // An R that ends a showing mustn't go on to clear the player's moves because it's held down.
+    :restart => if not is_repeat { game.restart() }
     :hint => game.ask_for_hint()
   }
 }

@@ -74,7 +74,29 @@ test "the page shows its own escape from the start, and gives no stars for it" {
   expect moves(tab) == "5" and tab.count(css(".mosquito.free")) == 1
   expect tab.count(css(".earned")) == 0
   tab.press("z")
-  expect moves(tab) == "0" and tab.is_visible("Fly to E2")
+  expect moves(tab) == "1" and forecast.headline(tab) == "You whined at F4"
+}
+
+test "however a showing is ended, and whenever, the player is back at their own position" {
+  tab = app.open_silently("/?tent=1")
+  fly(tab, "G1 E1")
+  tab.click("Show me")
+  wait(each(0s, 3s, 20s))
+  match each("button", "z", "r", "held r") {
+    "button" => tab.click("Let me try")
+    "held r" => {
+      tab.key_down("r")
+      tab.key_repeat("r")
+      tab.key_up("r")
+    }
+    key => tab.press(key)
+  }
+
+  wait(20s)
+  expect moves(tab) == "2" and forecast.headline(tab) == "You whined at E1"
+  expect tab.count(css(".earned")) == 0
+  tab.click("Undo")
+  expect forecast.headline(tab) == "You whined at G1"
 }
 
 test "a double click on Show me doesn't call the showing off" {
