@@ -24,6 +24,9 @@ pub fn Attempt.moves(self) -> Size { @tents.size - 1 }
 
 pub fn Attempt.now(self) -> read Tent { @tents[@moves()] }
 
+// The square of each whine so far.
+pub fn Attempt.route(self) -> List<Square> { @tents[1..].map(tent => tent.mosquito) }
+
 // The tent before the latest move.
 pub fn Attempt.previous(self) -> read Tent? { @tents.get(@moves() - 1) }
 

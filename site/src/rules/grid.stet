@@ -1,4 +1,5 @@
 // The squares of a tent's floor, and the ways to measure between them.
+import json { Json }
 
 pub const columns = 8
 pub const rows = 6
@@ -9,6 +10,7 @@ pub type Column = Int where 0 <= it < columns
 pub type Row = Int where -1 <= it < rows
 
 pub data Square { column: Column, row: Row }
+pub Square is Json
 
 // The floor's squares in reading order: the top row first, and each row from the left.
 pub const floor: List<Square> =
