@@ -51,7 +51,8 @@ pub action open(wanted: TentNumber) {
   @number = wanted
   @play = none
   settle()
-  @play = Play(Attempt(await build(wanted)))
+  puzzle = await build(wanted)
+  @play = Play(player.kept_attempt(wanted, puzzle))
 }
 
 pub fn go_wild() {
@@ -89,9 +90,10 @@ pub fn tap() {
 
 pub fn fly(to: Square) {
   if edit @play is some(current) and current.fly(to) {
-    own = current.own
-    if fate(own.now()) == :free { player.record(@number, stars(own.moves(), own.puzzle.par())) }
+    own = copy current.own
     present_move()
+    player.keep_moves(@number, own)
+    if fate(own.now()) == :free { player.record(@number, stars(own.moves(), own.puzzle.par())) }
   }
 }
 
@@ -130,12 +132,12 @@ task play_the_escape {
 }
 
 pub fn undo() {
-  if edit @play is some(current) { _ = current.undo() }
+  if edit @play is some(current) and current.undo() { player.keep_moves(@number, current.own) }
   settle()
 }
 
 pub fn restart() {
-  if edit @play is some(current) { _ = current.restart() }
+  if edit @play is some(current) and current.restart() { player.keep_moves(@number, current.own) }
   settle()
 }
 

@@ -3,8 +3,10 @@ import json
 import locale
 import storage
 import widgets/toasts
+import ./rules/attempt { Attempt }
+import ./rules/kept { resume, text_to_keep }
 import ./rules/progress { Progress, is_damaged }
-import ./rules/puzzle { Stars }
+import ./rules/puzzle { Puzzle, Stars }
 import ./rules/trail { TentNumber, tent_of_the_night, trail_length }
 
 const progress_key = "whine-in-the-tent.progress"
@@ -36,6 +38,25 @@ fn mend_stars() {
     _ = Storage.set(:local, progress_key, json.encode(Progress.read(save) else Progress()))
   }
 }
+
+// Each tent has a key of its own, so that no other tab or tent can spoil its moves.
+fn moves_key(tent: TentNumber) -> Text { "whine-in-the-tent.moves.{tent}" }
+
+pub fn keep_moves(tent: TentNumber, attempt: Attempt) {
+  // If there's no room, the older moves have to go too, since they aren't where the tent was left.
+  if not Storage.set(:local, moves_key(tent), text_to_keep(attempt)) { drop_moves(tent) }
+}
+
+pub fn kept_attempt(tent: TentNumber, puzzle: Puzzle) -> Attempt {
+  if Storage.get(:local, moves_key(tent)) is some(text) {
+    if resume(puzzle, text) is some(attempt) { return attempt }
+    drop_moves(tent)
+  }
+
+  Attempt(puzzle)
+}
+
+fn drop_moves(tent: TentNumber) { _ = Storage.set(:local, moves_key(tent), none) }
 
 pub var tonight: TentNumber = tent_for_now()
 

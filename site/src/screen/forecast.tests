@@ -135,6 +135,7 @@ test "a finger is told to tap again just when that would make a move" {
     each("", "Show me", "Show me, Let me try", "Fly to F1, Fly to F1", "Fly to F1, Fly to F1, Undo")
   tab = open_on_phone()
   for name in "E1 F1 A6 D3 F2 C0".words() {
+    tab.store(:local, "whine-in-the-tent.moves.1", none)
     tab.reload()
     wait(1s)
     for label in lead_up.split_text(", ").filter(it => not it.is_empty()) {

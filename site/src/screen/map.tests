@@ -211,18 +211,21 @@ fn run_errand(tab: BrowserTab, errand: Errand) {
   wait(1s)
 }
 
-test "in a visit, an address keeps its tent, and only leaving a tent clears it" (errands: Errands) {
+test "in a visit, an address keeps its tent, and a tent its unfinished moves" (errands: Errands) {
   set_time_limit(120s)
   tab = open_silently("/")
   var tent_at = Map<Text, Text>()
   tent_at["/"] = "Tent 1"
   for number in [1, 4] { tent_at["/?tent={number}"] = "Tent {number}" }
+  var unfinished = Map<Text, Text>()
   for errand in errands {
     (tent_before, moves_before) = (tent_name(tab), moves(tab))
+    unfinished[tent_before[1]] = if tab.count(css(".ending")) == 0 { moves_before } else { "0" }
     run_errand(tab, errand)
     expect tent_at.get(tab.address()) == tent_name(tab)[1]
     if errand is :choose(_) | :back {
-      expect moves(tab) == if tent_name(tab) == tent_before { moves_before } else { "0" }
+      kept = unfinished.get(tent_name(tab)[1]) else "0"
+      expect moves(tab) == if tent_name(tab) == tent_before { moves_before } else { kept }
     }
   }
 }

@@ -1,0 +1,138 @@
+// What's kept of a tent, through reloads, showings and visits to other tents.
+import math
+import test_tabs { BrowserTab, css, wait }
+import ./app { advice, fly, moves, open_silently, style }
+import ./picture/measure { center_x, center_y }
+import ./rules/grid { square }
+
+with test_tabs
+
+fn reload(tab: BrowserTab) {
+  tab.reload()
+  wait(1s)
+}
+
+fn visit(tab: BrowserTab, tent: Int) {
+  tab.visit("/?tent={tent}")
+  wait(1s)
+}
+
+fn is_at(tab: BrowserTab, name: Str, count: Int) -> Bool {
+  place = "translate({center_x(square(name))}px, {center_y(square(name))}px)"
+  style(tab, ".mosquito").contains(place) and moves(tab) == "{count}"
+}
+
+fn stars_shown(tab: BrowserTab) -> Int { tab.count(css("hgroup .earned")) }
+
+// The square on which each camper's hand is drawn.
+fn hands(tab: BrowserTab) -> List<Text> {
+  List.filled_by(tab.count(css(".arm")), who => {
+    arm = ".arm.camper-{who}"
+    shoulder = numbers_in(tab.attribute(css(arm), "transform") else "")
+    angle = numbers_in(style(tab, "{arm} .swivel"))[0] * math.pi / 180.0
+    length = numbers_in(style(tab, "{arm} .hand"))[0]
+    (x, y) = (shoulder[0] + length * angle.cos(), shoulder[1] + length * angle.sin())
+    hand = grid.floor.first_where(it => (F64(center_x(it)) - x).hypot(F64(center_y(it)) - y) < 2.0)
+    hand?.name() else "nowhere"
+  })
+}
+
+// The numbers in a transform, such as "rotate(90deg)".
+fn numbers_in(transform: Str) -> List<F64> {
+  inside = (transform.cut('(').1 else "").cut(')').0.replace("deg", "").replace("px", "")
+  inside.words().list().filter_map(word => word.to_float())
+}
+
+test "a half-solved tent comes back as it was left, and opens fresh once it's been escaped" {
+  set_time_limit(120s)
+  tab = open_silently("/?tent=19")
+  fly(tab, "E5 D4 D2")
+  reload(tab)
+  expect is_at(tab, "D2", 3) and hands(tab) == ["D1", "D3", "C2", "G5"]
+  expect tab.count(css(".moved, .ripple")) == 0
+  tab.click("Trail")
+  tab.click("Tent 3, 0 stars")
+  wait(1s)
+  expect tab.texts(css("hgroup p")) == ["Tent 3"] and moves(tab) == "0"
+  tab.back()
+  wait(1s)
+  expect is_at(tab, "D2", 3) and hands(tab) == ["D1", "D3", "C2", "G5"]
+  tab.click("Undo")
+  expect is_at(tab, "D4", 2)
+  fly(tab, "D2 E1 G1 H2 G1 F0")
+  expect moves(tab) == "8" and stars_shown(tab) == 3
+  reload(tab)
+  expect is_at(tab, "D4", 0) and stars_shown(tab) == 3
+}
+
+test "a showing leaves the kept moves alone, and Restart clears them for good" {
+  set_time_limit(120s)
+  tab = open_silently("/?tent=19")
+  fly(tab, "E5 D4 D2")
+  tab.click("Show me")
+  tab.click("Let me try")
+  expect is_at(tab, "D2", 3)
+  for (time, shown) in [(9s, "5"), (30s, "8")] {
+    wait(1s)
+    tab.click("Show me")
+    wait(time)
+    expect moves(tab) == shown
+    reload(tab)
+    expect is_at(tab, "D2", 3) and stars_shown(tab) == 0
+  }
+
+  tab.click("Restart")
+  reload(tab)
+  expect is_at(tab, "D4", 0)
+}
+
+test "a swatted mosquito comes back swatted, and Undo goes back to the start" {
+  tab = open_silently("/?tent=1")
+  fly(tab, "E1 F1")
+  reload(tab)
+  expect advice(tab).starts_with("Swatted!") and tab.count(css(".mosquito.swatted")) == 1
+  for _ in 0..2 { tab.click("Undo") }
+  expect is_at(tab, "F2", 0) and tab.is_disabled("Undo")
+}
+
+test "of two tabs on one tent, the latest to change it is kept" {
+  (first, second) = (open_silently("/?tent=1"), open_silently("/?tent=1"))
+  fly(first, "E1")
+  fly(second, "G1")
+  fly(first, "C1")
+
+  // None of these is a change.
+  second.click("Show me")
+  second.press("r")
+  reload(second)
+  expect is_at(second, "C1", 2)
+}
+
+test "kept moves that can't be used are dropped, and nothing else is" {
+  set_time_limit(120s)
+  tab = open_silently("/?tent=4")
+  tab.store(:local, "whine-in-the-tent.progress", `{"best":[[1,1]]}`)
+  fly(tab, "B1")
+  (e1, c1, b0) = (`{"column":4,"row":0}`, `{"column":2,"row":0}`, `{"column":1,"row":-1}`)
+  flights = each("{e1},", "{e1},7", "{e1},{b0}", "{e1},{c1},{b0}")
+  tab.store(:local, "whine-in-the-tent.moves.1", "\{\"flights\":[{flights}]}")
+  visit(tab, 1)
+  expect is_at(tab, "F2", 0) and stars_shown(tab) == 1
+  expect tab.stored(:local, "whine-in-the-tent.moves.1") is none
+  visit(tab, 4)
+  expect is_at(tab, "B1", 1)
+}
+
+test "with no room to store a move, the game plays on, and no older position comes back" {
+  tab = open_silently("/?tent=1")
+  fly(tab, "G1")
+  tab.set_storage_full(true)
+  fly(tab, "E1 C1")
+  tab.click("Show me")
+  tab.press("z")
+  expect is_at(tab, "C1", 3)
+  reload(tab)
+  expect is_at(tab, "F2", 0)
+  fly(tab, "E1 C1 B0")
+  expect tab.count(css(".ending .earned")) == 3
+}
