@@ -1,9 +1,15 @@
 // What's kept of a tent, through reloads, showings and visits to other tents.
 import math
+import random
 import test_tabs { BrowserTab, css, wait }
 import ./app { advice, fly, moves, open_silently, style }
 import ./picture/measure { center_x, center_y }
-import ./rules/grid { square }
+import ./rules/grid { Square, square }
+import ./rules/puzzle { Puzzle }
+import ./rules/solver { shortest_escape }
+import ./rules/tent { Tent }
+import ./rules/trail { build }
+import ./rules/whine { flights, whine }
 
 with test_tabs
 
@@ -135,4 +141,81 @@ test "with no room to store a move, the game plays on, and no older position com
   expect is_at(tab, "F2", 0)
   fly(tab, "E1 C1 B0")
   expect tab.count(css(".ending .earned")) == 3
+}
+
+// These two tents are among the quickest to build.
+const tents = [1, 31]
+
+type Either = Int where 0 <= it <= 1
+type Deed = move | escape | undo | restart | watch | reload | other_tent
+
+// Moves come up more often than the rest, so that there's usually something to lose.
+const deeds: List<Deed> = Deed.all + [Deed.move, Deed.move, Deed.move]
+
+// A plain model of one tab. `tent` is a place in `tents`.
+data Seat { tent: Either = 0, route: List<Square> = [], is_watching: Bool = false }
+
+fn after(puzzle: Puzzle, route: [Square]) -> Tent {
+  var tent = copy puzzle.start
+  for to in route { tent = whine(tent, to) }
+  tent
+}
+
+// Loading a page is slow, so this takes a few long walks, and not many short ones.
+test "whatever two tabs do, a tent has just its player's latest moves and stars" {
+  set_time_limit(120s)
+  var rng = random.new(each(0..10))
+  puzzles = tents.map(number => build(number))
+  tabs = [open_silently("/?tent=1"), open_silently("/?tent=1")]
+  var seats = [Seat {}, Seat {}], best = [0, 0]
+  var kept: List<List<Square>> = [[], []]
+  for _ in 0..60 {
+    (who, deed) = (rng.below(2), deeds[rng.below(deeds.size)])
+    tab = tabs[who]
+    edit seat = seats[who]
+    puzzle = puzzles[seat.tent]
+    now = after(puzzle, seat.route)
+    before = copy seat.route
+    match deed {
+      :move | :escape if seat.is_watching => tab.click(css("#square-4-0"))
+      :move => if flights(now).get(rng.below(8)) is some(to) {
+        fly(tab, to.name())
+        seat.route.push(to)
+      }
+      :escape => for to in shortest_escape(now) else [] {
+        fly(tab, to.name())
+        seat.route.push(to)
+      }
+      :undo | :restart => {
+        tab.press(if deed is :undo { "z" } else { "r" })
+        if not seat.is_watching {
+          seat.route.truncate(if deed is :undo { max(before.size - 1, 0) } else { 0 })
+        }
+
+        seat.is_watching = false
+      }
+      :watch => {
+        if not seat.is_watching { tab.click("Show me") }
+        wait(if rng.below(2) == 0 { 20s } else { 1s })
+        seat.is_watching = true
+      }
+      :reload | :other_tent => {
+        tent: Either = if deed is :reload { seat.tent } else { 1 - seat.tent }
+        visit(tab, tents[tent])
+        seat = Seat { tent, route: kept[tent] }
+      }
+    }
+
+    if seat.route != before and deed is not :reload | :other_tent {
+      is_out = seat.route.any(to => not to.is_inside())
+      kept[seat.tent] = if is_out { [] } else { seat.route }
+      over = seat.route.size - puzzle.escape.size
+      if is_out { best[seat.tent] = max(best[seat.tent], max(3 - over, 1)) }
+    }
+
+    wait(1s)
+    here = seat.route.last() else puzzles[seat.tent].start.mosquito
+    expect seat.is_watching or is_at(tab, here.name(), seat.route.size)
+    expect stars_shown(tab) == best[seat.tent] and tab.is_visible("Let me try") == seat.is_watching
+  }
 }
