@@ -51,6 +51,12 @@ class Tab {
     return reply.result.value
   }
 
+  // Has each later page call a function before its own script runs.
+  async runInEachPage(code) {
+    await this.send("Page.enable")
+    await this.send("Page.addScriptToEvaluateOnNewDocument", { source: `(${code})()` })
+  }
+
   text(selector) { return this.run(it => document.querySelector(it)?.innerText ?? null, selector) }
 
   async waitFor(selector, text) {
@@ -63,6 +69,7 @@ class Tab {
   }
 
   async visit(address, moves = 0) {
+    // With this gone, the old page can't be taken for the new one.
     await this.run(() => document.querySelector("#moves")?.remove())
     await this.send("Page.navigate", { url: this.origin + address })
     await this.waitFor("#moves", `${moves}`)

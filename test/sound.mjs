@@ -3,7 +3,7 @@
 import assert from "node:assert/strict"
 import { withTab } from "./chromium.mjs"
 
-// This runs in the page before its own script, and notes every source of sound that's started.
+// Notes every source of sound that's started.
 function listen() {
   window.heard = []
   const start = AudioScheduledSourceNode.prototype.start
@@ -21,8 +21,7 @@ async function fly(tab, route) {
 }
 
 await withTab(async tab => {
-  await tab.send("Page.enable")
-  await tab.send("Page.addScriptToEvaluateOnNewDocument", { source: `(${listen})()` })
+  await tab.runInEachPage(listen)
   await tab.visit("/?tent=1")
   await tab.press("Turn sound off")
   await fly(tab, "E1 C1 B0")
