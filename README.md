@@ -10,12 +10,14 @@ and H for a hint.
 
 A trail of 18 tents brings in flashlights, hiding behind arms, and zippers that take two campers.
 There's also a new tent each night, and as many more as you like. The page builds each one from its
-number, so a link such as `?tent=4242` gives a friend the same tent. Stars are kept in the browser.
+number, so a link such as `?tent=4242` gives a friend the same tent. Stars and unfinished moves are
+kept in the browser.
 
 It's written in Stet, whose pages are experimental. It has only been tried in Chromium.
 
     stet run --watch    # serves it at http://127.0.0.1:8080, and needs Node 22.15 or later
     stet test           # some of the tests need Chromium
+    stet test --scripts # also runs test/, which drives the built site in Chromium
     stet prove
     stet release        # writes the site to site/dist
 
@@ -41,9 +43,10 @@ It's written in Stet, whose pages are experimental. It has only been tried in Ch
   tent of the trail that hasn't been escaped, or else at tonight's, by the player's own date. Back
   returns to that tent for the rest of the visit. A bare address stays bare, so that a bookmark goes
   on along the trail.
-- A finger's first tap on a square only looks, and its second goes. Looking at any other square in
-  between starts that again. "Tap again to go" shows just when a second tap would fly, on any device.
-  A stylus works as a finger does, so its hovering does nothing.
+- A finger's first tap on a square only looks, even if the mouse or the keys were there, and its
+  second goes. Looking elsewhere in between starts that again. A stylus works as a finger does, so
+  it doesn't look by hovering. "Tap again to go" shows just when a second tap would fly, on any
+  device.
 - No part of a preview hides a camper's number.
 - Nothing sounds while the sound is off, not even the rest of a move that had begun.
 - Enter flies to the square that's being looked at, whether by the keys or the mouse, unless a
@@ -55,22 +58,24 @@ What's kept in the browser:
   the player's own moves left it, swatted or not, and Undo goes back to the start. Nothing is
   replayed in sound or motion. A tent whose last attempt got out opens fresh, with its stars.
 - Restart clears that tent's moves for good.
-- "Show me" plays from the start, and none of its moves ever becomes the player's. "Let me try", Z, R
-  or a reload ends it, and returns the player to their own position.
-- Tabs on different tents leave each other's moves alone. On the same tent, each tab goes on with its
-  own position, and the latest change is the one that's kept.
+- "Show me" plays from the start, and none of its moves ever becomes the player's. "Let me try", Z,
+  R or a reload ends it, and returns the player to their own position. Holding R down does no more.
+- Tabs on different tents leave each other's moves alone. On the same tent, each tab goes on with
+  its own position, and the latest change is the one that's kept.
 - Kept moves that are unreadable, or aren't allowed in their tent, are all dropped, and that tent
   opens fresh. That touches no stars and no other tent. If the browser won't store a move, the game
   plays on, and that tent next opens fresh.
 - Stars are never lost or lowered while their entry can be read, so a damaged save keeps its good
-  ones. If an entry is dropped, or the whole save is unreadable, the page says so once, and not again
-  at the next visit.
+  ones. If an entry is dropped, or the whole save is unreadable, the page says so once. It then sets
+  the damaged text aside and saves the good stars, so it only says so again at the next visit if the
+  browser had no room for that.
 
 ## What's proved
 
 Moves:
 
 - A flight is accepted just when the rules above allow it, so the only way out is the open door.
+- The mosquito counts as boxed in just when it's alive inside and no flight is allowed.
 - After any whine, each camper in earshot has their hand on the nearest square that they could reach
   when their turn came, with ties in reading order. No other camper's arm has moved.
 - Two hands never share a square. No arms touch or cross, and none is overstretched.
@@ -96,6 +101,17 @@ Tents, hints and stars:
 - Recording an escape never lowers that tent's stars, or changes another's. The tent that's
   suggested is the trail's first without stars, or tonight's if there's none.
 
+Kept moves, damaged saves and sound:
+
+- The text that's kept for an unfinished attempt brings back exactly that attempt, with every
+  position that Undo could return to. Any text brings back all of its moves or none, each of them
+  allowed, and never an escape. Storing the text, under the right tent, is only tested.
+- Beginning a showing, its moves and ending it all leave the player's own attempt as it was, and the
+  player can't fly during one. That the page keeps and rewards that attempt alone is only tested.
+- Of the entries that were read from a damaged save, none is lost or lowered, and no stars are made
+  up. Reading the entries, and telling of the loss, are only tested.
+- A move that's made while the sound is off starts no note.
+
 The proofs stop at the values that the page is given to draw. They say nothing of a call that
 panics or never ends, so it isn't proved that a tent or a hint is ever found. The search has room
 for seven campers, and the recipes have at most four.
@@ -118,12 +134,18 @@ version in `model.tests` that walks each arm out square by square.
   and takes tonight's tent from the local date.
 - That a key flies just where the panel says, and that an address keeps its tent through a visit.
   Both are tried on generated runs of steps.
+- That a tent comes back as it was left, and two tabs keep each other's moves and stars. That's
+  compared with a plain model, on random walks through two tents. A script loads 100,000 moves and
+  90,000 tents' stars, with no replay in sound or motion, and plays with no storage at all.
+- That a tap flies just when the panel asks for it, after each pair of some inputs by finger, mouse
+  and keys, or by stylus and mouse. Those are Chromium's emulated ones, and no real device was tried.
+- That notes start when the sound is on, and that turning it off stops those that are still due.
 - What the page draws and says, in a sample of tents. The sentence about a tie is read back and
   checked against the rule, for every square along the escapes of six tents. The dots and the
   preview's marks are read back along two escapes, and checked for anything that's painted over a
-  landing or a place in a tie at the start of three tents.
+  landing, a place in a tie or a camper's number at the start of three tents.
 
-No test hears the sounds, or their absence when they're turned off, or watches the animations.
+No test judges how the sounds or the animations come across.
 
 ## The code
 
@@ -140,7 +162,7 @@ A tent depends on its recipe and on the order in which the builder draws random 
 either, or the rules of a move, changes which tent a number stands for, while links and saved stars
 stay with the number. `numbers.tests` is there to stop that.
 
-The page uses Stet's look, icons, dialogs and shortcuts. It leaves out extra/undo, because the list
-of moves is also the score and carries a claim, and widgets/list_keys, which moves along one axis
-where the board has two. It leaves out tooltips too, since a preview has to work by touch and mustn't
-cover the board.
+The page uses Stet's look, icons, dialogs, toasts and shortcuts. It leaves out extra/undo, because
+the list of moves is also the score and carries a claim, and widgets/list_keys, which moves along
+one axis where the board has two. It leaves out tooltips too, since a preview has to work by touch
+and mustn't cover the board.
