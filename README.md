@@ -9,9 +9,9 @@ tap once to look and again to go. The arrow keys and Enter work too, with Z to u
 and H for a hint.
 
 A trail of 18 tents brings in flashlights, hiding behind arms, and zippers that take two campers.
-There's also a new tent each night, and as many more as you like. The page builds each one from its
-number, so a link such as `?tent=4242` gives a friend the same tent. Stars and unfinished moves are
-kept in the browser.
+After that there are three new tents each night, Easy, Medium and Hard, and as many more as you like.
+The page builds each one from its number and grade, so a link such as `?tent=4242&grade=hard` gives
+a friend the same tent. Stars, unfinished moves and a logbook of nights are kept in the browser.
 
 It's written in Stet, whose pages are experimental. It has only been tried in Chromium.
 
@@ -20,6 +20,11 @@ It's written in Stet, whose pages are experimental. It has only been tried in Ch
     stet test --scripts # also runs test/, which drives the built site in Chromium
     stet prove
     stet release        # writes the site to site/dist
+
+## Open questions
+
+- The ticket doesn't say what `?grade=hard` means with no number, or `?tent=5&grade=medium`, when the
+  trail has no grades. Both are taken for bad addresses.
 
 ## The rules
 
@@ -39,18 +44,53 @@ It's written in Stet, whose pages are experimental. It has only been tried in Ch
 - When the mosquito is alive inside with nowhere to fly, the advice is "Boxed in! Undo that move.",
   and Undo stands out as it does after a swat.
 - A hint gives the next move of a shortest escape, or else the fewest moves to undo.
-- A number always stands for the same tent. If the address has none, a visit begins at the first
-  tent of the trail that hasn't been escaped, or else at tonight's, by the player's own date. Back
-  returns to that tent for the rest of the visit. A bare address stays bare, so that a bookmark goes
-  on along the trail.
+- A number and a grade always stand for the same tent. If the address is bare, a visit begins at the
+  first tent of the trail that hasn't been escaped, or else at tonight's, by the player's own date.
+  Back returns to that tent for the rest of the visit. A bare address stays bare, so that a bookmark
+  goes on along the trail.
+- An address with a bad number or grade says "There's no such tent.", and opens what a bare one would.
 - A finger's first tap on a square only looks, even if the mouse or the keys were there, and its
   second goes. Looking elsewhere in between starts that again. A stylus works as a finger does, so
   it doesn't look by hovering. "Tap again to go" shows just when a second tap would fly, on any
   device.
-- No part of a preview hides a camper's number.
+- No part of a preview hides a camper's number. Neither a hand nor a preview hides the gold pull,
+  which moves up out of the way while the mosquito is on its square.
+- On a 390 by 740 phone, the board, the four buttons and each camper's first line show without
+  scrolling. At 844 by 390 the whole board does. The logbook fits the width of both.
 - Nothing sounds while the sound is off, not even the rest of a move that had begun.
 - Enter flies to the square that's being looked at, whether by the keys or the mouse, unless a
   control off the board has the focus. If none is, as after an undo, it only looks.
+
+Grades:
+
+- Every number from 19 up has three tents, each with its own par, stars and kept moves. The trail
+  has no grades.
+- Medium is the tent that a number stood for before there were grades, and it has that number's
+  older links, stars and kept moves. An address with a number and no grade always means it.
+- Easy has one or two campers, and a shortest escape of 4 or 5 moves. Wherever the mosquito gets to
+  alive, there's a way out without Undo.
+- Hard has three or four campers, and a shortest escape of 10 to 14 moves. In every escape, at least
+  two campers drag the pull before the mosquito flies out. It usually appears within two seconds,
+  and the page responds meanwhile.
+- The last choice on the panel's switch is remembered, and is Medium at first. Pressing the grade
+  that's already open counts as a choice, and opening a link or going Back doesn't. "Tonight's
+  tent", "Surprise me", "Find a wild tent", the logbook's nights and a bare address after the trail
+  all use it.
+
+The logbook and sharing:
+
+- A night is on time if the player escapes any grade of its tent on that date, by their own clock at
+  the moment of flying out. That's for good. An escape on another date earns only stars, and neither
+  "Show me" nor stars from before the logbook mark a night.
+- The run is the unbroken row of on-time nights that ends tonight, or last night if tonight isn't on
+  time yet. The logbook shows it and the longest ever. The card after every on-time escape shows it.
+- The calendar opens at this month, and turns to any earlier one. Its weeks begin on Monday. Each
+  night up to tonight shows its stars in each grade, and opens its tent. Tab, the arrow keys, Page Up
+  and Page Down move through it.
+- If the clock goes back, as on a flight west, a night that's now in the future keeps its mark. It
+  counts toward the longest run, and not yet toward the present one.
+- "Share" copies two lines: this escape's moves and stars, and the tent's full address, with nothing
+  else from the address bar. If the browser refuses, they're shown to be selected.
 
 What's kept in the browser:
 
@@ -69,6 +109,9 @@ What's kept in the browser:
   ones. If an entry is dropped, or the whole save is unreadable, the page says so once. It then sets
   the damaged text aside and saves the good stars, so it only says so again at the next visit if the
   browser had no room for that.
+- Tabs keep each other's nights. A damaged night costs no other night and no stars, and is told of
+  once and set aside in the same way. If the browser won't store a night, the page says so, and the
+  night counts until the tab is closed or reloaded.
 
 ## What's proved
 
