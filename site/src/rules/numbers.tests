@@ -1,10 +1,11 @@
 // A link gives a friend the same tent, and stars are saved by number, so a number has to go on
 // standing for the same tent. numbers.txt has the tents that people have been given. If a change
 // fails here, mend the change and not that file.
+import ./grades { Grade, build_in }
 import ./grid
 import ./puzzle { Puzzle }
 import ./tent { Camper }
-import ./trail { build, parse_number }
+import ./trail { parse_number }
 
 const published: Str = embed "numbers.txt"
 
@@ -24,12 +25,15 @@ fn described_camper(camper: Camper) -> Text {
   "{body} {camper.arm_length}{light}"
 }
 
-test "a number stands for the tent that it always has" {
+test "a number and a grade stand for the tent that they always have" {
   set_time_limit(120s)
   line = each(published.lines())
-  number = parse_number(line.cut(':').0) else panic("each line begins with a tent's number")
-  puzzle = build(number)
-  expect "{number}: {described(puzzle)}" == line
+  name = line.cut(':').0
+  (digits, word) = name.cut(' ')
+  number = parse_number(digits) else panic("each line begins with a tent's number")
+  grade = Grade.from_name(word else "medium") else panic("only a grade comes after the number")
+  puzzle = build_in(grade, number)
+  expect "{name}: {described(puzzle)}" == line
   expect puzzle.start.zipper.pull == puzzle.start.zipper.shut
   expect puzzle.start.campers.all(camper => not camper.is_lit)
 }

@@ -80,3 +80,29 @@
 20270130: par 8, from H2, door C-G, A5 B6 C5 2, E3 F4 E5 1 light C3, A2 B2 A4 1, pack E2
 20270131: par 8, from D4, door E-G, D3 C4 B3 2, G3 H3 G5 2, F3 E2 F5 1, pack D2
 99999999: par 8, from H2, door G-C, A3 A2 A5 2 light D2, E3 F2 C3 1 light H3, D4 C5 F4 2, G4 F3 G6 1, pack H4
+19 easy: par 6, from B5, door A-C, A3 B4 C3 2, F3 E2 F5 2, pack A4, pack A5
+20 easy: par 5, from D2, door D-H, F3 F2 F5 2, pack H3, pack B4
+21 easy: par 5, from G2, door C-E, C3 C2 E3 2, B3 B2 B5 2, pack G6
+22 easy: par 5, from F4, door D-B, D3 E2 D5 1 light G2, H2 G3 H4 1, pack B6
+23 easy: par 5, from C2, door A-E, C3 B4 C5 2, G2 F2 G4 1, pack A4, pack B6
+24 easy: par 6, from G3, door D-H, F3 G2 D3 2, pack F4, pack D5
+25 easy: par 6, from F6, door D-B, H2 G3 F2 2, B3 C3 B5 2, pack F5
+26 easy: par 6, from G2, door C-A, E3 D4 C3 1, A3 B2 A5 1 light D2, pack D5
+27 easy: par 5, from E2, door B-D, G3 F2 G5 2, B3 C4 D3 2, pack G6, pack B6
+28 easy: par 5, from E3, door D-H, F3 G4 H3 2, pack B4, pack C5
+4242 easy: par 6, from F5, door D-B, D3 E3 D5 1 light G2, H3 G4 F3 1, pack G5
+20270301 easy: par 6, from H5, door F-D, F3 E3 H3 2, B2 A2 B4 2, pack D3
+99999999 easy: par 5, from E3, door F-H, B3 C2 D3 1, F3 F2 F5 2, pack D2, pack A6
+19 hard: par 13, from G4, door E-A, H3 G2 H5 2, A3 B4 A5 2 light D3, E3 D2 G3 1 light F5, pack G5, pack D6
+20 hard: par 15, from H4, door F-B, B3 C4 D3 2, F3 E2 H3 2, A3 A2 A5 2
+21 hard: par 12, from F5, door F-B, B3 B2 D3 1 light D5, A4 A3 A6 2, F3 G4 H3 2 light C4, pack B4
+22 hard: par 11, from C6, door G-C, C3 C4 A3 2, G3 F2 G5 1 light D4, B6 A6 B4 1
+23 hard: par 12, from B5, door E-A, E4 D5 E6 1, A3 B2 A5 2 light D4, E3 F2 C3 1 light B4, F5 F4 H5 1
+24 hard: par 11, from H5, door G-C, A2 B3 A4 1, C3 D2 C5 1 light E3, G3 H3 G5 2 light D3, pack H4, pack D6
+25 hard: par 13, from G6, door G-C, H3 H2 H5 1, C3 C2 A3 2, G3 G2 G5 2
+26 hard: par 13, from E2, door H-D, D3 C4 B3 1 light E5, H3 G2 H5 1 light E4, D5 C6 B5 1, pack F6
+27 hard: par 15, from H4, door E-A, A3 A2 A5 1 light D2, E3 F3 C3 2, G2 H2 E2 2
+28 hard: par 13, from E6, door H-D, D3 E3 D5 1 light B3, A2 B2 A4 2 light D2, A6 B5 C6 1, H3 H4 F3 2
+4242 hard: par 12, from D5, door F-B, B3 B2 D3 1 light E2, F3 E4 F5 2, G3 H2 G5 1
+20270301 hard: par 12, from D4, door B-F, G4 G3 G6 2, F3 E4 D3 1 light F5, B3 C3 B5 2 light E2, pack H3
+99999999 hard: par 12, from H2, door C-G, G3 H3 G5 1 light E5, C3 D2 C5 2 light F2, H6 H5 F6 1, pack F5, pack H4

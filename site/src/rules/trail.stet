@@ -97,7 +97,7 @@ const wild_recipes: List<Recipe> = [
   recipe(6, 8, Contents { campers: 4, flashlights: 2, backpacks: 1 }, trick: :detour),
 ]
 
-fn recipe(
+pub fn recipe(
   fewest_moves: Int,
   most_moves: Int,
   contents: Contents,
