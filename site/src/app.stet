@@ -4,7 +4,7 @@ import widgets/shortcuts
 import widgets/toasts
 import ./game
 import ./player
-import ./rules/trail { parse_number }
+import ./rules/address { read_address }
 import ./screen/board { Board }
 import ./screen/help { Help }
 import ./screen/keys { commands, run }
@@ -19,12 +19,20 @@ claim never uses player.record except [game.fly]
 claim never uses sound.play except [sound.play_move]
 
 // The address says which tent to play, as in "?tent=7", so a link to one can be shared.
-live wanted_tent = parse_number(router.query("tent") else "") else player.first_tent
+live address = read_address(router.query("tent"), router.query("grade"))
+live wanted_tent = if @address is :names(tent) { tent } else { player.first_tent }
 
 task follow_address {
   restart on @wanted_tent
 
   game.open(@wanted_tent)
+}
+
+task tell_of_bad_address {
+  run while @address == :bad
+  restart on router.url
+
+  toasts.show("There's no such tent.", kind: :warning, duration: 10s)
 }
 
 view Page() {
@@ -60,7 +68,7 @@ view Page() {
     </header>
     <main>
       if game.attempt is some(attempt) {
-        <Board attempt={attempt} key={game.number}/>
+        <Board attempt={attempt} key={game.name}/>
         <Panel attempt={attempt}/>
       } else {
         <p class="pitching" role="status">"Pitching the tent…"</p>

@@ -1,4 +1,6 @@
 import test_tabs { BrowserTab, css, open_tab, wait }
+import ./rules/grades { Grade, build_in }
+import ./rules/trail { TentNumber }
 
 with test_tabs
 
@@ -20,6 +22,15 @@ pub fn fly(tab: BrowserTab, route: Str) {
   for name in route.words() { tab.click("Fly to {name}") }
 }
 
+// The squares of a tent's shortest escape.
+pub fn route_out(grade: Grade, number: TentNumber) -> List<Text> {
+  build_in(grade, number).escape.map(square => square.name())
+}
+
+pub fn escape(tab: BrowserTab, grade: Grade, number: TentNumber) {
+  fly(tab, route_out(grade, number).join(" "))
+}
+
 pub fn moves(tab: BrowserTab) -> Text { tab.texts(css("#moves")).join("") }
 
 pub fn advice(tab: BrowserTab) -> Text { tab.texts(css(".advice")).join("") }
@@ -33,6 +44,13 @@ test "the address chooses the tent" {
   tab = open_tent(17)
   expect tab.texts(css("aside h2")) == ["The Summit"] and tab.texts(css("#par")) == ["9"]
   expect tab.count(css(".head")) == 4 and tab.count(css(".flashlight")) == 2
+}
+
+test "a bad address says so and opens what a bare one would, which says nothing" {
+  query = each("", "?tent=abc", "?tent=0", "?tent=4242&grade=brutal", "?tent=5&grade=hard")
+  tab = open_silently("/{query}")
+  expect tab.texts(css("hgroup p")) == ["Tent 1"]
+  expect tab.screen().contains("There's no such tent.") == (query != "")
 }
 
 test "a click on a dot flies there, and the hand answers" {

@@ -2,18 +2,20 @@
 import router
 import ./player
 import ./rules/attempt { Attempt }
-import ./rules/builder { try_layout }
+import ./rules/grades { TentName, try_tent }
 import ./rules/grid { Square }
 import ./rules/hint { Hint, hint_for }
 import ./rules/look { Look, look_at }
 import ./rules/play { Play }
 import ./rules/puzzle { Puzzle, stars }
 import ./rules/swings { swings }
-import ./rules/trail { TentNumber, recipe_for, surprise_tent, surprises }
+import ./rules/trail { surprise_tent, surprises }
 import ./rules/whine { fate }
 import ./sound
 
-pub var number: TentNumber = 1
+pub var name = TentName { number: 1 }
+
+pub live number = @name.number
 
 // This is none while the tent is being built.
 var play: Play? = none
@@ -45,10 +47,10 @@ pub live look = if @attempt is some(attempt) {
 pub live awaits_second_tap =
   @is_tapped and not @is_showing and @look is :whine(outlook) and outlook.is_in_range
 
-pub action open(wanted: TentNumber) {
+pub action open(wanted: TentName) {
   restart if running
 
-  @number = wanted
+  @name = wanted
   @play = none
   settle()
   puzzle = await build(wanted)
@@ -62,17 +64,16 @@ pub fn go_wild() {
 // How many layouts are tried between pauses, which keep the page responsive.
 const layouts_at_a_time = 40
 
-fn build(wanted: TentNumber) -> Puzzle {
-  // It's the first layout that suits, so the tent depends on nothing but its number.
+fn build(wanted: TentName) -> Puzzle {
+  // It's the first layout that suits, so the tent depends on nothing but its number and grade.
   claim any tried: Int {
-    try_layout(recipe_for(wanted), wanted, tried) == result
-      and every earlier in 0..tried { try_layout(recipe_for(wanted), wanted, earlier) is none }
+    try_tent(wanted, tried) == result
+      and every earlier in 0..tried { try_tent(wanted, earlier) is none }
   }
 
-  recipe = recipe_for(wanted)
   var tried = 0
   loop {
-    if try_layout(recipe, wanted, tried) is some(puzzle) { return puzzle }
+    if try_tent(wanted, tried) is some(puzzle) { return puzzle }
     tried += 1
     if tried % layouts_at_a_time == 0 { await sleep(1ms) }
   }
@@ -92,8 +93,8 @@ pub fn fly(to: Square) {
   if edit @play is some(current) and current.fly(to) {
     own = copy current.own
     present_move()
-    player.keep_moves(@number, own)
-    if fate(own.now()) == :free { player.record(@number, stars(own.moves(), own.puzzle.par())) }
+    player.keep_moves(@name, own)
+    if fate(own.now()) == :free { player.record(@name, stars(own.moves(), own.puzzle.par())) }
   }
 }
 
@@ -132,12 +133,12 @@ task play_the_escape {
 }
 
 pub fn undo() {
-  if edit @play is some(current) and current.undo() { player.keep_moves(@number, current.own) }
+  if edit @play is some(current) and current.undo() { player.keep_moves(@name, current.own) }
   settle()
 }
 
 pub fn restart() {
-  if edit @play is some(current) and current.restart() { player.keep_moves(@number, current.own) }
+  if edit @play is some(current) and current.restart() { player.keep_moves(@name, current.own) }
   settle()
 }
 

@@ -1,5 +1,5 @@
 import test_tabs { BrowserTab, css, open_blank_tab, wait }
-import ./app { fly, open_silently }
+import ./app { escape, fly, moves, open_silently, route_out }
 
 with test_tabs
 
@@ -113,4 +113,40 @@ test "whatever else a save holds, its good stars last, and a loss is told once" 
   tab.reload()
   wait(1s)
   expect warnings(tab) == 0 and first_three_tents(tab) == labels(best)
+}
+
+test "each grade of a number has its own stars and kept moves" {
+  set_time_limit(120s)
+  tab = open_with_save("/?tent=21&grade=easy", `{"best":[[21,1]]}`)
+  expect tab.texts(css("#par")) == ["5"] and tab.count(css("hgroup .earned")) == 0
+  escape(tab, :easy, 21)
+  tab.click("Play again")
+  fly(tab, route_out(:easy, 21)[0])
+
+  tab.visit("/?tent=21&grade=hard")
+  wait(5s)
+  expect moves(tab) == "0" and tab.count(css("hgroup .earned")) == 0
+  route = route_out(:hard, 21)
+  fly(tab, "{route[0]} {route[1]}")
+  for (query, kept, earned) in [("", "0", 1), ("&grade=easy", "1", 3), ("&grade=hard", "2", 0)] {
+    tab.visit("/?tent=21{query}")
+    wait(5s)
+    expect moves(tab) == kept and tab.count(css("hgroup .earned")) == earned
+  }
+
+  fly(tab, route[2..].join(" "))
+  expect tab.stored(:local, "whine-in-the-tent.progress.hard") == `{"best":[[21,3]]}`
+  expect tab.stored(:local, "whine-in-the-tent.progress") == `{"best":[[21,1]]}`
+}
+
+test "damage to the stars of several grades is told once, and costs no good ones" {
+  tab = open_with_save("/?tent=1", `{"best":[[1,2]]}`)
+  tab.store(:local, "whine-in-the-tent.progress.easy", `{"best":[[20,7],[21,1]]}`)
+  tab.store(:local, "whine-in-the-tent.progress.hard", `{"best":[[21,`)
+  for told in [1, 0] {
+    tab.visit("/?tent=21&grade=easy")
+    wait(1s)
+    expect warnings(tab) == told and tab.count(css("hgroup .earned")) == 1
+    expect first_three_tents(tab)[0] == "Tent 1, 2 stars"
+  }
 }

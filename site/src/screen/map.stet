@@ -3,6 +3,7 @@ import icons { Icon }
 import widgets/dialog
 import ../game
 import ../player
+import ../rules/grades { TentName }
 import ../rules/trail { Campground, TentNumber, trail_length }
 import ./star_row { StarRow }
 
@@ -10,7 +11,7 @@ pub view TrailMap(on.close) {
   <dialog.Dialog aria-label="The trail" on.close={on.close()}>
     <header>
       <h2>"The trail"</h2>
-      <p id="star-total">"{player.progress.stars_on_trail()} of {3 * trail_length} stars"</p>
+      <p id="star-total">"{player.stars_on_trail} of {3 * trail_length} stars"</p>
       <button class="ghost icon" aria-label="Close" on.click={on.close()}>
         <Icon name={icons.x}/>
       </button>
@@ -33,7 +34,7 @@ pub view TrailMap(on.close) {
         on.click={on.close()}
       >
         <Icon name={icons.moon}/>"Tonight's tent"
-        <StarRow earned={player.progress.stars(player.tonight)}/>
+        <StarRow earned={player.stars(TentName { number: player.tonight })}/>
       </a>
       <button
         on.click={
@@ -48,7 +49,7 @@ pub view TrailMap(on.close) {
 }
 
 view TentLink(number: TentNumber, on.choose) {
-  earned = player.progress.stars(number)
+  earned = player.stars(TentName { number })
 
   <a
     class="tent"

@@ -14,7 +14,7 @@ pub view Panel(attempt: Attempt) {
     <div class="heading">
       <hgroup>
         <h2>{@place}</h2>
-        <p>"Tent {game.number}" <StarRow earned={player.progress.stars(game.number)}/></p>
+        <p>"Tent {game.number}" <StarRow earned={player.stars(game.name)}/></p>
       </hgroup>
       <dl>
         <div><dt>"Moves"</dt><dd id="moves">{attempt.moves()}</dd></div>
