@@ -21,7 +21,8 @@ main {
   place-content: center;
 }
 
-.pitching { grid-column: 1 / -1; color: var(--quiet); text-align: center; animation: appear 0.3s 0.2s both }
+/* This holds the board's place, so that the switch stays where it was pressed. */
+.pitching { display: grid; place-content: center; align-self: start; aspect-ratio: 900 / 770; margin: 0; color: var(--quiet); animation: appear 0.3s 0.2s both }
 @keyframes appear { from { opacity: 0 } }
 
 @media (max-width: 52rem) {

@@ -15,6 +15,9 @@ import ./sound
 // Only game.fly records stars. That it does so for the player's own escapes alone is only tested.
 claim never uses player.record except [game.fly]
 
+// Only the switch changes the grade that's remembered, so opening a link can't.
+claim never uses player.choose_grade except [game.switch_to]
+
 // Every sound goes through sound.play_move, which is proved to start none while the sound is off.
 claim never uses sound.play except [sound.play_move]
 
@@ -69,10 +72,10 @@ view Page() {
     <main>
       if game.attempt is some(attempt) {
         <Board attempt={attempt} key={game.name}/>
-        <Panel attempt={attempt}/>
       } else {
         <p class="pitching" role="status">"Pitching the tent…"</p>
       }
+      <Panel/>
     </main>
     if @shows_help { <Help on.close={@shows_help = false}/> }
     if @shows_map { <TrailMap on.close={@shows_map = false}/> }

@@ -1,8 +1,9 @@
 // The tent that's being played.
 import router
 import ./player
+import ./rules/address { address_of }
 import ./rules/attempt { Attempt }
-import ./rules/grades { TentName, try_tent }
+import ./rules/grades { Grade, TentName, in_grade, try_tent }
 import ./rules/grid { Square }
 import ./rules/hint { Hint, hint_for }
 import ./rules/look { Look, look_at }
@@ -58,7 +59,12 @@ pub action open(wanted: TentName) {
 }
 
 pub fn go_wild() {
-  router.push("?tent={surprise_tent(Random.below(surprises))}")
+  router.push(address_of(player.in_chosen_grade(surprise_tent(Random.below(surprises)))))
+}
+
+pub fn switch_to(grade: Grade) {
+  player.choose_grade(grade)
+  if grade != @name.grade { router.step(address_of(in_grade(@number, grade))) }
 }
 
 // How many layouts are tried between pauses, which keep the page responsive.

@@ -23,7 +23,7 @@ fn visit(tab: BrowserTab, tent: Int) {
   wait(1s)
 }
 
-fn is_at(tab: BrowserTab, name: Str, count: Int) -> Bool {
+pub fn is_at(tab: BrowserTab, name: Str, count: Int) -> Bool {
   place = "translate({center_x(square(name))}px, {center_y(square(name))}px)"
   style(tab, ".mosquito").contains(place) and moves(tab) == "{count}"
 }

@@ -4,7 +4,7 @@ import locale
 import storage
 import widgets/toasts
 import ./rules/attempt { Attempt }
-import ./rules/grades { TentName }
+import ./rules/grades { Grade, TentName, in_grade }
 import ./rules/kept { resume, text_to_keep }
 import ./rules/progress { Progress, is_damaged }
 import ./rules/puzzle { Puzzle, Stars }
@@ -84,6 +84,13 @@ pub fn kept_attempt(tent: TentName, puzzle: Puzzle) -> Attempt {
 
 fn drop_moves(tent: TentName) { _ = Storage.set(:local, moves_key(tent), none) }
 
+live saved_grade = storage.slot("whine-in-the-tent.grade", Grade.medium)
+
+pub fn choose_grade(grade: Grade) { @saved_grade.set(grade) }
+
+// A number's tent, in the grade that was last chosen on the switch.
+pub fn in_chosen_grade(number: TentNumber) -> TentName { in_grade(number, @saved_grade.value) }
+
 pub var tonight: TentNumber = tent_for_now()
 
 // The page may be left open past midnight.
@@ -101,4 +108,4 @@ fn tent_for_now() -> TentNumber {
 
 // Where to begin, if the address doesn't say. It's chosen once in a visit, so that Back returns
 // there even after that tent has been escaped.
-pub var first_tent = TentName { number: @medium.value.suggested_tent(@tonight) }
+pub var first_tent = in_chosen_grade(@medium.value.suggested_tent(@tonight))

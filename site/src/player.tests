@@ -3,7 +3,7 @@ import ./app { escape, fly, moves, open_silently, route_out }
 
 with test_tabs
 
-fn open_with_save(address: Str, save: Str) -> BrowserTab {
+pub fn open_with_save(address: Str, save: Str) -> BrowserTab {
   tab = open_blank_tab()
   tab.store(:local, "whine-in-the-tent.muted", "true")
   tab.store(:local, "whine-in-the-tent.progress", save)

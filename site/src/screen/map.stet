@@ -3,11 +3,14 @@ import icons { Icon }
 import widgets/dialog
 import ../game
 import ../player
+import ../rules/address { address_of }
 import ../rules/grades { TentName }
 import ../rules/trail { Campground, TentNumber, trail_length }
 import ./star_row { StarRow }
 
 pub view TrailMap(on.close) {
+  tonight = player.in_chosen_grade(player.tonight)
+
   <dialog.Dialog aria-label="The trail" on.close={on.close()}>
     <header>
       <h2>"The trail"</h2>
@@ -29,12 +32,13 @@ pub view TrailMap(on.close) {
     <div class="wild">
       <a
         class="button"
-        href="?tent={player.tonight}"
+        href={address_of(tonight)}
         aria-label="Tonight's tent"
         on.click={on.close()}
       >
         <Icon name={icons.moon}/>"Tonight's tent"
-        <StarRow earned={player.stars(TentName { number: player.tonight })}/>
+        <small>{tonight.grade.title}</small>
+        <StarRow earned={player.stars(tonight)}/>
       </a>
       <button
         on.click={

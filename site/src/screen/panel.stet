@@ -3,27 +3,35 @@ import icons { Icon }
 import ../game
 import ../player
 import ../rules/attempt { Attempt }
+import ../rules/grades { has_grades }
 import ../rules/hint { Hint }
 import ../rules/trail { campground_of }
 import ../rules/whine { fate, is_boxed_in }
 import ./forecast { Forecast }
+import ./grade_switch { GradeSwitch }
 import ./star_row { StarRow }
 
-pub view Panel(attempt: Attempt) {
+// The heading and the switch stay while a tent is being built, so the switch keeps the focus.
+pub view Panel() {
   <aside>
     <div class="heading">
       <hgroup>
         <h2>{@place}</h2>
         <p>"Tent {game.number}" <StarRow earned={player.stars(game.name)}/></p>
       </hgroup>
-      <dl>
-        <div><dt>"Moves"</dt><dd id="moves">{attempt.moves()}</dd></div>
-        <div><dt>"Par"</dt><dd id="par">{attempt.puzzle.par()}</dd></div>
-      </dl>
+      if game.attempt is some(attempt) {
+        <dl>
+          <div><dt>"Moves"</dt><dd id="moves">{attempt.moves()}</dd></div>
+          <div><dt>"Par"</dt><dd id="par">{attempt.puzzle.par()}</dd></div>
+        </dl>
+      }
     </div>
-    <Controls attempt={attempt}/>
-    <p class="advice" role="status">{advice(attempt, game.hint, game.is_showing, @tip)}</p>
-    <Forecast attempt={attempt} look={game.look} awaits_second_tap={game.awaits_second_tap}/>
+    if has_grades(game.number) { <GradeSwitch/> }
+    if game.attempt is some(attempt) {
+      <Controls attempt={attempt}/>
+      <p class="advice" role="status">{advice(attempt, game.hint, game.is_showing, @tip)}</p>
+      <Forecast attempt={attempt} look={game.look} awaits_second_tap={game.awaits_second_tap}/>
+    }
   </aside>
 }
 

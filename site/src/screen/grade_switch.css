@@ -1,0 +1,4 @@
+.grades { display: flex; padding: 2px; border: 1px solid var(--edge); border-radius: var(--radius); background: var(--panel) }
+button { display: flex; flex: 1 1 auto; align-items: center; justify-content: center; gap: 0.3rem; min-height: 2.2rem; padding: 0; border-radius: calc(var(--radius) - 3px); color: var(--quiet); font-size: 0.85rem }
+button:hover { color: var(--paper) }
+button[aria-pressed="true"] { background: var(--edge); color: var(--paper); box-shadow: inset 0 0 0 1.5px #f9b26b }

@@ -1,0 +1,118 @@
+import test_tabs { BrowserTab, css, wait }
+import ../app { escape, fly, moves, open_silently, route_out }
+import ../kept_moves { is_at }
+import ../player { open_with_save }
+
+with test_tabs
+
+pub fn choose(tab: BrowserTab, title: Str) {
+  tab.click(css(".grades button", text: title))
+  wait(5s)
+}
+
+// The tent's number, par and grade.
+pub fn opened(tab: BrowserTab) -> Text {
+  tab.texts(css("hgroup p, .grades [aria-pressed=true], #par")).join(", ")
+}
+
+fn visit(tab: BrowserTab, address: Str) {
+  tab.visit(address)
+  wait(5s)
+}
+
+fn from_the_map(tab: BrowserTab, label: Str) {
+  tab.click("Trail")
+  tab.click(label)
+  wait(5s)
+}
+
+test "an older save belongs to Medium, and the switch leads to two tents of their own" {
+  set_time_limit(120s)
+  tab = open_with_save("/?tent=1", `{"best":[[19,3]]}`)
+  flights = `{"flights":[{"column":4,"row":4},{"column":3,"row":3},{"column":3,"row":1}]}`
+  tab.store(:local, "whine-in-the-tent.moves.19", flights)
+  visit(tab, "/?tent=19")
+  expect opened(tab) == "Tent 19, 9, Medium" and is_at(tab, "D2", 3)
+  expect tab.count(css("hgroup .earned")) == 3
+
+  choose(tab, "Easy")
+  expect opened(tab) == "Tent 19, 6, Easy" and moves(tab) == "0"
+  expect tab.count(css("hgroup .earned")) == 0 and tab.address() == "/?tent=19&grade=easy"
+  fly(tab, route_out(:easy, 19)[0])
+  choose(tab, "Hard")
+  expect opened(tab) == "Tent 19, 13, Hard" and moves(tab) == "0"
+  expect tab.count(css("hgroup .earned")) == 0
+  expect ["Easy, 0 stars", "Medium, 3 stars", "Hard, 0 stars"].all(label => tab.is_visible(label))
+  expect tab.count(css(".grades .earned")) == 3
+
+  visit(tab, tab.address())
+  choose(tab, "Easy")
+  expect moves(tab) == "1"
+  visit(tab, "/?tent=19&grade=medium")
+  expect is_at(tab, "D2", 3)
+}
+
+test "the last choice outlasts a link, and tonight's tent and a bare address use it" {
+  set_time_limit(120s)
+  tab = open_silently("/?tent=19")
+  choose(tab, "Hard")
+  visit(tab, "/?tent=4242")
+  expect opened(tab) == "Tent 4242, 8, Medium" and is_at(tab, "E4", 0)
+  from_the_map(tab, "Tonight's tent")
+  expect opened(tab) == "Tent 20270301, 12, Hard"
+
+  // The trail has no grades.
+  visit(tab, "/")
+  expect opened(tab) == "Tent 1, 4" and tab.count(css(".grades")) == 0
+  best = List.filled_by(18, at => "[{at + 1},1]").join(",")
+  tab.store(:local, "whine-in-the-tent.progress", "\{\"best\":[{best}]}")
+  for address in ["/", "/?tent=abc"] {
+    visit(tab, address)
+    expect opened(tab) == "Tent 20270301, 12, Hard" and tab.address() == address
+  }
+}
+
+test "wild tents are Medium until a grade is pressed, even the one that's already open" {
+  set_time_limit(120s)
+  tab = open_silently("/?tent=21&grade=easy")
+  is_pressed = each(false, true)
+  if is_pressed { choose(tab, "Easy") }
+  if each("map", "card") == "map" {
+    from_the_map(tab, "Surprise me")
+  } else {
+    escape(tab, :easy, 21)
+    tab.click("Find a wild tent")
+    wait(5s)
+  }
+
+  expect opened(tab).ends_with(if is_pressed { "Easy" } else { "Medium" })
+  expect not opened(tab).starts_with("Tent 21,")
+}
+
+test "Back undoes a switch, but not the choice, and the map has that grade's stars" {
+  set_time_limit(120s)
+  tab = open_silently("/?tent=20270301")
+  choose(tab, "Easy")
+  escape(tab, :easy, 20270301)
+  tab.back()
+  wait(1s)
+  expect opened(tab) == "Tent 20270301, 6, Medium"
+  tab.click("Trail")
+  expect tab.count(css(".wild .earned")) == 3 and tab.texts(css(".wild small")) == ["Easy"]
+}
+
+test "the switch still works, and keeps the focus, while a Hard tent is being built" {
+  set_time_limit(120s)
+  tab = open_silently("/?tent=23&grade=easy")
+  tab.press_in("Hard, 0 stars", "enter")
+  expect tab.is_visible("Pitching the tent…") and tab.is_focused("Hard, 0 stars")
+  choose(tab, "Easy")
+  expect opened(tab) == "Tent 23, 5, Easy" and tab.count(css(".head")) == 2
+}
+
+test "a remembered grade that can't be read is Medium" {
+  tab = open_silently("/?tent=1")
+  tab.store(:local, "whine-in-the-tent.grade", each(`"brutal"`, "7", "\{"))
+  tab.click("Trail")
+  expect tab.attribute("Tonight's tent", "href") == "?tent=20270301"
+}
