@@ -3,6 +3,7 @@ import router
 import widgets/shortcuts
 import widgets/toasts
 import ./game
+import ./nights
 import ./player
 import ./rules/address { read_address }
 import ./screen/board { Board }
@@ -12,8 +13,10 @@ import ./screen/map { TrailMap }
 import ./screen/panel { Panel }
 import ./sound
 
-// Only game.fly records stars. That it does so for the player's own escapes alone is only tested.
+// Only game.fly records stars and nights. That it does so for the player's own escapes alone is
+// only tested.
 claim never uses player.record except [game.fly]
+claim never uses nights.log_escape except [game.fly]
 
 // Only the switch changes the grade that's remembered, so opening a link can't.
 claim never uses player.choose_grade except [game.switch_to]

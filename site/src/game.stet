@@ -1,5 +1,6 @@
 // The tent that's being played.
 import router
+import ./nights
 import ./player
 import ./rules/address { address_of }
 import ./rules/attempt { Attempt }
@@ -29,6 +30,9 @@ pub live is_showing = @play?.shown is not none
 
 // Whether the latest change was a move, which is shown swing by swing. Any other is shown at once.
 pub var has_just_moved = false
+
+// Whether the player's latest escape was on time.
+pub var was_on_time = false
 
 // The square that the pointer or the keyboard is on.
 pub var cursor: Square? = none
@@ -100,7 +104,10 @@ pub fn fly(to: Square) {
     own = copy current.own
     present_move()
     player.keep_moves(@name, own)
-    if fate(own.now()) == :free { player.record(@name, stars(own.moves(), own.puzzle.par())) }
+    if fate(own.now()) == :free {
+      @was_on_time = nights.log_escape(@number)
+      player.record(@name, stars(own.moves(), own.puzzle.par()))
+    }
   }
 }
 

@@ -1,14 +1,14 @@
 // What the page remembers about the person who's playing.
 import json
-import locale
 import storage
 import widgets/toasts
+import ./nights
 import ./rules/attempt { Attempt }
 import ./rules/grades { Grade, TentName, in_grade }
 import ./rules/kept { resume, text_to_keep }
 import ./rules/progress { Progress, is_damaged }
 import ./rules/puzzle { Puzzle, Stars }
-import ./rules/trail { TentNumber, tent_of_the_night, trail_length }
+import ./rules/trail { TentNumber }
 
 // Medium and the trail keep the save from before there were grades. The others have their own,
 // since a tab that's still running the older page would drop whatever was added to that one.
@@ -91,21 +91,6 @@ pub fn choose_grade(grade: Grade) { @saved_grade.set(grade) }
 // A number's tent, in the grade that was last chosen on the switch.
 pub fn in_chosen_grade(number: TentNumber) -> TentName { in_grade(number, @saved_grade.value) }
 
-pub var tonight: TentNumber = tent_for_now()
-
-// The page may be left open past midnight.
-task follow_the_date {
-  loop {
-    await sleep(1m)
-    @tonight = tent_for_now()
-  }
-}
-
-fn tent_for_now() -> TentNumber {
-  date = locale.local_date(Clock.now()) else return trail_length + 1
-  tent_of_the_night(date) else trail_length + 1
-}
-
 // Where to begin, if the address doesn't say. It's chosen once in a visit, so that Back returns
 // there even after that tent has been escaped.
-pub var first_tent = in_chosen_grade(@medium.value.suggested_tent(@tonight))
+pub var first_tent = in_chosen_grade(@medium.value.suggested_tent(nights.tonight))

@@ -18,6 +18,7 @@
 .ending > :global(.stars) { font-size: min(2.75rem, 8vw) }
 h2 { margin: 0; font-size: min(1.5rem, 5vw); font-weight: 900 }
 p { margin: 0; color: var(--quiet) }
+.run { color: var(--safe); font-weight: 700 }
 .choices { display: flex; flex-wrap: wrap; justify-content: center; gap: 0.5rem; margin-top: 0.4rem }
 .choices > * { min-height: 2.6rem }
 

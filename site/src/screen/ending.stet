@@ -1,5 +1,6 @@
 // The card that covers the tent once the mosquito is out.
 import ../game
+import ../nights
 import ../rules/attempt { Attempt }
 import ../rules/puzzle { stars }
 import ../rules/trail { trail_length }
@@ -14,6 +15,9 @@ pub view Ending(attempt: Attempt) {
       if moves < par { "A perfect getaway!" } else { "Fresh air!" }
     </h2>
     <p>{verdict(moves, par)}</p>
+    if game.was_on_time {
+      <p class="run">"On time! Your run is {nights.run.with_noun("night", "nights")}."</p>
+    }
     if game.number == trail_length {
       <p>"That's the end of the trail, but there are always more tents in the wild."</p>
     }

@@ -2,6 +2,7 @@
 import icons { Icon }
 import widgets/dialog
 import ../game
+import ../nights
 import ../player
 import ../rules/address { address_of }
 import ../rules/grades { TentName }
@@ -9,7 +10,7 @@ import ../rules/trail { Campground, TentNumber, trail_length }
 import ./star_row { StarRow }
 
 pub view TrailMap(on.close) {
-  tonight = player.in_chosen_grade(player.tonight)
+  tonight = player.in_chosen_grade(nights.tonight)
 
   <dialog.Dialog aria-label="The trail" on.close={on.close()}>
     <header>

@@ -1,6 +1,7 @@
 // What's beside the board: which tent this is, the score, the buttons and some advice.
 import icons { Icon }
 import ../game
+import ../nights
 import ../player
 import ../rules/attempt { Attempt }
 import ../rules/grades { has_grades }
@@ -36,7 +37,7 @@ pub view Panel() {
 }
 
 live campground = campground_of(game.number)
-live wild_place = if game.number == player.tonight { "Tonight's tent" } else { "In the wild" }
+live wild_place = if game.number == nights.tonight { "Tonight's tent" } else { "In the wild" }
 live place = @campground?.title else @wild_place
 live tip = @campground?.tip else "Get the zipper dragged to the green ring, and then fly out."
 

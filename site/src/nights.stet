@@ -1,0 +1,75 @@
+// The player's own date, and the logbook of nights that were on time.
+import locale
+import storage
+import time { Date }
+import widgets/toasts
+import ./rules/logbook { Logbook, is_on_time }
+import ./rules/trail { TentNumber, tent_of_the_night, trail_length }
+
+// This is none only if the clock is outside the years 0 to 9999.
+pub var today: Date? = locale.local_date(Clock.now())
+
+pub live tonight: TentNumber = tent_for(@today) else trail_length + 1
+
+fn tent_for(date: Date?) -> TentNumber? { tent_of_the_night(try date) }
+
+// The page may be left open past midnight, which is on a whole minute in every time zone.
+task follow_the_date {
+  loop {
+    await sleep(Duration.from_ms(60_000 - Clock.now().ms().floor_mod(60_000)))
+    @today = locale.local_date(Clock.now())
+  }
+}
+
+pub var logbook = Logbook()
+
+pub live run = if @today is some(date) { @logbook.run(date) } else { 0 }
+
+// Each night has a key of its own, so that neither another tab nor a damaged entry can cost it.
+const prefix = "whine-in-the-tent.night."
+const mark = "on time"
+
+// Marks tonight if this is its tent, and returns whether it is.
+pub fn log_escape(number: TentNumber) -> Bool {
+  catch_up()
+  night = @today else return false
+  if not is_on_time(number, night) { return false }
+  @logbook.mark(night)
+  if not Storage.set(:local, "{prefix}{night}", mark) {
+    toasts.show("Tonight couldn't be saved in the logbook.", kind: :warning, duration: 0s)
+  }
+
+  true
+}
+
+live other_tabs = storage.watch(prefix, on.outside_change: catch_up())
+
+task open_logbook { catch_up() }
+
+// Reads the clock and the saved nights, since a tab that has been asleep may be behind on both.
+pub fn catch_up() {
+  @today = locale.local_date(Clock.now())
+  for key in Storage.keys(:local) {
+    date = key.strip_prefix(prefix) else continue
+    entry = Storage.get(:local, key) else continue
+    if entry == mark and Date.parse(date) is some(night) {
+      @logbook.mark(night)
+    } else {
+      set_aside(date, entry)
+    }
+  }
+}
+
+var has_told_of_loss = false
+
+// Tells of a damaged entry, and moves it where the next visit won't find it.
+fn set_aside(date: Str, entry: Str) {
+  if not @has_told_of_loss {
+    toasts.show("Some saved nights couldn't be read.", kind: :warning, duration: 0s)
+    @has_told_of_loss = true
+  }
+
+  if Storage.set(:local, "whine-in-the-tent.unread-night.{date}", entry) {
+    _ = Storage.set(:local, "{prefix}{date}", none)
+  }
+}
