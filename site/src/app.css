@@ -31,3 +31,11 @@ main {
   h1 { font-size: 1.2rem }
   main { grid-template-columns: minmax(0, 40rem); gap: 0.25rem; align-content: start }
 }
+
+/* A phone's header has room for the buttons' words or their icons, but not for both. */
+@media (max-width: 30rem) {
+  header { gap: 0 }
+  h1 { font-size: min(1.2rem, 4.4vw) }
+  header button:not(.icon) { padding-inline: 0.4rem }
+  header button:not(.icon) :global(svg) { display: none }
+}

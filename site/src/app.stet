@@ -9,6 +9,7 @@ import ./rules/address { read_address }
 import ./screen/board { Board }
 import ./screen/help { Help }
 import ./screen/keys { commands, run }
+import ./screen/logbook { Logbook }
 import ./screen/map { TrailMap }
 import ./screen/panel { Panel }
 import ./sound
@@ -44,6 +45,7 @@ task tell_of_bad_address {
 view Page() {
   var listener = shortcuts.Listener()
   var shows_map = false
+  var shows_logbook = false
   var shows_help = false
 
   <div
@@ -61,6 +63,15 @@ view Page() {
     <header>
       <h1>"Whine " <small>"in the"</small> " Tent"</h1>
       <button class="ghost" on.click={@shows_map = true}><Icon name={icons.tent}/>"Trail"</button>
+      <button
+        class="ghost"
+        on.click={
+          nights.catch_up()
+          @shows_logbook = true
+        }
+      >
+        <Icon name={icons.calendar_days}/>"Logbook"
+      </button>
       <button
         class="ghost icon"
         aria-label={if sound.is_muted { "Turn sound on" } else { "Turn sound off" }}
@@ -82,6 +93,9 @@ view Page() {
     </main>
     if @shows_help { <Help on.close={@shows_help = false}/> }
     if @shows_map { <TrailMap on.close={@shows_map = false}/> }
+    if @shows_logbook and nights.today is some(today) {
+      <Logbook today={today} on.close={@shows_logbook = false}/>
+    }
     <toasts.ToastList/>
   </div>
 }

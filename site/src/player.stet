@@ -86,10 +86,12 @@ fn drop_moves(tent: TentName) { _ = Storage.set(:local, moves_key(tent), none) }
 
 live saved_grade = storage.slot("whine-in-the-tent.grade", Grade.medium)
 
+pub live chosen_grade = @saved_grade.value
+
 pub fn choose_grade(grade: Grade) { @saved_grade.set(grade) }
 
 // A number's tent, in the grade that was last chosen on the switch.
-pub fn in_chosen_grade(number: TentNumber) -> TentName { in_grade(number, @saved_grade.value) }
+pub fn in_chosen_grade(number: TentNumber) -> TentName { in_grade(number, @chosen_grade) }
 
 // Where to begin, if the address doesn't say. It's chosen once in a visit, so that Back returns
 // there even after that tent has been escaped.
