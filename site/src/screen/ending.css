@@ -5,7 +5,7 @@
   display: grid;
   gap: 0.5rem;
   justify-items: center;
-  width: min(23rem, 84%);
+  width: min(26rem, 96%);
   padding: min(1.25rem, 3vw);
   border: 2px solid var(--edge);
   border-radius: 1.25rem;
@@ -19,8 +19,8 @@
 h2 { margin: 0; font-size: min(1.5rem, 5vw); font-weight: 900 }
 p { margin: 0; color: var(--quiet) }
 .run { color: var(--safe); font-weight: 700 }
-.choices { display: flex; flex-wrap: wrap; justify-content: center; gap: 0.5rem; margin-top: 0.4rem }
-.choices > * { min-height: 2.6rem }
+.choices { display: flex; flex-wrap: wrap; justify-content: center; gap: 0.3rem 0.4rem; width: 100%; margin-top: 0.4rem }
+.choices > :global(:is(a, button)) { min-height: 2.6rem; padding-inline: min(0.9rem, 2vw) }
 
 /* The card waits for the last swings to miss, and then its stars arrive one by one. */
 @media (prefers-reduced-motion: no-preference) {

@@ -4,6 +4,7 @@ import ../nights
 import ../rules/attempt { Attempt }
 import ../rules/puzzle { stars }
 import ../rules/trail { trail_length }
+import ./share { Share }
 import ./star_row { StarRow }
 
 pub view Ending(attempt: Attempt) {
@@ -23,6 +24,7 @@ pub view Ending(attempt: Attempt) {
     }
     <div class="choices">
       <button on.click={game.restart()}>"Play again"</button>
+      <Share tent={game.name} moves={moves} par={par}/>
       if game.number < trail_length {
         <a class="button primary" autofocus href="?tent={game.number + 1}">"Next tent"</a>
       } else {
