@@ -19,3 +19,5 @@
 .slit, .pull { transition: transform var(--swing-time) ease-in var(--swing-at) }
 .slider, .tab { fill: var(--brass); stroke: var(--ink); stroke-width: 3 }
 .eye { fill: var(--ink) }
+.pull > * { transition: transform var(--flight-time) }
+.aside > * { transform: translateY(-62px) scale(0.8) }

@@ -45,11 +45,20 @@ pub view Door(zipper: Zipper, turn: Int) {
         style.transform="scaleX({F64(unzipped) / F64(length)})"
       />
       <circle class="goal" cx={length} r="21"/>
-      <g class="pull" style.transform="translateX({unzipped}px)">
-        <rect class="slider" x="-19" y="-14" width="38" height="28" rx="9"/>
-        <rect class="tab" x="-10" y="-4" width="20" height="46" rx="9"/>
-        <circle class="eye" cy="30" r="4.5"/>
-      </g>
+    </g>
+  </g>
+}
+
+// This is drawn over the hands and the mosquito, so it moves aside if it would hide the mosquito.
+pub view Pull(zipper: Zipper, turn: Int, is_aside: Bool) {
+  heading = if zipper.open > zipper.shut { 1 } else { -1 }
+  unzipped = (column_x(zipper.pull) - column_x(zipper.shut)).abs()
+
+  <g transform="translate({column_x(zipper.shut)} 50) scale({heading} 1)" style.--turn={turn}>
+    <g class="pull" class.aside={is_aside} style.transform="translateX({unzipped}px)">
+      <rect class="slider" x="-19" y="-14" width="38" height="28" rx="9"/>
+      <rect class="tab" x="-10" y="-4" width="20" height="46" rx="9"/>
+      <circle class="eye" cy="30" r="4.5"/>
     </g>
   </g>
 }

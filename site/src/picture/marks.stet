@@ -1,14 +1,14 @@
 // Marks that are drawn over the tent: where the mosquito can go, and what its whine just did.
 import ../rules/grid { Square }
 import ../rules/tent { Tent }
-import ../rules/whine { earshot, flights, hears }
+import ../rules/whine { earshot, hears }
 import ./measure { at, square_size }
 
 // The ring lies between the last squares that hear a whine and the first that don't.
 pub const earshot_radius = (F64(earshot + 1).sqrt() * F64(square_size)).round()
 
-pub view Flights(tent: Tent) {
-  for square in flights(tent) key square.name() {
+pub view Flights(squares: [Square]) {
+  for square in squares key square.name() {
     <g class="flight" class.exit={not square.is_inside()} transform={at(square)}>
       if square.is_inside() {
         <circle r="11"/>

@@ -62,9 +62,6 @@ view Whine(tent: Tent, outlook: Outlook) {
     <circle r="30"/>
     <g transform="scale(0.7)"><Insect/></g>
   </g>
-
-  // These come after every hand, since one camper may land on a square that ties for another.
-  for swing in outlook.swings key swing.who { <Tie swing={swing}/> }
 }
 
 view GhostArm(shoulder: Square, swing: Swing) {
@@ -82,19 +79,30 @@ view GhostArm(shoulder: Square, swing: Swing) {
 
 const places = ["1st", "2nd", "3rd", "4th", "5th", "6th", "7th", "8th"]
 
-view Tie(swing: Swing) {
+// These go over every hand, since one camper may land on a square that ties for another.
+pub view Ties(look: Look, pull: Square) {
+  if look is :whine(outlook) {
+    for swing in outlook.swings key swing.who { <Tie swing={swing} pull={pull}/> }
+  }
+}
+
+view Tie(swing: Swing, pull: Square) {
   if swing.runners_up.is_empty() { return }
 
   <g class="camper-{swing.who}">
     for place, square in [swing.hand] + swing.runners_up key place {
-      <Place who={swing.who} square={square} label={places[place]}/>
+      <Place who={swing.who} square={square} label={places[place]} has_pull={square == pull}/>
     }
   </g>
 }
 
 // A tied square's place in the order. Each camper has their own corner for it.
-view Place(who: Int, square: Square, label: Str) {
-  <g class="place" transform="{at(square)} translate({who % 2 * 48 - 24} {who / 2 * 72 - 36})">
+view Place(who: Int, square: Square, label: Str, has_pull: Bool) {
+  // The pull's tab hangs down between the lower two corners.
+  (side, is_lower) = (who % 2 * 2 - 1, who >= 2)
+  across = side * if has_pull and is_lower { 38 } else { 24 }
+
+  <g class="place" transform="{at(square)} translate({across} {if is_lower { 36 } else { -36 }})">
     <rect x="-24" y="-13" width="48" height="26" rx="13"/>
     <text y="6">{label}</text>
   </g>

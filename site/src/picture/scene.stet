@@ -4,21 +4,22 @@ import ../rules/grid { Square }
 import ../rules/hint { Hint }
 import ../rules/look { Look }
 import ../rules/tent { Tent }
-import ../rules/whine { fate, hears }
+import ../rules/whine { fate, flights, hears }
 import ./campers { CamperArm, CamperNumber, Head, SleepingBag }
-import ./door { Door }
+import ./door { Door, Pull }
 import ./gear { Backpack, Flashlight }
 import ./marks { Beacon, Commotion, Flights }
 import ./mosquito { Mosquito }
-import ./preview { Preview, ReachTint }
+import ./preview { Preview, ReachTint, Ties }
 import ./scenery { Scenery }
 
 pub view Scene(attempt: Attempt, look: Look, hint: Hint?, has_just_moved: Bool) {
   tent = attempt.now()
+  (pull, dots) = (tent.zipper.square(), flights(tent))
 
   <svg viewBox="-50 -120 900 770" aria-hidden="true" class="scene" class.moved={has_just_moved}>
     <Scenery/>
-    <Door zipper={tent.zipper} turn={turn_of_hand_on(tent, tent.zipper.square())}/>
+    <Door zipper={tent.zipper} turn={turn_of_hand_on(tent, pull)}/>
     for who, camper in tent.campers key who { <SleepingBag who={who} camper={camper}/> }
     <ReachTint tent={tent} look={look}/>
     for square in tent.backpacks key square.name() { <Backpack square={square}/> }
@@ -44,11 +45,15 @@ pub view Scene(attempt: Attempt, look: Look, hint: Hint?, has_just_moved: Bool) 
     if has_just_moved {
       <Commotion tent={tent} key={attempt.moves()}/>
     }
-    <Flights tent={tent} key={attempt.moves()}/>
+    <Flights squares={dots.filter(it => it != pull)} key={attempt.moves()}/>
     if hint is some(:fly(to, _)) { <Beacon square={to}/> }
     <Mosquito square={tent.mosquito} fate={fate(tent)} turn={turn_of_hand_on(tent, tent.mosquito)}/>
     // This goes over the mosquito, since a hand may be about to land where that is now.
     <Preview tent={tent} look={look}/>
+    <Pull zipper={tent.zipper} turn={turn_of_hand_on(tent, pull)} is_aside={tent.mosquito == pull}/>
+    // The pull would hide a dot, and a dot leaves most of the pull showing.
+    <Flights squares={dots.filter(it => it == pull)} key={attempt.moves()}/>
+    <Ties look={look} pull={pull}/>
     // These come last, since a preview is read by the order in which the campers swing.
     for who, camper in tent.campers key who { <CamperNumber who={who} camper={camper}/> }
   </svg>

@@ -1,4 +1,4 @@
-import test_tabs { BrowserTab, css, open_tab, wait }
+import test_tabs { BoundingBox, BrowserTab, css, open_tab, wait }
 import ../app { fly, open_tent, style }
 import ../rules/grid { floor }
 
@@ -86,13 +86,17 @@ fn shapes_over(tab: BrowserTab, marks: Str, allowed: Str) -> Int {
   covering
 }
 
-test "nothing in the tent covers a landing, and nothing at all a tie's place or a camper's number" {
+test "only the pull and its dot cover a landing, and nothing at all a tie's place or a camper's number" {
   set_time_limit(120s)
   tab = open_tent(each(2, 10, 21))
   var ties = 0
   for square in floor {
     tab.hover(css("#square-{square.column}-{square.row}"))
-    expect shapes_over(tab, ".landing", allowed: ".path, :is(.ghost, .ghost-hand, .place) *") == 0
+    expect shapes_over(
+      tab,
+      ".landing",
+      allowed: ".path, :is(.ghost, .ghost-hand, .place, .pull) *, :has(> .pull) + .flight *",
+    ) == 0
     expect shapes_over(tab, ".place rect", allowed: ".place *") == 0
     expect shapes_over(tab, ".scene .number", allowed: ".number") == 0
     ties += tab.count(css(".place"))
@@ -130,4 +134,60 @@ test "the doorway spans the zipper, whichever way that opens" {
   tab = open_tent(number)
   expect tab.attribute(css(".doorway"), "x") == left
   expect tab.attribute(css(".doorway"), "width") == "284"
+}
+
+fn is_pull_plain(tab: BrowserTab) -> Bool {
+  tab.count(css(".pull rect")) == 2
+    and shapes_over(tab, ".pull rect", allowed: ".eye, .flight *, .scene .number") == 0
+}
+
+fn middle(box: BoundingBox) -> BoundingBox {
+  BoundingBox { x: box.x + box.width / 2.0, y: box.y + box.height / 2.0, width: 1.0, height: 1.0 }
+}
+
+test "the pull can be seen in the hand that holds it, and under a preview" {
+  set_time_limit(120s)
+  tab = open_tent(17)
+  fly(tab, "E3 E5 D4 D3 E2")
+  wait(2s)
+  pull = middle(tab.bounding_box(css(".slider")))
+  expect pull.overlaps(tab.bounding_box(css("#square-4-0")))
+  expect pull.overlaps(tab.bounding_box(css(".arm.camper-3 .hand")))
+  expect is_pull_plain(tab)
+  tab.hover("Fly to F1")
+  expect tab.count(css(".ghost-hand")) > 0 and is_pull_plain(tab)
+}
+
+// In tent 10, Ada and Bo are by the door. In tent 17 it's Dev, whose place in a tie is at the
+// bottom.
+test "nothing but a dot is ever on the pull, wherever the player points" {
+  set_time_limit(120s)
+  (number, route) = each((10, ""), (17, "E3 E5 D4 D3 E2"), (19, "E5 D4 D2 E1 G1"))
+  tab = open_tent(number)
+  fly(tab, route)
+  wait(2s)
+  for square in floor[..24] {
+    tab.hover(css("#square-{square.column}-{square.row}"))
+    expect is_pull_plain(tab)
+    expect shapes_over(tab, ".place rect", allowed: ".place *") == 0
+  }
+}
+
+test "the pull doesn't hide the dot on its square" {
+  tab = open_tent(17)
+  expect tab.count(css(":has(> .pull) ~ .flight")) == 1
+  expect placed(tab, ":has(> .pull) ~ .flight") == "translate(450 50)"
+}
+
+test "the pull makes way for a mosquito on its square, so that both can be seen" {
+  set_time_limit(120s)
+  tab = open_tent(17)
+  tab.set_reduced_motion(true)
+  at_rest = tab.bounding_box(css(".pull"))
+  fly(tab, "E1")
+  mosquito = middle(tab.bounding_box(css(".halo")))
+  expect at_rest.overlaps(mosquito) and not tab.bounding_box(css(".pull")).overlaps(mosquito)
+  expect is_pull_plain(tab)
+  tab.click("Undo")
+  expect tab.bounding_box(css(".pull")) == at_rest
 }
