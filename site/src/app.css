@@ -26,10 +26,10 @@ main {
 @keyframes appear { from { opacity: 0 } }
 
 @media (max-width: 52rem) {
-  .page { padding: 0.5rem 0.25rem 1rem }
+  .page { padding: 0 0.25rem 1rem }
   header { padding-left: 0.6rem }
   h1 { font-size: 1.2rem }
-  main { grid-template-columns: minmax(0, 40rem); gap: 0.25rem; align-content: start }
+  main { grid-template-columns: minmax(0, 40rem); gap: 0; align-content: start }
 }
 
 /* A phone's header has room for the buttons' words or their icons, but not for both. */
@@ -38,4 +38,13 @@ main {
   h1 { font-size: min(1.2rem, 4.4vw) }
   header button:not(.icon) { padding-inline: 0.4rem }
   header button:not(.icon) :global(svg) { display: none }
+}
+
+/* On a phone that's on its side, the whole board stays in sight while the panel scrolls. */
+@media (max-height: 30rem) and (orientation: landscape) {
+  .page { padding: 0 0.5rem }
+  header { height: 3rem }
+  h1 { font-size: 1.2rem }
+  main { grid-template-columns: minmax(0, calc((100dvh - 3.1rem) * 900 / 770)) minmax(17rem, 26rem); gap: 0.5rem; align-content: start }
+  main > :global(.board) { position: sticky; top: 0 }
 }

@@ -22,6 +22,11 @@ p { margin: 0; color: var(--quiet) }
 .choices { display: flex; flex-wrap: wrap; justify-content: center; gap: 0.3rem 0.4rem; width: 100%; margin-top: 0.4rem }
 .choices > :global(:is(a, button)) { min-height: 2.6rem; padding-inline: min(0.9rem, 2vw) }
 
+@media (max-height: 30rem) {
+  .ending { top: 50%; gap: 0.2rem; max-height: 100%; padding: 0.6rem; overflow-y: auto }
+  .ending > :global(.stars) { font-size: 2rem }
+}
+
 /* The card waits for the last swings to miss, and then its stars arrive one by one. */
 @media (prefers-reduced-motion: no-preference) {
   .ending { animation: pop 0.3s ease-out 0.9s backwards }

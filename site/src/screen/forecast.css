@@ -16,3 +16,13 @@ small { display: block; color: var(--quiet); font-size: 0.8rem }
 .order { display: grid; flex: none; grid-template-columns: repeat(3, 1.15rem); gap: 2px; color: var(--paper); font-size: 0.7rem; line-height: 1.15rem; text-align: center }
 .order span { border-radius: 3px; background: #343e6b }
 .order span:first-child { background: var(--brass); color: var(--ink); font-weight: 800 }
+
+/* On a phone, a reason runs on from its deed, so that the last camper stays on the screen. */
+@media (max-width: 52rem), (max-height: 30rem) {
+  .forecast { padding: 0.3rem 0.5rem 0.1rem; font-size: 0.85rem; line-height: 1.2 }
+  h3 { margin-bottom: 0.3rem; font-size: 0.85rem; line-height: 1.2 }
+  li { gap: 0.4rem; min-height: 2.2rem; padding-bottom: 0.15rem }
+  small { display: inline; font-size: 0.75rem; line-height: 1 }
+  .again { top: 0.3rem; right: 0.5rem }
+  .number { width: 1.05rem; height: 1.05rem; font-size: 0.75rem; line-height: 1.05rem }
+}

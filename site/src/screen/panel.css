@@ -1,4 +1,4 @@
-aside { display: flex; flex-direction: column; gap: 0.75rem; padding-top: 1rem }
+aside { display: flex; flex-direction: column; gap: 0.75rem; min-height: min(40rem, 100dvh - 4.5rem); padding-top: 1rem }
 
 .heading { display: flex; align-items: center; justify-content: space-between; gap: 0.75rem; min-height: 3.8rem }
 h2 { margin: 0; font-size: 1.3rem; font-weight: 800 }
@@ -16,7 +16,17 @@ dd { margin: 0; font-size: 1.5rem; font-weight: 800; line-height: 1.15 }
 
 .advice { min-height: 3lh; margin: 0 }
 
-@media (max-width: 52rem) {
-  aside { gap: 0.6rem; padding: 0 0.6rem }
-  .advice { min-height: 2lh }
+/* On a phone, all of this has to leave room for a line about each of four campers. */
+@media (max-width: 52rem), (max-height: 30rem) {
+  aside { gap: 0.3rem; min-height: 0; padding: 0 0.4rem }
+  .heading { min-height: 2.5rem }
+  h2 { font-size: 1.05rem; line-height: 1.2 }
+  hgroup p { font-size: 0.85rem; line-height: 1.2 }
+  dl div { padding: 0.05rem 0 }
+  dt { font-size: 0.7rem; line-height: 1.2 }
+  dd { font-size: 1.15rem }
+  .controls { gap: 0.3rem }
+  .controls button { flex: 1 1 auto; flex-direction: row; gap: 0.25rem; height: 2.5rem; min-height: 0 }
+  .controls button :global(svg) { width: 1rem; height: 1rem }
+  .advice { min-height: 2lh; font-size: 0.85rem; line-height: 1.25 }
 }

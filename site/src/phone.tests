@@ -1,0 +1,76 @@
+// What's on a phone's screen without scrolling.
+import test_tabs { BrowserTab, css, open_blank_tab, wait }
+import ./app { route_out }
+
+with test_tabs
+
+data Phone { tab: BrowserTab, width: Int, height: Int }
+
+fn open_phone(address: Str, width: Int, height: Int) -> Phone {
+  tab = open_blank_tab()
+  tab.add_touch_screen()
+  tab.resize(width, height)
+  tab.set_reduced_motion(true)
+  tab.visit(address)
+  wait(5s)
+  Phone { tab, width, height }
+}
+
+// The header is asked about too, since it's only on the screen while nothing has been scrolled.
+fn Phone.shows(self, selector: Str) -> Bool {
+  @tab.bounding_boxes(css("h1, {selector}")).all(box => {
+    box.x >= 0.0
+      and box.x + box.width <= F64(@width)
+      and box.y >= 0.0
+      and box.y + box.height <= F64(@height)
+  })
+}
+
+fn Phone.shows_the_game(self) -> Bool {
+  @tab.count(css(".controls button")) == 4
+    and @tab.count(css(".forecast li b")) == 4
+    and @shows(".board, .grades, .controls button, .forecast :is(li b, .number)")
+}
+
+fn Phone.fly(self, route: [Text]) {
+  for name in route {
+    for _ in 0..2 { @tab.tap("Fly to {name}") }
+  }
+}
+
+test "an upright phone shows the board, the buttons and each camper's first line" {
+  set_time_limit(120s)
+  (number, name) = each((17, "E3"), (19, "E5"))
+  phone = open_phone("/?tent={number}", 390, 740)
+  expect phone.shows_the_game()
+  phone.tab.tap("Fly to {name}")
+  expect phone.tab.is_visible("Tap again to go") and phone.shows_the_game()
+}
+
+// Along the escapes of the first 1,500 tents, this is where the first three campers have most to
+// say.
+test "the last camper is on the screen even when the others have long reasons" {
+  set_time_limit(120s)
+  phone = open_phone("/?tent=1224", 390, 740)
+  phone.fly(["D2", "D4", "D2"])
+  phone.tab.tap("Look at F6")
+  expect phone.tab.has_text(css(".forecast"), "E4 ties with G4 and D5 and H5.")
+  expect phone.shows_the_game()
+}
+
+test "a phone on its side shows the whole board, beside the panel" {
+  set_time_limit(120s)
+  (width, height) = each((844, 390), (667, 375))
+  phone = open_phone("/?tent=19", width, height)
+  expect phone.shows(".board, .label, .squares button, .grades, .controls button")
+  expect not phone.tab.overflows_horizontally(css("html, .controls"))
+}
+
+test "the card after an on-time escape fits a phone, even once it's been shared" {
+  set_time_limit(120s)
+  (width, height) = each((390, 740), (844, 390))
+  phone = open_phone("/?tent=20270301&grade=easy", width, height)
+  phone.fly(route_out(:easy, 20270301))
+  phone.tab.tap("Share")
+  expect phone.tab.is_visible("Copied.") and phone.shows(".ending")
+}
