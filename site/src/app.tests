@@ -104,6 +104,12 @@ test "the sound can be turned off, and stays off" {
   expect tab.is_visible("Turn sound on") and moves(tab) == "1"
 }
 
+test "the rules explain grades and runs" {
+  tab = open_tent(1)
+  tab.click("How to play")
+  expect tab.has_text(css("dialog"), "three grades") and tab.has_text(css("dialog"), "Your run is")
+}
+
 test "the game's keys do nothing while the rules are open" {
   tab = open_tent(1)
   fly(tab, "E1")

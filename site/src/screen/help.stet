@@ -38,10 +38,23 @@ pub view Help(on.close) {
       <Rule title="Par can always be beaten, by one move.">
         "That earns three stars. Matching par earns two, and any other escape earns one."
       </Rule>
+      <Rule title="After the trail, each tent comes in three grades,">
+        "with their own par and stars. Easy takes 4 or 5 moves, and has no dead ends. "
+        "Medium takes 5 to 8. Hard takes 10 to 14, and at least two campers have to drag the pull. "
+        "Your last choice on the switch is used for tonight's tent, the logbook and wild tents."
+      </Rule>
+      <Rule title="Escape tonight's tent before midnight,">
+        "in any grade, and the logbook marks the night as on time. Your run is the unbroken row of "
+        "on-time nights up to tonight, or last night if you have yet to escape. "
+        "An escape on any other date earns only stars."
+      </Rule>
     </ul>
     <details>
       <summary>"Keyboard"</summary>
       <p>"Enter flies to the square that you're looking at."</p>
+      <p>
+        "In the logbook, the arrows move between nights, and Page Up and Page Down between months."
+      </p>
       <shortcuts.Sheet commands={commands}/>
     </details>
   </dialog.Dialog>
