@@ -15,6 +15,21 @@ function saveALot(moves) {
   localStorage.setItem("whine-in-the-tent.progress", JSON.stringify({ best }))
 }
 
+// A hundred years of nights up to last night, with one damaged entry 10,000 nights ago.
+function saveNights() {
+  for (let ago = 1; ago <= 36_500; ago++) {
+    const night = new Date(Date.now() - ago * 86_400_000).toISOString().slice(0, 10)
+    localStorage.setItem(`whine-in-the-tent.night.${night}`, ago === 10_000 ? "on" : "on time")
+  }
+}
+
+// Starts the clock at noon, so that the date can't turn while the script runs.
+function startAtNoon() {
+  const now = Date.now
+  const ahead = Date.parse("2027-03-01T12:00:00Z") - now()
+  Date.now = () => now() + ahead
+}
+
 function watchForReplay() {
   window.replayed = []
   document.addEventListener("transitionrun", event => {
@@ -45,6 +60,18 @@ await withTab(async tab => {
   await tab.settle()
   assert.deepEqual(new Set(await tab.run(() => replayed)), new Set(["motion", "sound"]))
   await tab.visit("/?tent=1", longAttempt + 1)
+
+  await tab.send("Emulation.setTimezoneOverride", { timezoneId: "UTC" })
+  await tab.runInEachPage(startAtNoon)
+  await tab.visit("/?tent=4")
+  await tab.run(() => localStorage.clear())
+  await tab.run(saveNights)
+  await tab.visit("/?tent=20270301")
+  assert.match(await tab.text("body"), /Some saved nights couldn't be read/)
+  for (const name of ["D3", "D2", "C1", "D2", "D0"]) await tab.press(name)
+  assert.equal(await tab.text(".ending .run"), "On time! Your run is 10,000 nights.")
+  await tab.press("Logbook")
+  assert.deepEqual([await tab.text("#run"), await tab.text("#longest")], ["10000", "26500"])
 
   await tab.runInEachPage(refuseStorage)
   await tab.visit("/?tent=1")
