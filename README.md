@@ -139,10 +139,26 @@ Tents, hints and stars:
 - An attempt is always a chain of allowed moves from its puzzle's start, whatever is undone.
 - There's a hint until the mosquito is out. It begins a shortest escape from there and gives its
   true score, or at a dead end it gives the fewest moves to undo.
-- The page builds the first layout that suits a number, and no two nights share a number.
-  "Surprise me" never picks a tent of the trail.
-- Recording an escape never lowers that tent's stars, or changes another's. The tent that's
-  suggested is the trail's first without stars, or tonight's if there's none.
+- The page builds the first layout that suits a number and its grade, and no two nights share a
+  number. "Surprise me" never picks a tent of the trail.
+- Recording an escape in a grade's save never lowers that tent's stars, or changes another's. The
+  tent that's suggested is the trail's first without stars, or tonight's if there's none.
+
+Grades, addresses and runs:
+
+- Every Easy tent has one or two campers, a shortest escape of 4 or 5 moves, and a way out from
+  wherever the mosquito gets to alive. Every Hard tent has three or four campers and a shortest
+  escape of 10 to 14 moves, and in each of its escapes two campers move the pull before the flight
+  out. The builder checks each tent for these, and it's proved that no other tent passes.
+- Medium is built from the number's own recipe and seed. That those haven't changed is only tested.
+- An address with a number and no grade names Medium, and no address names another tent than it
+  spells out. That a good grade is accepted is only tested.
+- Nothing but the switch calls for a grade to be remembered.
+- An escape counts as on time just when its tent's number spells the date that it's given. Marking a
+  night changes no other, and nothing takes a mark away. Reading the clock, marking a night for the
+  player's own escapes alone, and storing it are only tested.
+- The run is exactly the row of marked nights that ends tonight, or else last night. The longest run
+  is a row of marked nights, and no row is longer.
 
 Kept moves, damaged saves and sound:
 
@@ -168,8 +184,18 @@ version in `model.tests` that walks each arm out square by square.
 - That the builder finds a tent. It keeps trying until it does, and the tests try the trail, a month
   of nights and some wild tents. The slowest tent of the trail takes a second or two. A run by hand
   built all 90,000 surprises and every night from 2027 to 2036, and the one that needed the most
-  layouts, 64819, took under three seconds in Chromium.
-- That a number keeps its tent, for the 82 in `rules/numbers.txt`, which cover every recipe.
+  layouts, 64819, took under three seconds in Chromium. Those were all Medium.
+- That Easy and Hard tents are found, and soon. The tests try a month of Easy nights and ten Hard
+  ones, and check each against its grade by a second, plain search. A run by hand built 2,000 of each.
+  In Chromium, half of 150 Hard nights took under half a second, 143 under two seconds, and the
+  slowest 3.2. The page never stalled for more than 61 ms. A phone will be slower.
+- That a number and a grade keep their tent, for the 108 in `rules/numbers.txt`, which cover every
+  recipe.
+- That each grade has its own stars and kept moves, that older saves belong to Medium, and which
+  links use the remembered grade.
+- That nights are marked by the local clock, around midnight in Honolulu, and kept through two tabs,
+  damaged entries and full storage. A script loads a hundred years of them.
+- The calendar's layout and keys, what "Share" copies, and the text that's shown if it can't.
 - That the trail's flashlights are needed, and that Long Meadow's zippers take two campers.
 - What the preview says about the zipper, the lights and blocked squares, and the order in which it
   lists tied squares.
@@ -186,7 +212,9 @@ version in `model.tests` that walks each arm out square by square.
 - What the page draws and says, in a sample of tents. The sentence about a tie is read back and
   checked against the rule, for every square along the escapes of six tents. The dots and the
   preview's marks are read back along two escapes, and checked for anything that's painted over a
-  landing, a place in a tie or a camper's number at the start of three tents.
+  landing, a place in a tie or a camper's number at the start of three tents. The same goes for the
+  pull, in three positions.
+- That the game, its card and the logbook fit a phone either way up, in a sample of tents.
 
 No test judges how the sounds or the animations come across.
 
@@ -194,18 +222,21 @@ No test judges how the sounds or the animations come across.
 
 | In site/src | What's there |
 |-|-|
-| rules/ | The game, the solver and the builder, as plain functions with their claims |
+| rules/ | The game, the solver, the builder, the grades and the runs, as plain functions with their claims |
 | rules/proofs/ | Why the solver's escape is a shortest one |
 | game.stet, player.stet | The tent that's being played, and what's remembered between visits |
+| nights.stet | The player's date, and the saved logbook |
 | picture/ | The SVG drawing of a tent, which has no state |
 | screen/ | The board's buttons, the panel and the dialogs |
 | words.stet, sound.stet | A move in sentences, and in sound |
 
 A tent depends on its recipe and on the order in which the builder draws random numbers. Changing
-either, or the rules of a move, changes which tent a number stands for, while links and saved stars
-stay with the number. `numbers.tests` is there to stop that.
+either, the rules of a move or a grade's check changes which tent a number stands for, while links
+and saved stars stay with the number. `numbers.tests` is there to stop that.
 
 The page uses Stet's look, icons, dialogs, toasts and shortcuts. It leaves out extra/undo, because
 the list of moves is also the score and carries a claim, and widgets/list_keys, which moves along
-one axis where the board has two. It leaves out tooltips too, since a preview has to work by touch
-and mustn't cover the board.
+one axis where the board and the calendar have two. It leaves out tooltips too, since a preview has
+to work by touch and mustn't cover the board. The switch isn't widgets/tabs, whose arrow keys are the
+game's, and would choose each grade that they passed. The calendar isn't extra/data_table, since its
+weeks aren't records to sort, filter or turn into cards.
