@@ -98,9 +98,8 @@ proof fn no_row_is_longer(logbook: Logbook, length: Int, last: Int, limit: Int) 
   claim if logbook.has_row(length, last) { length <= limit }
   decreases 2_932_896 - last
 
-  if length > 0 and logbook.has_row(length, last) {
-    prove logbook.has_day(last)
-    if logbook.has_day(last + 1) { no_row_is_longer(logbook, length + 1, last + 1, limit) }
+  if length > 0 and logbook.has_row(length, last) and logbook.has_day(last + 1) {
+    no_row_is_longer(logbook, length + 1, last + 1, limit)
   }
 }
 
@@ -109,7 +108,4 @@ pub proof fn a_run_lasts_until_a_night_is_missed(logbook: Logbook, night: Date, 
   require next.day_number() == night.day_number() + 1 and logbook.has(night)
   claim logbook.run(next) == logbook.run(night) + Int(logbook.has(next))
   claim 1 <= logbook.run(night) <= logbook.longest_run()
-
-  prove not logbook.has_day(night.day_number() - logbook.run(night))
-  prove logbook.has_row(logbook.run(night), night.day_number())
 }

@@ -70,11 +70,14 @@ proof fn someone_drags_at(tent: Tent, route: [Square], column: Column) {
 
   after = whine(tent, route[0])
   (from, to) = (tent.zipper.pull, after.zipper.pull)
+
+  // No whine changes which columns a camper could ever touch.
   prove every who in 0..tent.campers.size {
     could_touch(after, who, column) == could_touch(tent, who, column)
   }
 
   if from != to and (column == from or column == to) {
+    // This whine moves the pull from or to that column, and so someone's hand is there.
     only_a_hand_moves_the_zipper(tent, route[0])
   } else {
     someone_drags_at(after, route[1..], column)
