@@ -13,7 +13,7 @@ await withTab(async tab => {
   await tab.send("Emulation.setEmulatedMedia", { features: [{ name: "prefers-reduced-motion", value: "reduce" }] })
   await tab.visit("/")
   for (const name of ["E1", "C1", "B0", "Share"]) await tab.press(name)
-  await tab.waitFor(".outcome p", "It couldn't be copied, so select it here.")
+  await tab.waitFor(".outcome [role=status]", "It couldn't be copied, so select it here.")
 
   // The text has the focus, and the game leaves it the keys that select it.
   const press = (key, windowsVirtualKeyCode, modifiers) =>

@@ -28,13 +28,13 @@ pub view Share(tent: TentName, moves: Int, par: Int) {
 
   <button on.click={share()}>"Share"</button>
   <div class="outcome">
-    <p role="status">
+    <div role="status">
       match @outcome {
         some(:copied) => "Copied."
         some(:refused(_)) => "It couldn't be copied, so select it here."
         none => {}
       }
-    </p>
+    </div>
     if @outcome is some(:refused(text)) {
       // The game's shortcuts would otherwise take the arrow keys from a field that's read-only.
       <textarea
