@@ -153,10 +153,9 @@ Grades, addresses and runs:
 - Medium is built from the number's own recipe and seed. That those haven't changed is only tested.
 - An address with a number and no grade names Medium, and no address names another tent than it
   spells out. That a good grade is accepted is only tested.
-- Nothing but the switch calls for a grade to be remembered.
 - An escape counts as on time just when its tent's number spells the date that it's given. Marking a
-  night changes no other, and nothing takes a mark away. Reading the clock, marking a night for the
-  player's own escapes alone, and storing it are only tested.
+  night changes no other. Reading the clock, marking a night for the player's own escapes alone, and
+  storing it for good are only tested.
 - The run is exactly the row of marked nights that ends tonight, or else last night. The longest run
   is a row of marked nights, and no row is longer.
 
