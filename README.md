@@ -5,8 +5,8 @@ every camper in earshot swings an arm at the sound. Steer their misses onto the 
 dragged open, and fly out.
 
 Point at any square to see what a whine there would do, and click a dot to fly. On a touch screen,
-tap once to look and again to go. The arrow keys and Enter work too, with Z to undo, R to restart
-and H for a hint.
+tap once to look and again to go. The arrow keys and Enter work too, with Z to undo, R to restart,
+H for a hint and T to take over from "Show me".
 
 A trail of 18 tents brings in flashlights, hiding behind arms, and zippers that take two campers.
 After that there are three new tents each night, Easy, Medium and Hard, and as many more as you like.
@@ -23,8 +23,10 @@ It's written in Stet, whose pages are experimental. It has only been tried in Ch
 
 ## Open questions
 
-- The ticket doesn't say what `?grade=hard` means with no number, or `?tent=5&grade=medium`, when the
-  trail has no grades. Both are taken for bad addresses.
+- Should a game that was taken over from "Show me" earn anything, or come back after a reload? The
+  ticket says to play on "as in any game", and names neither. Earlier ones say that only the player's
+  own escapes earn stars and nights, that no move of "Show me" ever becomes theirs, and that a tent
+  comes back as their own moves left it. Those rules are kept, so it earns nothing and isn't stored.
 
 ## The rules
 
@@ -49,6 +51,9 @@ It's written in Stet, whose pages are experimental. It has only been tried in Ch
   Back returns to that tent for the rest of the visit. A bare address stays bare, so that a bookmark
   goes on along the trail.
 - An address with a bad number or grade says "There's no such tent.", and opens what a bare one would.
+  A grade with no number is bad too, and so is any grade on a tent of the trail, even Medium.
+- A tent whose number has eight digits and spells a real date is headed with that date, as in
+  "23 February 2027", unless it's "Tonight's tent". Any other tent after the trail is "In the wild".
 - A finger's first tap on a square only looks, even if the mouse or the keys were there, and its
   second goes. Looking elsewhere in between starts that again. A stylus works as a finger does, so
   it doesn't look by hovering. "Tap again to go" shows just when a second tap would fly, on any
@@ -56,10 +61,25 @@ It's written in Stet, whose pages are experimental. It has only been tried in Ch
 - No part of a preview hides a camper's number. Neither a hand nor a preview hides the gold pull,
   which moves up out of the way while the mosquito is on its square.
 - On a 390 by 740 phone, the board, the four buttons and each camper's first line show without
-  scrolling. At 844 by 390 the whole board does. The logbook fits the width of both.
+  scrolling. At 844 by 390 the whole board does. "Let me try" and "Take over" show on both, and the
+  logbook fits the width of both.
 - Nothing sounds while the sound is off, not even the rest of a move that had begun.
 - Enter flies to the square that's being looked at, whether by the keys or the mouse, unless a
   control off the board has the focus. If none is, as after an undo, it only looks.
+
+Taking over from "Show me":
+
+- "Take over", or T, is offered from the moment that a showing begins until its mosquito is out. It
+  stops the showing at once and changes nothing on the board. A move that has begun counts as made.
+- The player goes on from there with the usual buttons, and Undo goes back as far as the start. Every
+  position was reached from the start by allowed moves, and Moves is their count.
+- A game that has any of the showing's moves in it isn't the player's own. It earns no stars, marks
+  no night, has no "Share" and isn't kept, and the advice and the card say so. Once it's back at the
+  start, by Restart, by Undo or by taking over before the first move, it's their own again.
+- The moves that were kept before the showing stay kept, and a reload returns to them, until the
+  player restarts, undoes to the start or makes a first move of their own.
+- "Let me try", Z or R in a later showing returns to the game that was taken over.
+- A tap that was made during the showing doesn't count as the first of two.
 
 Grades:
 
@@ -96,10 +116,11 @@ What's kept in the browser:
 
 - Each tent's unfinished moves are kept. After a reload, or a visit to another tent, it's exactly as
   the player's own moves left it, swatted or not, and Undo goes back to the start. Nothing is
-  replayed in sound or motion. A tent whose last attempt got out opens fresh, with its stars.
+  replayed in sound or motion. A tent whose last own attempt got out opens fresh, with its stars.
 - Restart clears that tent's moves for good.
-- "Show me" plays from the start, and none of its moves ever becomes the player's. "Let me try", Z,
-  R or a reload ends it, and returns the player to their own position. Holding R down does no more.
+- "Show me" plays from the start, and none of its moves ever becomes the player's. "Let me try", Z
+  or R ends it, and returns the player to where they were. Holding R down does no more. A reload ends
+  it too, and returns them to their own position.
 - Tabs on different tents leave each other's moves alone. On the same tent, each tab goes on with
   its own position, and the latest change is the one that's kept.
 - Kept moves that are unreadable, or aren't allowed in their tent, are all dropped, and that tent
