@@ -47,7 +47,15 @@ test "the address chooses the tent" {
 }
 
 test "a bad address says so and opens what a bare one would, which says nothing" {
-  query = each("", "?tent=abc", "?tent=0", "?tent=4242&grade=brutal", "?tent=5&grade=hard")
+  query = each(
+    "",
+    "?tent=abc",
+    "?tent=0",
+    "?tent=4242&grade=brutal",
+    "?tent=5&grade=hard",
+    "?grade=hard",
+    "?tent=5&grade=medium",
+  )
   tab = open_silently("/{query}")
   expect tab.texts(css("hgroup p")) == ["Tent 1"]
   expect tab.screen().contains("There's no such tent.") == (query != "")

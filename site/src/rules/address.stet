@@ -1,6 +1,6 @@
 // The page's address says which tent to play, as in "?tent=7" or "?tent=4242&grade=hard".
 import ./grades { Grade, TentName, has_grades }
-import ./trail { parse_number }
+import ./trail { parse_number, trail_length }
 
 pub type Address = bare | bad | names(TentName)
 
@@ -16,6 +16,11 @@ pub fn read_address(tent: Str?, grade: Str?) -> Address {
   // No address opens another tent than the one that it spells out.
   claim if result is :names(name) {
     parse_number(tent else "") == name.number and name.grade.name == (grade else "medium")
+  }
+
+  // A grade needs a number, and one that's beyond the trail.
+  claim if grade is not none and (parse_number(tent else "") else 0) <= trail_length {
+    result == :bad
   }
 
   if tent is none and grade is none { return :bare }
