@@ -1,4 +1,6 @@
-// Puts what the campers do into words.
+// Puts what the campers do into words, and dates too.
+import locale
+import time { Date, YearMonth }
 import ./rules/grid { Square }
 import ./rules/look { Look }
 import ./rules/swings { Swing }
@@ -73,3 +75,7 @@ fn tie(winner: Square, losers: [Square]) -> Text {
 }
 
 fn listed(squares: [Square]) -> Text { squares.map(square => square.name()).join(" and ") }
+
+pub fn month_title(month: YearMonth) -> Text { "{locale.month_name(month.month)} {month.year}" }
+
+pub fn date_title(night: Date) -> Text { "{night.day} {month_title(night.year_month())}" }

@@ -48,6 +48,16 @@ pub fn tent_of_the_night(date: time.Date) -> TentNumber? {
   TentNumber.of(Int(date.year) * 10_000 + Int(date.month) * 100 + Int(date.day))
 }
 
+// The date that a number spells, if it has eight digits and there's such a date.
+pub fn night_of(number: TentNumber) -> time.Date? {
+  claim every night: time.Date {
+    (result == night) == (number >= 10_000_000 and tent_of_the_night(night) == number)
+  }
+
+  if number < 10_000_000 { return none }
+  time.Date.of(number / 10_000, number / 100 % 100, number % 100)
+}
+
 // No two nights share a tent, or its stars, and no night's tent is one of the trail's.
 pub proof fn each_night_has_its_own_tent(night: time.Date, other: time.Date) {
   claim if tent_of_the_night(night) is some(number) {

@@ -20,6 +20,9 @@ expect Campground.lakeside.tents() == [4, 5, 6]
 expect campground_of(3) == :backyard and campground_of(18) == :summit and campground_of(19) is none
 expect [0, 1, surprises - 1].map(surprise_tent) == [19, 20, 90_018]
 expect tent_of_the_night(time.Date { year: 2027, month: 1, day: 8 }) == 20270108
+expect night_of(20280229) == time.Date { year: 2028, month: 2, day: 29 }
+expect night_of(10000101) == time.Date { year: 1000, month: 1, day: 1 }
+expect [9991231, 20270229, 20271301, 20270100, last_number].all(number => night_of(number) is none)
 
 test "each tent of the trail can be built, and has no shorter escape than its own" {
   set_time_limit(120s)

@@ -1,7 +1,6 @@
 // The dialog with the player's runs, and a calendar of nights.
 import icons { Icon }
-import locale
-import time { Date, YearMonth }
+import time { Date }
 import widgets/dialog
 import ../nights
 import ../player
@@ -9,6 +8,7 @@ import ../rules/address { address_of }
 import ../rules/calendar { night_after_key, weeks_of }
 import ../rules/grades { Grade, in_grade }
 import ../rules/trail { tent_of_the_night }
+import ../words
 import ./star_row { StarRow }
 
 pub view Logbook(today: Date, on.close) {
@@ -46,7 +46,7 @@ pub view Logbook(today: Date, on.close) {
       >
         <Icon name={icons.chevron_left}/>
       </button>
-      <h3 id="month" aria-live="polite">{title_of(@month)}</h3>
+      <h3 id="month" aria-live="polite">{words.month_title(@month)}</h3>
       <button
         class="ghost icon"
         aria-label="Next month"
@@ -82,8 +82,6 @@ pub view Logbook(today: Date, on.close) {
     </p>
   </dialog.Dialog>
 }
-
-fn title_of(month: YearMonth) -> Text { "{locale.month_name(month.month)} {month.year}" }
 
 view Night(night: Date, today: Date, on.move: Date, on.choose) {
   number = tent_of_the_night(night) else panic("every night has a tent")
@@ -131,5 +129,5 @@ view DayOfMonth(night: Date, is_on_time: Bool) {
 fn spoken(night: Date, is_on_time: Bool, stars: [(Grade, Int)]) -> Text {
   mark = if is_on_time { ", on time" } else { "" }
   grades = stars.map(((grade, earned)) => "{grade.title} {earned.with_noun("star", "stars")}")
-  "{night.day} {title_of(night.year_month())}{mark}: {grades.join(", ")}"
+  "{words.date_title(night)}{mark}: {grades.join(", ")}"
 }

@@ -126,7 +126,7 @@ test "there's a tent for tonight, another for tomorrow, and any number in the wi
   wait(1s)
   expect tent_name(tab)[0] == "Tonight's tent"
   wait(25h)
-  expect tent_name(tab)[0] == "In the wild"
+  expect tent_name(tab)[0] == "1 March 2027"
 
   yesterday = tab.address()
   tab.click("Trail")

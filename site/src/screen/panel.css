@@ -1,7 +1,7 @@
 aside { display: flex; flex-direction: column; gap: 0.75rem; min-height: min(40rem, 100dvh - 4.5rem); padding-top: 1rem }
 
 .heading { display: flex; align-items: center; justify-content: space-between; gap: 0.75rem; min-height: 3.8rem }
-h2 { margin: 0; font-size: 1.3rem; font-weight: 800 }
+h2 { margin: 0; font-size: 1.15rem; font-weight: 800 }
 hgroup p { display: flex; align-items: center; gap: 0.5rem; margin: 0; color: var(--quiet) }
 
 dl { display: flex; gap: 0.4rem; margin: 0 }

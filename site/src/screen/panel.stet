@@ -6,8 +6,9 @@ import ../player
 import ../rules/attempt { Attempt }
 import ../rules/grades { has_grades }
 import ../rules/hint { Hint }
-import ../rules/trail { campground_of }
+import ../rules/trail { campground_of, night_of }
 import ../rules/whine { fate, is_boxed_in }
+import ../words
 import ./forecast { Forecast }
 import ./grade_switch { GradeSwitch }
 import ./star_row { StarRow }
@@ -37,7 +38,14 @@ pub view Panel() {
 }
 
 live campground = campground_of(game.number)
-live wild_place = if game.number == nights.tonight { "Tonight's tent" } else { "In the wild" }
+live date = night_of(game.number).map(night => words.date_title(night))
+
+live wild_place = if game.number == nights.tonight {
+  "Tonight's tent"
+} else {
+  @date else "In the wild"
+}
+
 live place = @campground?.title else @wild_place
 live tip = @campground?.tip else "Get the zipper dragged to the green ring, and then fly out."
 

@@ -3,6 +3,34 @@ import ../app { fly, moves, open_tent }
 
 with test_tabs
 
+// A test's clock begins on 1 March 2027.
+test "a tent whose eight digits spell a date is headed with it, unless it's tonight's" {
+  set_time_limit(120s)
+  (tent, heading) = each(
+    ("20270223", "23 February 2027"),
+    ("20270223&grade=easy", "23 February 2027"),
+    ("20270223&grade=hard", "23 February 2027"),
+    ("20270301", "Tonight's tent"),
+    ("20270302", "2 March 2027"),
+    ("20270230", "In the wild"),
+    ("10101", "In the wild"),
+    ("00010101", "In the wild"),
+    ("4242", "In the wild"),
+  )
+  tab = app.open_silently("/?tent={tent}")
+  expect tab.texts(css("aside h2")) == [heading]
+}
+
+// Otherwise the switch would jump each time that Moves and Par appear beside it.
+test "the longest date fits on one line" {
+  set_time_limit(120s)
+  (width, height) = each((1280, 800), (390, 740), (844, 390))
+  tab = open_tent(20280930)
+  tab.resize(width, height)
+  expect tab.is_visible("Moves")
+  expect tab.bounding_box(css("h2", text: "30 September 2028")).height < 30.0
+}
+
 test "a hint marks the next move, until the position changes" {
   tab = open_tent(1)
   fly(tab, "G1")
