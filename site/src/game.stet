@@ -101,10 +101,9 @@ pub fn tap() {
 
 pub fn fly(to: Square) {
   if edit @play is some(current) and current.fly(to) {
-    own = copy current.own
     present_move()
-    player.keep_moves(@name, own)
-    if fate(own.now()) == :free {
+    keep_own_moves()
+    if @play?.own() is some(own) and fate(own.now()) == :free {
       @was_on_time = nights.log_escape(@number)
       player.record(@name, stars(own.moves(), own.puzzle.par()))
     }
@@ -113,6 +112,10 @@ pub fn fly(to: Square) {
 
 pub fn fly_to_cursor() {
   if @cursor is some(square) { fly(square) }
+}
+
+fn keep_own_moves() {
+  if @play?.own() is some(own) { player.keep_moves(@name, own) }
 }
 
 fn present_move() {
@@ -146,12 +149,12 @@ task play_the_escape {
 }
 
 pub fn undo() {
-  if edit @play is some(current) and current.undo() { player.keep_moves(@name, current.own) }
+  if edit @play is some(current) and current.undo() { keep_own_moves() }
   settle()
 }
 
 pub fn restart() {
-  if edit @play is some(current) and current.restart() { player.keep_moves(@name, current.own) }
+  if edit @play is some(current) and current.restart() { keep_own_moves() }
   settle()
 }
 

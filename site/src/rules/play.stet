@@ -1,54 +1,94 @@
-// The player's own attempt at a tent, and the page's showing of the escape, which is kept apart.
+// The attempt that's being played, and the page's showing of the escape, which is kept apart.
 import ./attempt { Attempt }
 import ./grid { Square }
-import ./whine { can_fly, whine }
+import ./whine { can_fly, fate, whine }
 
-pub type Play { pub readonly own: Attempt, pub readonly shown: Attempt? = none }
+// `is_helped` says that `played` begins with moves that were taken over from a showing.
+pub type Play { played: Attempt, is_helped: Bool = false, pub readonly shown: Attempt? = none }
+  // Whatever is taken over was reached from the same tent's start.
+  claim if @shown is some(shown) { shown.puzzle == @played.puzzle }
+  // Whoever is back at the start can earn stars again.
+  claim if @is_helped { @played.moves() > 0 }
 
-pub fn Play.new(take own: Attempt) -> Play { Play { own } }
+pub fn Play.new(take own: Attempt) -> Play { Play { played: own } }
 
 pub fn Play.on_board(self) -> read Attempt {
-  if @shown is some(shown) { shown } else { @own }
+  if @shown is some(shown) { shown } else { @played }
+}
+
+// The attempt that's being played, if the player made every move of it. No other is kept or earns
+// anything.
+pub fn Play.own(self) -> read Attempt? {
+  if @is_helped { none } else { @played }
 }
 
 // This is the only way to add to the player's own moves, and it's refused during a showing.
 pub fn Play.fly(edit self, to: Square) -> Bool {
-  claim result == (old @shown is none and can_fly((old @own).now(), to))
-  claim if result { @own.tents == old @own.tents + [whine((old @own).now(), to)] }
-  claim if result { @shown is none } else { identical(self, old self) }
+  claim result == (old @shown is none and can_fly((old @played).now(), to))
+  claim if result {
+    @played.tents == old @played.tents + [whine((old @played).now(), to)]
+  }
 
-  @shown is none and @own.fly(to)
+  claim if result { @shown is none } else { identical(self, old self) }
+  claim @is_helped == old @is_helped
+
+  @shown is none and @played.fly(to)
 }
 
 pub fn Play.begin_showing(edit self) {
-  claim identical(@own, old @own)
-  claim @shown is some(shown) and shown.tents == [@own.puzzle.start]
+  claim identical(@played, old @played) and @is_helped == old @is_helped
+  claim @shown is some(shown) and shown.tents == [@played.puzzle.start]
 
-  @shown = Attempt(@own.puzzle)
+  @shown = Attempt(@played.puzzle)
 }
 
 pub fn Play.show_move(edit self, to: Square) -> Bool {
-  claim identical(@own, old @own) and (@shown is none) == (old @shown is none)
+  claim identical(@played, old @played) and @is_helped == old @is_helped
+  claim (@shown is none) == (old @shown is none)
 
   edit @shown is some(shown) and shown.fly(to)
 }
 
+pub fn Play.can_take_over(self) -> Bool { @shown is some(shown) and fate(shown.now()) != :free }
+
+// Ends the showing where it is, to be played on from there. Returns whether there was one to take.
+pub fn Play.take_over(edit self) -> Bool {
+  claim result == (old @shown is some(shown) and shown.now().mosquito.is_inside())
+  claim identical(@on_board(), (old self).on_board())
+  claim if result { @shown is none } else { identical(self, old self) }
+
+  // No move of a showing ever becomes the player's own.
+  claim if result { (@own() is not none) == (@on_board().moves() == 0) }
+
+  if not @can_take_over() { return false }
+  @played = @shown.take() else panic("there's a showing")
+  @is_helped = @played.moves() > 0
+  true
+}
+
 // During a showing, this and `restart` only end it. Each returns whether it took back any move.
 pub fn Play.undo(edit self) -> Bool {
-  claim @shown is none and result == (old @shown is none and (old @own).moves() > 0)
-  claim if result { @own.tents == (old @own.tents)[..(old @own).moves()] }
-  claim if not result { identical(@own, old @own) }
+  claim @shown is none and result == (old @shown is none and (old @played).moves() > 0)
+  claim if result {
+    @played.tents == (old @played.tents)[..(old @played).moves()]
+  }
 
-  if @shown.take() is not none or @own.moves() == 0 { return false }
-  @own.undo()
+  claim if not result { identical(@played, old @played) }
+  claim @is_helped == (old @is_helped and @played.moves() > 0)
+
+  if @shown.take() is not none or @played.moves() == 0 { return false }
+  @played.undo()
+  if @played.moves() == 0 { @is_helped = false }
   true
 }
 
 pub fn Play.restart(edit self) -> Bool {
-  claim @shown is none and result == (old @shown is none and (old @own).moves() > 0)
-  claim if result { @own.moves() == 0 } else { identical(@own, old @own) }
+  claim @shown is none and result == (old @shown is none and (old @played).moves() > 0)
+  claim if result { @played.moves() == 0 } else { identical(@played, old @played) }
+  claim @is_helped == (old @is_helped and not result)
 
-  if @shown.take() is not none or @own.moves() == 0 { return false }
-  @own.restart()
+  if @shown.take() is not none or @played.moves() == 0 { return false }
+  @played.restart()
+  @is_helped = false
   true
 }
