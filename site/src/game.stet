@@ -28,6 +28,11 @@ pub live attempt: Attempt? = @play?.on_board()
 // Whether that's the page's own showing of the escape, which earns no stars.
 pub live is_showing = @play?.shown is not none
 
+pub live can_take_over = @play?.can_take_over() else false
+
+// Whether the game that's being played has moves from a showing, so that it earns nothing.
+pub live is_helped = @play is some(current) and current.own() is none
+
 // Whether the latest change was a move, which is shown swing by swing. Any other is shown at once.
 pub var has_just_moved = false
 
@@ -135,6 +140,11 @@ pub fn ask_for_hint() {
 pub fn show_escape() {
   if edit @play is some(current) { current.begin_showing() }
   settle()
+}
+
+// This doesn't settle the board, so a move that has begun is seen to its end.
+pub fn take_over() {
+  if edit @play is some(current) and current.take_over() { @is_tapped = false }
 }
 
 task play_the_escape {

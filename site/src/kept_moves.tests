@@ -13,7 +13,7 @@ import ./rules/whine { flights, whine }
 
 with test_tabs
 
-fn reload(tab: BrowserTab) {
+pub fn reload(tab: BrowserTab) {
   tab.reload()
   wait(1s)
 }
@@ -28,10 +28,10 @@ pub fn is_at(tab: BrowserTab, name: Str, count: Int) -> Bool {
   style(tab, ".mosquito").contains(place) and moves(tab) == "{count}"
 }
 
-fn stars_shown(tab: BrowserTab) -> Int { tab.count(css("hgroup .earned")) }
+pub fn stars_shown(tab: BrowserTab) -> Int { tab.count(css("hgroup .earned")) }
 
 // The square on which each camper's hand is drawn.
-fn hands(tab: BrowserTab) -> List<Text> {
+pub fn hands(tab: BrowserTab) -> List<Text> {
   List.filled_by(tab.count(css(".arm")), who => {
     arm = ".arm.camper-{who}"
     shoulder = numbers_in(tab.attribute(css(arm), "transform") else "")

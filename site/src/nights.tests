@@ -18,7 +18,7 @@ pub fn open_in(zone: Str, address: Str) -> BrowserTab {
 
 fn run_on_card(tab: BrowserTab) -> Text { tab.texts(css(".ending .run")).join("") }
 
-fn saved_nights(tab: BrowserTab) -> List<Text> {
+pub fn saved_nights(tab: BrowserTab) -> List<Text> {
   tab.stored_keys(:local).filter_map(key => key.strip_prefix(prefix).map(date => Text(date)))
 }
 

@@ -11,20 +11,25 @@ pub view Ending(attempt: Attempt) {
   (moves, par) = (attempt.moves(), attempt.puzzle.par())
 
   <div class="ending">
-    <StarRow earned={stars(moves, par)}/>
-    <h2>
-      if moves < par { "A perfect getaway!" } else { "Fresh air!" }
-    </h2>
-    <p>{verdict(moves, par)}</p>
-    if game.was_on_time {
-      <p class="run">"On time! Your run is {nights.run.with_noun("night", "nights")}."</p>
+    if game.is_helped {
+      <h2>"Fresh air!"</h2>
+      <p>"Out in {moves} moves, with help. Only an escape that's all your own earns stars."</p>
+    } else {
+      <StarRow earned={stars(moves, par)}/>
+      <h2>
+        if moves < par { "A perfect getaway!" } else { "Fresh air!" }
+      </h2>
+      <p>{verdict(moves, par)}</p>
+      if game.was_on_time {
+        <p class="run">"On time! Your run is {nights.run.with_noun("night", "nights")}."</p>
+      }
     }
     if game.number == trail_length {
       <p>"That's the end of the trail, but there are always more tents in the wild."</p>
     }
     <div class="choices">
       <button on.click={game.restart()}>"Play again"</button>
-      <Share tent={game.name} moves={moves} par={par}/>
+      if not game.is_helped { <Share tent={game.name} moves={moves} par={par}/> }
       if game.number < trail_length {
         <a class="button primary" autofocus href="?tent={game.number + 1}">"Next tent"</a>
       } else {

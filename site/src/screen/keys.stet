@@ -3,7 +3,7 @@ import widgets/shortcuts { Command }
 import ../game
 import ./board { step_cursor }
 
-pub type Action = up | down | left | right | undo | restart | hint
+pub type Action = up | down | left | right | undo | restart | hint | take_over
 
 pub const commands: List<Command<Action>> = [
   Command { id: Action.up, label: "Look up", keys: "up" },
@@ -13,6 +13,7 @@ pub const commands: List<Command<Action>> = [
   Command { id: Action.undo, label: "Undo", keys: "z" },
   Command { id: Action.restart, label: "Restart", keys: "r" },
   Command { id: Action.hint, label: "Hint", keys: "h" },
+  Command { id: Action.take_over, label: "Take over", keys: "t" },
 ]
 
 pub fn run(action: Action, is_repeat: Bool) {
@@ -25,5 +26,6 @@ pub fn run(action: Action, is_repeat: Bool) {
     // An R that ends a showing mustn't go on to clear the player's moves because it's held down.
     :restart => if not is_repeat { game.restart() }
     :hint => game.ask_for_hint()
+    :take_over => game.take_over()
   }
 }

@@ -47,7 +47,13 @@ live wild_place = if game.number == nights.tonight {
 }
 
 live place = @campground?.title else @wild_place
-live tip = @campground?.tip else "Get the zipper dragged to the green ring, and then fly out."
+live usual_tip = @campground?.tip else "Get the zipper dragged to the green ring, and then fly out."
+
+live tip = if game.is_helped {
+  "You took over, so this try earns no stars, and isn't kept. Restart to play for stars."
+} else {
+  @usual_tip
+}
 
 view Controls(attempt: Attempt) {
   is_at_start = attempt.moves() == 0
@@ -57,6 +63,7 @@ view Controls(attempt: Attempt) {
   <div class="controls">
     if game.is_showing {
       <button class="primary" autofocus on.click={game.restart()}>"Let me try"</button>
+      if game.can_take_over { <button on.click={game.take_over()}>"Take over"</button> }
     } else {
       <button class.primary={is_stuck} disabled={is_at_start} on.click={game.undo()}>
         <Icon name={icons.undo_2}/>"Undo"
