@@ -118,6 +118,14 @@ test "the rules explain grades and runs" {
   expect tab.has_text(css("dialog"), "three grades") and tab.has_text(css("dialog"), "Your run is")
 }
 
+test "the rules explain taking over, and list its key" {
+  tab = open_tent(1)
+  tab.click("How to play")
+  expect tab.has_text(css("dialog ul"), "Press “Take over”, or T, to stop it")
+  tab.click("Keyboard")
+  expect tab.has_text(css("dialog dl"), "Take over")
+}
+
 test "the game's keys do nothing while the rules are open" {
   tab = open_tent(1)
   fly(tab, "E1")

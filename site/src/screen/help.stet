@@ -38,6 +38,10 @@ pub view Help(on.close) {
       <Rule title="Par can always be beaten, by one move.">
         "That earns three stars. Matching par earns two, and any other escape earns one."
       </Rule>
+      <Rule title="“Show me” plays a way out, and you can take over.">
+        "Press “Take over”, or T, to stop it and carry on from there. A try with any of its moves "
+        "in it earns no stars, marks no night and isn't kept. “Let me try” returns to where you were."
+      </Rule>
       <Rule title="After the trail, each tent comes in three grades,">
         "with their own par and stars. Easy takes 4 or 5 moves, and has no dead ends. "
         "Medium takes 5 to 8. Hard takes 10 to 14, and at least two campers have to drag the pull. "
