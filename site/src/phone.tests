@@ -1,6 +1,8 @@
 // What's on a phone's screen without scrolling.
 import test_tabs { BrowserTab, css, open_blank_tab, wait }
-import ./app { route_out }
+import ./app { moves, route_out }
+import ./kept_moves { hands, is_at }
+import ./take_over { buttons, dots }
 
 with test_tabs
 
@@ -73,4 +75,38 @@ test "the card after an on-time escape fits a phone, even once it's been shared"
   phone.fly(route_out(:easy, 20270301))
   phone.tab.tap("Share")
   expect phone.tab.is_visible("Copied.") and phone.shows(".ending")
+}
+
+test "a showing's two buttons fit a phone, and taps go on from where it's taken over" {
+  set_time_limit(120s)
+  (width, height) = each((390, 740), (844, 390))
+  phone = open_phone("/?tent=20270109&grade=hard", width, height)
+  tab = phone.tab
+  tab.tap("Show me")
+  expect buttons(tab) == ["Let me try", "Take over"] and phone.shows(".board, .controls button")
+  wait(10s)
+
+  // A tap during the showing isn't the first of two.
+  if each(false, true) { tab.tap("Look at D2") }
+  tab.tap("Take over")
+  expect is_at(tab, "C1", 6) and hands(tab) == ["B1", "D5", "D1"]
+  (pull, d1) = (tab.bounding_box(css(".pull")), tab.bounding_box("Look at D1"))
+  expect d1.x < pull.x and pull.x + pull.width < d1.x + d1.width
+  expect dots(tab) == ["A1", "C2", "D2", "E1"] and not tab.is_visible("Tap again to go")
+  tab.tap("Fly to D2")
+  expect moves(tab) == "6" and tab.is_visible("Tap again to go")
+  tab.tap("Fly to D2")
+  expect is_at(tab, "D2", 7)
+}
+
+test "the advice after taking over leaves room for every camper, and its card fits too" {
+  set_time_limit(120s)
+  phone = open_phone("/?tent=1224", 390, 740)
+  phone.tab.tap("Show me")
+  wait(1s)
+  phone.tab.tap("Take over")
+  expect app.advice(phone.tab).starts_with("You took over") and phone.shows_the_game()
+  expect phone.tab.bounding_box(css(".advice")).height < 36.0
+  phone.fly(route_out(:medium, 1224)[1..])
+  expect phone.tab.has_text(css(".ending"), "with help") and phone.shows(".ending")
 }
