@@ -147,13 +147,14 @@ test "with no room to store a move, the game plays on, and no older position com
 const tents = [1, 31]
 
 type Either = Int where 0 <= it <= 1
-type Deed = move | escape | undo | restart | watch | reload | other_tent
+type Deed = move | escape | undo | restart | watch | take_over | reload | other_tent
 
 // Moves come up more often than the rest, so that there's usually something to lose.
-const deeds: List<Deed> = Deed.all + [Deed.move, Deed.move, Deed.move]
+const deeds: List<Deed> = Deed.all + [Deed.move, Deed.move, Deed.move, Deed.take_over]
 
-// A plain model of one tab. `tent` is a place in `tents`.
-data Seat { tent: Either = 0, route: List<Square> = [], is_watching: Bool = false }
+// A plain model of one tab. `tent` is a place in `tents`, and `shown` is how many of the route's
+// moves were made by a showing.
+data Seat { tent: Either = 0, route: List<Square> = [], shown: Int = 0, is_watching: Bool = false }
 
 fn after(puzzle: Puzzle, route: [Square]) -> Tent {
   var tent = copy puzzle.start
@@ -190,6 +191,7 @@ test "whatever two tabs do, a tent has just its player's latest moves and stars"
         tab.press(if deed is :undo { "z" } else { "r" })
         if not seat.is_watching {
           seat.route.truncate(if deed is :undo { max(before.size - 1, 0) } else { 0 })
+          seat.shown = min(seat.shown, seat.route.size)
         }
 
         seat.is_watching = false
@@ -199,6 +201,17 @@ test "whatever two tabs do, a tent has just its player's latest moves and stars"
         wait(if rng.below(2) == 0 { 20s } else { 1s })
         seat.is_watching = true
       }
+      :take_over => {
+        if not seat.is_watching {
+          tab.click("Show me")
+          wait(1s * rng.below(5))
+        }
+
+        shown = moves(tab).to_int() else panic("Moves is a number")
+        tab.press("t")
+        seat.is_watching = shown == puzzle.escape.size
+        if not seat.is_watching { seat = Seat { ..seat, route: puzzle.escape[..shown], shown } }
+      }
       :reload | :other_tent => {
         tent: Either = if deed is :reload { seat.tent } else { 1 - seat.tent }
         visit(tab, tents[tent])
@@ -206,7 +219,7 @@ test "whatever two tabs do, a tent has just its player's latest moves and stars"
       }
     }
 
-    if seat.route != before and deed is not :reload | :other_tent {
+    if seat.route != before and seat.shown == 0 and deed is not :take_over | :reload | :other_tent {
       is_out = seat.route.any(to => not to.is_inside())
       kept[seat.tent] = if is_out { [] } else { seat.route }
       over = seat.route.size - puzzle.escape.size
