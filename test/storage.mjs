@@ -60,6 +60,11 @@ await withTab(async tab => {
   await tab.settle()
   assert.deepEqual(new Set(await tab.run(() => replayed)), new Set(["motion", "sound"]))
   await tab.visit("/?tent=1", longAttempt + 1)
+  await tab.press("Show me")
+  await tab.waitFor("#moves", "1")
+  await tab.press("Take over")
+  assert.match(await tab.text(".advice"), /You took over/)
+  await tab.visit("/?tent=1", longAttempt + 1)
 
   await tab.send("Emulation.setTimezoneOverride", { timezoneId: "UTC" })
   await tab.runInEachPage(startAtNoon)
