@@ -42,7 +42,8 @@ It's written in Stet, whose pages are experimental. It has only been tried in Ch
 - A hand on a flashlight switches it on for good. From the next whine, the camper that it points at
   reaches one square further.
 - Par is "the move count to beat", so it's one more than the shortest escape. Beating it earns three
-  stars, matching it two, and any other escape one. Hints are free. "Show me" earns nothing.
+  stars, matching it two, and any other escape one. Hints are free. "Show me" earns nothing,
+  even if it's taken over.
 - When the mosquito is alive inside with nowhere to fly, the advice is "Boxed in! Undo that move.",
   and Undo stands out as it does after a swat.
 - A hint gives the next move of a shortest escape, or else the fewest moves to undo.
@@ -74,8 +75,9 @@ Taking over from "Show me":
 - The player goes on from there with the usual buttons, and Undo goes back as far as the start. Every
   position was reached from the start by allowed moves, and Moves is their count.
 - A game that has any of the showing's moves in it isn't the player's own. It earns no stars, marks
-  no night, has no "Share" and isn't kept, and the advice and the card say so. Once it's back at the
-  start, by Restart, by Undo or by taking over before the first move, it's their own again.
+  no night, has no "Share" and isn't kept. The advice says so in place of the tent's tip, and the
+  card says that it earned no stars. Once it's back at the start, by Restart, by Undo or by taking
+  over before the first move, it's their own again.
 - The moves that were kept before the showing stay kept, and a reload returns to them, until the
   player restarts, undoes to the start or makes a first move of their own.
 - "Let me try", Z or R in a later showing returns to the game that was taken over.
@@ -173,20 +175,28 @@ Grades, addresses and runs:
   out. The builder checks each tent for these, and it's proved that no other tent passes.
 - Medium is built from the number's own recipe and seed. That those haven't changed is only tested.
 - An address with a number and no grade names Medium, and no address names another tent than it
-  spells out. That a good grade is accepted is only tested.
+  spells out. A grade with no number, or on a tent of the trail, is always bad. That a good grade is
+  accepted is only tested.
+- A number stands for a date just when it has eight digits and spells that date. Writing it in the
+  heading is only tested.
 - An escape counts as on time just when its tent's number spells the date that it's given. Marking a
   night changes no other. Reading the clock, marking a night for the player's own escapes alone, and
   storing it for good are only tested.
 - The run is exactly the row of marked nights that ends tonight, or else last night. The longest run
   is a row of marked nights, and no row is longer.
 
-Kept moves, damaged saves and sound:
+Kept moves, showings, damaged saves and sound:
 
 - The text that's kept for an unfinished attempt brings back exactly that attempt, with every
   position that Undo could return to. Any text brings back all of its moves or none, each of them
   allowed, and never an escape. Storing the text, under the right tent, is only tested.
-- Beginning a showing, its moves and ending it all leave the player's own attempt as it was, and the
-  player can't fly during one. That the page keeps and rewards that attempt alone is only tested.
+- Beginning a showing, its moves and calling it off all leave the attempt that was being played as
+  it was, and the player can't fly during one.
+- A showing can be taken over just while its mosquito is inside. That leaves the attempt on the board
+  exactly as it was, a chain of allowed moves from the same tent's start, and no shown move can
+  change it afterwards.
+- An attempt that's taken over counts as the player's own just when it has been back at the start, or
+  never left it. That the page keeps and rewards their own attempts alone is only tested.
 - Of the entries that were read from a damaged save, none is lost or lowered, and no stars are made
   up. Reading the entries, and telling of the loss, are only tested.
 - A move that's made while the sound is off starts no note.
@@ -224,8 +234,11 @@ version in `model.tests` that walks each arm out square by square.
 - That a key flies just where the panel says, and that an address keeps its tent through a visit.
   Both are tried on generated runs of steps.
 - That a tent comes back as it was left, and two tabs keep each other's moves and stars. That's
-  compared with a plain model, on random walks through two tents. A script loads 100,000 moves and
-  90,000 tents' stars, with no replay in sound or motion, and plays with no storage at all.
+  compared with a plain model, on random walks through two tents, which take over showings too. A
+  script loads 100,000 moves and 90,000 tents' stars, with no replay in sound or motion, and plays
+  with no storage at all.
+- When "Take over" is drawn, that it and T work, and what the board, the advice and the card show
+  afterwards.
 - That a tap flies just when the panel asks for it, after each pair of some inputs by finger, mouse
   and keys, or by stylus and mouse. Those are Chromium's emulated ones, and no real device was tried.
 - That notes start when the sound is on, and that turning it off stops those that are still due.
@@ -234,7 +247,8 @@ version in `model.tests` that walks each arm out square by square.
   preview's marks are read back along two escapes, and checked for anything that's painted over a
   landing, a place in a tie or a camper's number at the start of three tents. The same goes for the
   pull, in three positions.
-- That the game, its card and the logbook fit a phone either way up, in a sample of tents.
+- That the game, a showing's buttons, the card and the logbook fit a phone either way up, in a sample
+  of tents.
 
 No test judges how the sounds or the animations come across.
 
@@ -248,7 +262,7 @@ No test judges how the sounds or the animations come across.
 | nights.stet | The player's date, and the saved logbook |
 | picture/ | The SVG drawing of a tent, which has no state |
 | screen/ | The board's buttons, the panel and the dialogs |
-| words.stet, sound.stet | A move in sentences, and in sound |
+| words.stet, sound.stet | A move in sentences and in sound, and a date in words |
 
 A tent depends on its recipe and on the order in which the builder draws random numbers. Changing
 either, the rules of a move or a grade's check changes which tent a number stands for, while links
