@@ -138,6 +138,10 @@ What's kept in the browser:
 
 ## What's proved
 
+The proofs cover the game's rules, and not the page around them. So it's only tested that each button
+and key uses the right rule on the right tent, that the clock is read rightly, that moves, stars and
+nights are stored and read back, and that the page draws and says what the rules answer.
+
 Moves:
 
 - A flight is accepted just when the rules above allow it, so the only way out is the open door.
@@ -150,64 +154,61 @@ Moves:
   backpacks, flashlights and the door stay where they are, and only a light lengthens an arm.
 - A hand only lands on the mosquito if its camper heard the whine and had the reach for it. If any
   part of an arm is on the mosquito, that counts as a swat.
-- The preview has the right campers, the squares that each could reach, where each hand would land,
-  which squares would tie with it, and whether the whine would be fatal. Pointing at a head picks
-  that camper, and no other.
+- Every square that can be flown to has a preview. A preview is right about who would swing, what
+  each could reach, where each hand would land, which squares would tie, and whether the mosquito
+  would be swatted. Pointing at a head picks that camper, and no other.
+- Every position was reached from the tent's start by allowed moves, whatever was undone or taken
+  over.
 
 Tents, hints and stars:
 
-- Every tent has an escape in which each flight is allowed and no arm is ever on the mosquito. The
-  escape is also replayed each time a tent is built, and the replay accepts exactly such escapes.
-- No escape is shorter, and par is one more, in every tent. So three stars take a shortest escape.
-- An attempt is always a chain of allowed moves from its puzzle's start, whatever is undone.
-- There's a hint until the mosquito is out. It begins a shortest escape from there and gives its
-  true score, or at a dead end it gives the fewest moves to undo.
-- The page builds the first layout that suits a number and its grade, and no two nights share a
-  number. "Surprise me" never picks a tent of the trail.
-- Recording an escape in a grade's save never lowers that tent's stars, or changes another's. The
-  tent that's suggested is the trail's first without stars, or tonight's if there's none.
-
-Grades, addresses and runs:
-
+- Every tent has an escape in which each flight is allowed and no arm is ever on the mosquito. That
+  escape is replayed each time the tent is built, and a layout that fails is thrown away.
+- No escape is shorter than that one, and par is one more. So three stars take a shortest escape.
 - Every Easy tent has one or two campers, a shortest escape of 4 or 5 moves, and a way out from
   wherever the mosquito gets to alive. Every Hard tent has three or four campers and a shortest
-  escape of 10 to 14 moves, and in each of its escapes two campers move the pull before the flight
-  out. The builder checks each tent for these, and it's proved that no other tent passes.
-- Medium is built from the number's own recipe and seed. That those haven't changed is only tested.
-- An address with a number and no grade names Medium, and no address names another tent than it
-  spells out. A grade with no number, or on a tent of the trail, is always bad. That a good grade is
-  accepted is only tested.
-- A number stands for a date just when it has eight digits and spells that date. Writing it in the
-  heading is only tested.
-- An escape counts as on time just when its tent's number spells the date that it's given. Marking a
-  night changes no other. Reading the clock, marking a night for the player's own escapes alone, and
-  storing it for good are only tested.
+  escape of 10 to 14 moves, and in each of its escapes at least two campers drag the pull. This too
+  is checked each time a tent is built, and the proof is that the check lets no wrong tent through.
+- A tent depends on nothing but its number and grade. That it stays the same from one version of the
+  page to the next is only tested.
+- A hint gives the first move of a shortest escape from there, with its true score. At a dead end it
+  gives the fewest moves to undo.
+- Recording an escape never lowers that tent's stars, or changes another's.
+- Of the entries that were read from a damaged save, none is lost or lowered, and no stars are made
+  up. Picking out the entries that can be read is only tested.
+
+Addresses, nights and runs:
+
+- A number with no grade means Medium. A grade with no number, or on a tent of the trail, is a bad
+  address. A good address names the tent that it spells out. Reading the number's digits, and
+  accepting every good grade, are only tested.
+- The tent for a bare address is the trail's first without stars, or tonight's if all have some.
+  "Surprise me" never picks a tent of the trail.
+- Each night has a number of its own. A number has a date for its heading just when it has eight
+  digits and spells that date.
+- An escape is on time just when its tent's number spells the date of the escape. Marking a night
+  changes no other.
 - The run is exactly the row of marked nights that ends tonight, or else last night. The longest run
   is a row of marked nights, and no row is longer.
 
-Kept moves, showings, damaged saves and sound:
+Kept moves, "Show me" and sound:
 
-- The text that's kept for an unfinished attempt brings back exactly that attempt, with every
-  position that Undo could return to. Any text brings back all of its moves or none, each of them
-  allowed, and never an escape. Storing the text, under the right tent, is only tested.
-- Beginning a showing, its moves and calling it off all leave the attempt that was being played as
-  it was, and the player can't fly during one.
-- A showing can be taken over just while its mosquito is inside. That leaves the attempt on the board
-  exactly as it was, a chain of allowed moves from the same tent's start, and no shown move can
-  change it afterwards.
-- An attempt that's taken over counts as the player's own just when it has been back at the start, or
-  never left it. That the page keeps and rewards their own attempts alone is only tested.
-- Of the entries that were read from a damaged save, none is lost or lowered, and no stars are made
-  up. Reading the entries, and telling of the loss, are only tested.
-- A move that's made while the sound is off starts no note.
+- What's kept of an unfinished game brings back exactly that game, with every position that Undo
+  could return to. Kept moves come back whole or not at all, and never as a finished escape.
+- Starting "Show me", watching it and calling it off all leave the player's game as it was. The
+  player can't fly during a showing.
+- A showing can be taken over just while its mosquito is inside. That changes nothing on the board,
+  and the showing can make no move afterwards.
+- A game that was taken over isn't the player's own until it's at the start again. That only their
+  own games are kept, earn stars and mark nights is only tested.
+- A move that's made while the sound is off makes no sound.
 
-The proofs stop at the values that the page is given to draw. They say nothing of a call that
-panics or never ends, so it isn't proved that a tent or a hint is ever found. The search has room
-for seven campers, and the recipes have at most four.
+The proofs say nothing of code that crashes or never ends, so it isn't proved that a tent or a hint
+is ever found. The search has room for seven campers, and no tent has more than four.
 
-The claims share some definitions with the code: the distance between squares, reading order, and
-which squares an arm spans and lies on. Those are only tested, by examples and against a second
-version in `model.tests` that walks each arm out square by square.
+The proofs also take some definitions from the code, so they could miss a mistake in one: the
+distance between squares, reading order, and which squares an arm can stretch to and lies on. Those
+are only tested, by examples and against a second version in `model.tests`.
 
 ## What's only tested
 
