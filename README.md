@@ -21,13 +21,6 @@ It's written in Stet, whose pages are experimental. It has only been tried in Ch
     stet prove
     stet release        # writes the site to site/dist
 
-## Open questions
-
-- Should a game that was taken over from "Show me" earn anything, or come back after a reload? The
-  ticket says to play on "as in any game", and names neither. Earlier ones say that only the player's
-  own escapes earn stars and nights, that no move of "Show me" ever becomes theirs, and that a tent
-  comes back as their own moves left it. Those rules are kept, so it earns nothing and isn't stored.
-
 ## The rules
 
 - The mosquito flies up to two squares straight, or one diagonally. It can't stop on an arm, a head
@@ -74,10 +67,10 @@ Taking over from "Show me":
   stops the showing at once and changes nothing on the board. A move that has begun counts as made.
 - The player goes on from there with the usual buttons, and Undo goes back as far as the start. Every
   position was reached from the start by allowed moves, and Moves is their count.
-- A game that has any of the showing's moves in it isn't the player's own. It earns no stars, marks
-  no night, has no "Share" and isn't kept. The advice says so in place of the tent's tip, and the
-  card says that it earned no stars. Once it's back at the start, by Restart, by Undo or by taking
-  over before the first move, it's their own again.
+- A game with a shown move in it isn't the player's own, so it earns nothing and isn't kept: it gets
+  no stars, marks no night and has no "Share". The advice says so in place of the tent's tip, and
+  the card says that it earned no stars. Once it's back at the start, by Restart, by Undo or by
+  taking over before the first move, it's their own again.
 - The moves that were kept before the showing stay kept, and a reload returns to them, until the
   player restarts, undoes to the start or makes a first move of their own.
 - "Let me try", Z or R in a later showing returns to the game that was taken over.
