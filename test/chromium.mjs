@@ -59,6 +59,21 @@ class Tab {
 
   text(selector) { return this.run(it => document.querySelector(it)?.innerText ?? null, selector) }
 
+  count(selector) { return this.run(it => document.querySelectorAll(it).length, selector) }
+
+  // Where the mosquito is drawn, and the score, as in "D2, Moves 3".
+  async position() {
+    const place = await this.run(() => document.querySelector(".mosquito").style.transform)
+    const [column, row] = place.match(/-?\d+/g).map(it => Math.floor(it / 100))
+    return `${"ABCDEFGH"[column]}${row + 1}, Moves ${await this.text("#moves")}`
+  }
+
+  // This is a timer in the page, so the page's shorter ones come first however slow the machine is.
+  async wait(milliseconds) {
+    await this.run(it => new Promise(done => setTimeout(done, it)), milliseconds)
+    await this.settle()
+  }
+
   async waitFor(selector, text) {
     for (let tries = 0; tries < 600; tries++) {
       if (await this.text(selector).catch(() => null) === text) return
@@ -75,7 +90,7 @@ class Tab {
     await this.waitFor("#moves", `${moves}`)
   }
 
-  // Moves a "mouse" or a "pen" over a button, which is named by its words or by its square.
+  // Moves a "mouse" or a "pen" over a button or a link, which is named by its words or by its square.
   async hover(name, pointerType = "mouse") {
     await this.send("Input.dispatchMouseEvent", { type: "mouseMoved", pointerType, ...await this.find(name) })
     await this.settle()
@@ -89,10 +104,14 @@ class Tab {
     await this.settle()
   }
 
+  async fly(route) {
+    for (const name of route.split(" ")) await this.press(name)
+  }
+
   find(name) {
     return this.run(name => {
       const isNamed = button => (button.ariaLabel ?? button.innerText).endsWith(name)
-      const box = [...document.querySelectorAll("button")].find(isNamed).getBoundingClientRect()
+      const box = [...document.querySelectorAll("button, a")].find(isNamed).getBoundingClientRect()
       return { x: box.x + box.width / 2, y: box.y + box.height / 2 }
     }, name)
   }

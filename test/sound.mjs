@@ -16,15 +16,11 @@ function listen() {
 
 const notesStarted = tab => tab.run(() => heard.length)
 
-async function fly(tab, route) {
-  for (const name of route.split(" ")) await tab.press(name)
-}
-
 await withTab(async tab => {
   await tab.runInEachPage(listen)
   await tab.visit("/?tent=1")
   await tab.press("Turn sound off")
-  await fly(tab, "E1 C1 B0")
+  await tab.fly("E1 C1 B0")
   assert.equal(await tab.text("#moves"), "3")
   assert.equal(await notesStarted(tab), 0)
 
@@ -36,11 +32,11 @@ await withTab(async tab => {
   await tab.press("Let me try")
   await tab.press("Turn sound on")
   assert.equal(await notesStarted(tab), 0)
-  await fly(tab, "E1")
+  await tab.fly("E1")
   assert.ok(await notesStarted(tab) > 0)
 
   // An escape's notes go on for two seconds, and none may play out once the sound is off.
-  await fly(tab, "C1")
+  await tab.fly("C1")
   const notesPlayed = await tab.run(async () => {
     const earlier = heard.length
     for (const label of ["Fly to B0", "Turn sound off"]) {
@@ -54,6 +50,6 @@ await withTab(async tab => {
 
   await tab.press("Turn sound on")
   await tab.press("Play again")
-  await fly(tab, "E1")
+  await tab.fly("E1")
   assert.notEqual(await tab.run(() => heard.at(-1).context.state), "closed")
 })
