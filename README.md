@@ -48,6 +48,8 @@ It's written in Stet, whose pages are experimental. It has only been tried in Ch
   A grade with no number is bad too, and so is any grade on a tent of the trail, even Medium.
 - A tent whose number has eight digits and spells a real date is headed with that date, as in
   "23 February 2027", unless it's "Tonight's tent". Any other tent after the trail is "In the wild".
+- Whatever says or opens tonight's tent follows the player's date within two seconds, whether
+  midnight, a jump of the clock or a new time zone changed it. An open tent keeps its position.
 - A finger's first tap on a square only looks, even if the mouse or the keys were there, and its
   second goes. Looking elsewhere in between starts that again. A stylus works as a finger does, so
   it doesn't look by hovering. "Tap again to go" shows just when a second tap would fly, on any
@@ -219,6 +221,8 @@ are only tested, by examples and against a second version in `model.tests`.
   links use the remembered grade.
 - That nights are marked by the local clock, around midnight in Honolulu, and kept through two tabs,
   damaged entries and full storage. A script loads a hundred years of them.
+- That the heading, the run and the links to tonight's tent follow the date within two seconds, after
+  drawn jumps of the clock and changes of time zone. Those are emulated, and no real sleep was tried.
 - The calendar's layout and keys, what "Share" copies, and the text that's shown if it can't.
 - That the trail's flashlights are needed, and that Long Meadow's zippers take two campers.
 - What the preview says about the zipper, the lights and blocked squares, and the order in which it

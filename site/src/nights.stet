@@ -13,10 +13,11 @@ pub live tonight: TentNumber = tent_for(@today) else trail_length + 1
 
 fn tent_for(date: Date?) -> TentNumber? { tent_of_the_night(try date) }
 
-// The page may be left open past midnight, which is on a whole minute in every time zone.
+// A page isn't told when the clock jumps or the time zone changes, so this looks at each whole
+// second, which is also when midnight comes.
 task follow_the_date {
   loop {
-    await sleep(Duration.from_ms(60_000 - Clock.now().ms().floor_mod(60_000)))
+    await sleep(Duration.from_ms(1000 - Clock.now().ms().floor_mod(1000)))
     @today = locale.local_date(Clock.now())
   }
 }

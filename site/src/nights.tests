@@ -1,10 +1,17 @@
-import test_tabs { BrowserTab, css, open_blank_tab, wait }
+import test_tabs { BrowserTab, css, open_blank_tab, open_tab, wait }
 import ./app { escape, fly, open_silently }
 
 with test_tabs
 
-pub fn wait_until(moment: Str) {
+fn wait_until(moment: Str) {
   wait((time.parse(moment) else panic("{moment} isn't a time")) - Clock.now())
+}
+
+// An open page reads the clock every second, so a long wait is much quicker before it opens.
+pub fn begin_at(moment: Str) {
+  // The simulated browser counts a wait twice if it comes before the test's first page.
+  open_tab("/?tent=1", browser: "other").close()
+  wait_until(moment)
 }
 
 pub fn open_in(zone: Str, address: Str) -> BrowserTab {
@@ -30,6 +37,7 @@ test "a night goes by the player's clock at the moment of flying out" {
   set_time_limit(120s)
   (out_at, is_marked) =
     each(("2027-03-01T23:59:55-10:00", true), ("2027-03-02T00:00:05-10:00", false))
+  begin_at("2027-03-01T23:50:00-10:00")
   tab = open_in("Pacific/Honolulu", "/?tent=20270301")
   wait_until("2027-03-01T23:59:50-10:00")
   fly(tab, "D3 D2 C1 D2")
@@ -42,6 +50,7 @@ test "a night goes by the player's clock at the moment of flying out" {
 
 test "an early escape earns only stars, and a worse one on the night marks it" {
   set_time_limit(120s)
+  begin_at("2027-03-01T23:50:00-10:00")
   tab = open_in("Pacific/Honolulu", "/?tent=20270302")
   wait_until("2027-03-01T23:59:00-10:00")
   fly(tab, "D4 E3 E2 F1 H1 F1 E0")
@@ -82,11 +91,12 @@ test "the card of a later escape, in another tent, doesn't say that it was on ti
 
 test "two tabs that are open side by side keep each other's nights, in any grade" {
   set_time_limit(120s)
+  begin_at("2027-03-01T23:50:00Z")
   first = open_silently("/?tent=20270301&grade=hard")
   second = open_silently("/?tent=20270302&grade=easy")
   wait(5s)
   escape(first, :hard, 20270301)
-  wait(24h)
+  wait_until("2027-03-02T00:10:00Z")
   escape(second, :easy, 20270302)
   expect saved_nights(first) == ["2027-03-01", "2027-03-02"]
   for tab in [first, second] { expect run_on_card(tab) == "On time! Your run is 2 nights." }

@@ -1,6 +1,6 @@
 import test_tabs { BrowserTab, css, wait }
 import ../app { escape, fly, open_silently }
-import ../nights { open_in, wait_until }
+import ../nights { begin_at, open_in }
 import ./grade_switch { choose, opened }
 
 with test_tabs
@@ -24,7 +24,7 @@ fn month(tab: BrowserTab) -> Text { tab.texts(css("#month")).join("") }
 fn label(tab: BrowserTab, day: Int) -> Text { tab.name_of(css("#night-{day}")) }
 
 test "a run grows night by night, ends at a missed night, and isn't mended by a late escape" {
-  set_time_limit(120s)
+  set_time_limit(480s)
   tab = open_silently("/?tent=20270301")
   tab.click("Show me")
   wait(20s)
@@ -62,9 +62,7 @@ test "a run grows night by night, ends at a missed night, and isn't mended by a 
 }
 
 fn escape_on(date: Str) -> BrowserTab {
-  // The simulated browser counts a wait twice if it comes before the test's first page.
-  open_silently("/?tent=1").close()
-  wait_until("{date}T20:00:00Z")
+  begin_at("{date}T20:00:00Z")
   number = trail.parse_number(date.replace("-", "")) else panic("{date} isn't a date")
   tab = open_silently("/?tent={number}&grade=easy")
   escape(tab, :easy, number)
@@ -90,6 +88,7 @@ test "a leap day has its place in the calendar, and missing it breaks a run" {
 }
 
 test "the calendar opens at the player's own month, and later nights don't open from it" {
+  set_time_limit(120s)
   tab = open_in("Pacific/Honolulu", "/?tent=1")
   tab.click("Logbook")
   expect month(tab) == "February 2027" and tab.count(css("a.night")) == 28
