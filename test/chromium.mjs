@@ -74,20 +74,44 @@ class Tab {
     await this.settle()
   }
 
-  async waitFor(selector, text) {
+  // A question that fails, as one does between two pages, is asked again.
+  async waitUntil(isDone, what) {
     for (let tries = 0; tries < 600; tries++) {
-      if (await this.text(selector).catch(() => null) === text) return
+      if (await isDone().catch(() => false)) return
       await sleep(50)
     }
 
-    throw new Error(`${selector} never showed "${text}"`)
+    throw new Error(`timed out waiting for ${what}`)
   }
 
+  waitFor(selector, text) {
+    return this.waitUntil(async () => await this.text(selector) === text, `${selector} to show "${text}"`)
+  }
+
+  // Loads a new page, as the address bar does.
   async visit(address, moves = 0) {
-    // With this gone, the old page can't be taken for the new one.
-    await this.run(() => document.querySelector("#moves")?.remove())
+    const loadTime = () => this.run(() => performance.timeOrigin)
+    const old = await loadTime()
     await this.send("Page.navigate", { url: this.origin + address })
+    await this.waitUntil(async () => await loadTime() !== old, address)
     await this.waitFor("#moves", `${moves}`)
+  }
+
+  // Goes this many steps Forward, or Back if it's negative.
+  async go(steps) {
+    const history = () => this.send("Page.getNavigationHistory")
+    const { currentIndex, entries } = await history()
+    const { id, url } = entries[currentIndex + steps]
+    await this.send("Page.navigateToHistoryEntry", { entryId: id })
+    await this.waitUntil(async () => {
+      return (await history()).currentIndex === currentIndex + steps && await this.run(() => location.href) === url
+    }, url)
+    await this.waitForBoard()
+  }
+
+  async waitForBoard() {
+    await this.settle()
+    await this.waitUntil(async () => await this.count(".board") === 1, "the board")
   }
 
   // Moves a "mouse" or a "pen" over a button or a link, which is named by its words or by its square.
