@@ -114,6 +114,8 @@ What's kept in the browser:
 - Each tent's unfinished moves are kept. After a reload, or a visit to another tent, it's exactly as
   the player's own moves left it, swatted or not, and Undo goes back to the start. Nothing is
   replayed in sound or motion. A tent whose last own attempt got out opens fresh, with its stars.
+- Back and Forward bring a tent back in the same way, even from an address that was typed in. A step
+  between two addresses of the open tent, within one visit, leaves the board alone.
 - Restart clears that tent's moves for good.
 - "Show me" plays from the start, and none of its moves ever becomes the player's. "Let me try", Z
   or R ends it, and returns the player to where they were. Holding R down does no more. A reload ends
@@ -235,6 +237,8 @@ are only tested, by examples and against a second version in `model.tests`.
   compared with a plain model, on random walks through two tents, which take over showings too. A
   script loads 100,000 moves and 90,000 tents' stars, with no replay in sound or motion, and plays
   with no storage at all.
+- That Back and Forward do so too when Chromium has kept the earlier page alive, on a random walk
+  through one tab's history.
 - When "Take over" is drawn, that it and T work, and what the board, the advice and the card show
   afterwards.
 - That a tap flies just when the panel asks for it, after each pair of some inputs by finger, mouse

@@ -85,7 +85,7 @@ view Page() {
     </header>
     <main>
       if game.attempt is some(attempt) {
-        <Board attempt={attempt} key={game.name}/>
+        <Board attempt={attempt} key={game.openings}/>
       } else {
         <p class="pitching" role="status">"Pitching the tent…"</p>
       }

@@ -1,4 +1,5 @@
 // The tent that's being played.
+import browser
 import router
 import ./nights
 import ./player
@@ -21,6 +22,9 @@ pub live number = @name.number
 
 // This is none while the tent is being built.
 var play: Play? = none
+
+// How many times a tent has been opened. Each time has a new board, so that no motion is replayed.
+pub var openings = 0
 
 // What's on the board.
 pub live attempt: Attempt? = @play?.on_board()
@@ -63,8 +67,21 @@ pub action open(wanted: TentName) {
   @name = wanted
   @play = none
   settle()
-  puzzle = await build(wanted)
-  @play = Play(player.kept_attempt(wanted, puzzle))
+  open_as_kept(await build(wanted))
+}
+
+fn open_as_kept(puzzle: Puzzle) {
+  @play = Play(player.kept_attempt(@name, puzzle))
+  @openings += 1
+  settle()
+}
+
+// Back and Forward can wake a page as it was left, though a later page has played its tent since.
+task reopen_on_waking {
+  loop {
+    arrival = await window.next_pageshow()
+    if arrival.persisted and @attempt is some(stale) { open_as_kept(stale.puzzle) }
+  }
 }
 
 pub fn go_wild() {
