@@ -6,9 +6,9 @@ import ./take_over { buttons, dots }
 
 with test_tabs
 
-data Phone { tab: BrowserTab, width: Int, height: Int }
+pub data Phone { tab: BrowserTab, width: Int, height: Int }
 
-fn open_phone(address: Str, width: Int, height: Int) -> Phone {
+pub fn open_phone(address: Str, width: Int, height: Int) -> Phone {
   tab = open_blank_tab()
   tab.add_touch_screen()
   tab.resize(width, height)
@@ -34,7 +34,7 @@ fn Phone.shows_the_game(self) -> Bool {
     and @shows(".board, .grades, .controls button, .forecast :is(li b, .number)")
 }
 
-fn Phone.fly(self, route: [Text]) {
+pub fn Phone.fly(self, route: [Text]) {
   for name in route {
     for _ in 0..2 { @tab.tap("Fly to {name}") }
   }
