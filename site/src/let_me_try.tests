@@ -1,8 +1,9 @@
 // Whatever ends a showing mustn't run on into the player's own moves.
 import test_tabs { BrowserTab, css, wait }
-import ./app { fly, open_silently }
+import ./app { fly, moves, open_silently }
 import ./kept_moves { is_at, reload }
 import ./phone { open_phone }
+import ./take_over { watch }
 
 with test_tabs
 
@@ -57,4 +58,68 @@ test "a second tap on Let me try presses neither Undo nor Restart, which work ag
   wait(2s)
   tab.tap("Restart")
   expect is_at(tab, "D4", 0)
+}
+
+fn kept_moves(tab: BrowserTab) -> Text? { tab.stored(:local, "whine-in-the-tent.moves.1") }
+
+test "no key that ends a showing does any more until it's let go, whatever happens meanwhile" {
+  set_time_limit(120s)
+  (key, button) =
+    each(("z", ""), ("r", ""), ("t", ""), ("enter", "Let me try"), ("enter", "Take over"))
+  tab = open_silently("/?tent=1")
+  fly(tab, "G1 E1")
+  kept = kept_moves(tab)
+  watch(tab, 1)
+  if button != "" { tab.focus(button) }
+  tab.key_down(key)
+  expect kept is not none and tab.is_visible("Show me")
+  for meanwhile in ["nothing", "point", "press a key", "show again"] {
+    match meanwhile {
+      "point" => tab.hover("Fly to C1")
+      "press a key" => tab.press("right")
+      "show again" => watch(tab, 0)
+      else => {}
+    }
+
+    before = tab.screen()
+    repeat(tab, key, 500ms)
+    expect tab.screen() == before and kept_moves(tab) == kept
+  }
+}
+
+test "no double tap that ends a showing costs a move, wherever it lands on whatever screen" {
+  set_time_limit(240s)
+  (width, height) = each((1280, 800), (390, 740), (844, 390), (667, 375), (568, 320), (320, 568))
+  phone = open_phone("/?tent=1", width, height)
+  phone.fly(["G1", "E1"])
+  tab = phone.tab
+  kept = kept_moves(tab)
+
+  // Once its mosquito is out, a showing has one wide button.
+  for (button, shown) in [("Let me try", 1), ("Let me try", 3), ("Take over", 1)] {
+    for (across, gap) in [(0.02, 950ms), (0.35, 500ms), (0.6, 950ms), (0.98, 500ms)] {
+      watch(tab, shown)
+      tap_twice(tab, button, across, gap)
+      expect kept is not none and kept_moves(tab) == kept
+
+      // The second tap may have begun another showing.
+      if tab.is_visible("Let me try") { tab.press("z") }
+      expect is_at(tab, "E1", if button == "Take over" { 1 } else { 2 })
+      wait(1s)
+    }
+  }
+}
+
+test "Undo and Restart are back a second after Let me try, and their keys never wait" {
+  tab = open_silently("/?tent=1")
+  fly(tab, "G1 E1 C1")
+  watch(tab, 1)
+  tab.click("Let me try")
+  tab.press("z")
+  wait(990ms)
+  for button in ["Undo", "Restart"] { tab.click(button) }
+  expect moves(tab) == "2"
+  wait(20ms)
+  tab.click("Undo")
+  expect moves(tab) == "1"
 }
