@@ -118,8 +118,10 @@ What's kept in the browser:
   between two addresses of the open tent, within one visit, leaves the board alone.
 - Restart clears that tent's moves for good.
 - "Show me" plays from the start, and none of its moves ever becomes the player's. "Let me try", Z
-  or R ends it, and returns the player to where they were. Holding R down does no more. A reload ends
-  it too, and returns them to their own position.
+  or R ends it, and returns the player to where they were. A reload ends it too, and returns them to
+  their own position.
+- A held key that ends a showing does no more until it's let go, and for a second after "Let me try",
+  the buttons Undo and Restart do nothing. Holding Z in the player's own game undoes move after move.
 - Tabs on different tents leave each other's moves alone. On the same tent, each tab goes on with
   its own position, and the latest change is the one that's kept.
 - Kept moves that are unreadable, or aren't allowed in their tent, are all dropped, and that tent
@@ -241,6 +243,8 @@ are only tested, by examples and against a second version in `model.tests`.
   through one tab's history.
 - When "Take over" is drawn, that it and T work, and what the board, the advice and the card show
   afterwards.
+- That no held key and no double tap that ends a showing costs a move, for each such key, and across
+  both buttons on six screens.
 - That a tap flies just when the panel asks for it, after each pair of some inputs by finger, mouse
   and keys, or by stylus and mouse. Those are Chromium's emulated ones, and no real device was tried.
 - That notes start when the sound is on, and that turning it off stops those that are still due.

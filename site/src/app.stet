@@ -51,7 +51,12 @@ view Page() {
   <div
     class="page dark"
     on.keydown={
+      if keys.is_spent(event) { return }
+      was_showing = game.is_showing
       if @listener.press(event, commands) is some(command) { run(command, event.repeat) }
+
+      // Enter doesn't press a showing's button until this handler is over.
+      keys.note(event, ends_showing: was_showing and (not game.is_showing or event.key == "Enter"))
 
       // A control that has the focus answers Enter itself.
       if event.key == "Enter" and event.target_is_self {

@@ -5,6 +5,7 @@ import ../rules/attempt { Attempt }
 import ../rules/grid { Square, floor, outside }
 import ../rules/whine { can_fly, fate }
 import ./ending { Ending }
+import ./keys
 
 // Whether a finger or a stylus has been on the board since the mouse last was. Chromium has the
 // mouse seem to enter and leave wherever a stylus goes, so only a move or a press shows it's back.
@@ -59,6 +60,7 @@ view SquareButton(square: Square, can_fly: Bool, is_tab_stop: Bool) {
       // The mouse and Undo both move the cursor, and leave the focus behind.
       if event.key is not "Enter" | " " { return }
       event.prevent_default()
+      if keys.is_spent(event) { return }
       if game.cursor is none { game.point_at(square) } else { game.fly_to_cursor() }
     }
     on.click={

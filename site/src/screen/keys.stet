@@ -16,6 +16,16 @@ pub const commands: List<Command<Action>> = [
   Command { id: Action.take_over, label: "Take over", keys: "t" },
 ]
 
+// The keys whose latest press ended a showing. Their repeats would go on to change the player's own
+// moves, so they're ignored.
+var spent = Set<Text>()
+
+pub fn note(key: KeyEvent, ends_showing: Bool) {
+  if ends_showing { @spent.add(key.code) } else { _ = @spent.swap_remove(key.code) }
+}
+
+pub fn is_spent(key: KeyEvent) -> Bool { key.repeat and @spent.has(key.code) }
+
 pub fn run(action: Action, is_repeat: Bool) {
   match action {
     :up => step_cursor(0, -1)
@@ -23,7 +33,6 @@ pub fn run(action: Action, is_repeat: Bool) {
     :left => step_cursor(-1, 0)
     :right => step_cursor(1, 0)
     :undo => game.undo()
-    // An R that ends a showing mustn't go on to clear the player's moves because it's held down.
     :restart => if not is_repeat { game.restart() }
     :hint => game.ask_for_hint()
     :take_over => game.take_over()

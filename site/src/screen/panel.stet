@@ -60,15 +60,27 @@ view Controls(attempt: Attempt) {
   outcome = fate(attempt.now())
   is_stuck = outcome == :swatted or is_boxed_in(attempt.now())
 
+  // Undo and Restart take this button's place, so they ignore a second tap while this runs.
+  action let_me_try() {
+    restart if running
+
+    game.restart()
+    await sleep(1s)
+  }
+
   <div class="controls">
     if game.is_showing {
-      <button class="primary" autofocus on.click={game.restart()}>"Let me try"</button>
+      <button class="primary" autofocus on.click={let_me_try()}>"Let me try"</button>
       if game.can_take_over { <button on.click={game.take_over()}>"Take over"</button> }
     } else {
-      <button class.primary={is_stuck} disabled={is_at_start} on.click={game.undo()}>
+      <button
+        class.primary={is_stuck}
+        disabled={is_at_start}
+        on.click={if not let_me_try.running { game.undo() }}
+      >
         <Icon name={icons.undo_2}/>"Undo"
       </button>
-      <button disabled={is_at_start} on.click={game.restart()}>
+      <button disabled={is_at_start} on.click={if not let_me_try.running { game.restart() }}>
         <Icon name={icons.rotate_ccw}/>"Restart"
       </button>
       <button disabled={outcome == :free} on.click={game.ask_for_hint()}>
