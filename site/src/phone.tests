@@ -28,6 +28,14 @@ fn Phone.shows(self, selector: Str) -> Bool {
   })
 }
 
+// The card may scroll, and so hide something that's within the screen's bounds.
+fn Phone.shows_on_the_card(self, selector: Str) -> Bool {
+  card = @tab.bounding_box(css(".ending"))
+  @shows(".ending {selector}") and @tab.bounding_boxes(css(".ending {selector}")).all(box => {
+    box.y >= card.y and box.y + box.height <= card.y + card.height
+  })
+}
+
 fn Phone.shows_the_game(self) -> Bool {
   @tab.count(css(".controls button")) == 4
     and @tab.count(css(".forecast li b")) == 4
@@ -66,6 +74,19 @@ test "a phone on its side shows the whole board, beside the panel" {
   phone = open_phone("/?tent=19", width, height)
   expect phone.shows(".board, .label, .squares button, .grades, .controls button")
   expect not phone.tab.overflows_horizontally(css("html, .controls"))
+}
+
+test "a small phone has a whole board with large enough squares, and a card with its stars in sight" {
+  set_time_limit(120s)
+  (width, height, least) = each((667, 375, 34.0), (568, 320, 26.0), (320, 568, 0.0))
+  phone = open_phone("/?tent=20270301", width, height)
+  tab = phone.tab
+  expect phone.shows(".board, .label, .squares button")
+  expect tab.bounding_box("Look at A6").width >= least
+    and not tab.overflows_horizontally(css("html"))
+  phone.fly(["D3", "D2", "C1", "D2", "D0"])
+  expect tab.count(css(".ending .earned")) == 3 and phone.shows_on_the_card(".stars")
+  for button in ["Share", "Play again", "Find a wild tent"] { tab.hover(button) }
 }
 
 test "the card after an on-time escape fits a phone, even once it's been shared" {
