@@ -2,7 +2,7 @@
 import test_tabs { BrowserTab, css, open_blank_tab, wait }
 import ./app { moves, route_out }
 import ./kept_moves { hands, is_at }
-import ./take_over { buttons, dots }
+import ./take_over { buttons, dots, watch }
 
 with test_tabs
 
@@ -130,4 +130,62 @@ test "the advice after taking over leaves room for every camper, and its card fi
   expect phone.tab.bounding_box(css(".advice")).height < 36.0
   phone.fly(route_out(:medium, 1224)[1..])
   expect phone.tab.has_text(css(".ending"), "with help") and phone.shows(".ending")
+}
+
+const upright = [(320, 568), (340, 700), (355, 640), (375, 667), (390, 740), (430, 932)]
+
+const sideways = [
+  (568, 320), (640, 360), (667, 375), (740, 360), (812, 375), (844, 390), (932, 430),
+]
+
+// Gives the tab each of those screens in turn.
+fn on_every_phone(tab: BrowserTab, check: fn(Phone)) {
+  for (width, height) in upright[..] + sideways {
+    tab.resize(width, height)
+    check(Phone { tab, width, height })
+  }
+}
+
+fn Phone.is_wide_enough_for(self, selector: Str) -> Bool {
+  not @tab.overflows_horizontally(css("html, {selector}"))
+    and @tab.bounding_boxes(css(selector))
+      .all(box => box.x >= 0.0 and box.x + box.width <= F64(@width))
+}
+
+test "on every phone, the board takes the room that there is, and the panel fits beside or below" {
+  set_time_limit(120s)
+  tab = open_phone("/?tent=20280930", 320, 568).tab
+  tab.tap("Fly to {dots(tab)[0]}")
+  on_every_phone(tab, phone => {
+    // It's as tall as the header allows, or else as wide as the narrowest panel does.
+    board = tab.bounding_box(css(".board"))
+    spare_width = F64(phone.width - if phone.width > phone.height { 280 } else { 0 }) - board.width
+    expect min(spare_width, F64(phone.height) - board.y - board.height) <= 16.0
+    expect phone.shows(".board, .label, .squares button, .controls button")
+    expect phone.is_wide_enough_for("header, aside, .heading, .grades, .controls, aside button")
+  })
+}
+
+test "on every phone, every dialog fits the width" {
+  set_time_limit(120s)
+  tab = open_phone("/?tent=1", 320, 568).tab
+  tab.tap(each("Trail", "Logbook", "How to play"))
+  on_every_phone(tab, phone => { expect phone.is_wide_enough_for("dialog") })
+}
+
+// These are the cards with the most to say. One that needn't scroll can't open scrolled.
+test "on every phone, a card has its stars and all of its buttons in sight" {
+  set_time_limit(120s)
+  (number, shown) = each((20270301, 0), (18, 0), (18, 1))
+  first = open_phone("/?tent={number}", 390, 740)
+  if shown > 0 {
+    watch(first.tab, shown)
+    first.tab.tap("Take over")
+  }
+
+  first.fly(route_out(:medium, number)[shown..])
+  on_every_phone(first.tab, phone => {
+    expect phone.shows_on_the_card(":is(.stars, h2, button)")
+      and phone.is_wide_enough_for(".ending")
+  })
 }
