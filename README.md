@@ -59,6 +59,9 @@ It's written in Stet, whose pages are experimental. It has only been tried in Ch
 - On a 390 by 740 phone, the board, the four buttons and each camper's first line show without
   scrolling. At 844 by 390 the whole board does. "Let me try" and "Take over" show on both, and the
   logbook fits the width of both.
+- Smaller phones show the whole board too, with squares of at least 34 pixels at 667 by 375 and 26 at
+  568 by 320. On those, and at 320 by 568, nothing is wider than the screen, and the card opens with
+  its stars in sight. The panel may scroll or wrap.
 - Nothing sounds while the sound is off, not even the rest of a move that had begun.
 - Enter flies to the square that's being looked at, whether by the keys or the mouse, unless a
   control off the board has the focus. If none is, as after an undo, it only looks.
@@ -254,7 +257,8 @@ are only tested, by examples and against a second version in `model.tests`.
   landing, a place in a tie or a camper's number at the start of three tents. The same goes for the
   pull, in three positions.
 - That the game, a showing's buttons, the card and the logbook fit a phone either way up, in a sample
-  of tents.
+  of tents. The board, the panel, the dialogs and the fullest cards are tried on 13 screens, from 320
+  pixels wide.
 
 No test judges how the sounds or the animations come across.
 

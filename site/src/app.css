@@ -40,11 +40,16 @@ main {
   header button:not(.icon) :global(svg) { display: none }
 }
 
-/* On a phone that's on its side, the whole board stays in sight while the panel scrolls. */
+@media (max-width: 23rem) {
+  h1 { line-height: 1; white-space: normal }
+}
+
+/* On a phone that's on its side, the whole board stays in sight while the panel scrolls. The board
+   takes its width first, and leaves the panel at least 17rem. */
 @media (max-height: 30rem) and (orientation: landscape) {
   .page { padding: 0 0.5rem }
   header { height: 3rem }
   h1 { font-size: 1.2rem }
-  main { grid-template-columns: minmax(0, calc((100dvh - 3.1rem) * 900 / 770)) minmax(17rem, 26rem); gap: 0.5rem; align-content: start }
+  main { grid-template-columns: min((100dvh - 3.1rem) * 900 / 770, 100% - 17.5rem) minmax(17rem, 26rem); gap: 0.5rem; align-content: start }
   main > :global(.board) { position: sticky; top: 0 }
 }

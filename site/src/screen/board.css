@@ -1,4 +1,4 @@
-.board { position: relative; align-self: start; user-select: none; -webkit-user-select: none }
+.board { container-type: inline-size; position: relative; align-self: start; user-select: none; -webkit-user-select: none }
 .board > :global(svg) { display: block; width: 100% }
 
 /* These are the picture's own proportions. It's 900 by 770, and each square is 100. */

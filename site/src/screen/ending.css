@@ -27,6 +27,15 @@ p { margin: 0; color: var(--quiet) }
   .ending > :global(.stars) { font-size: 2rem }
 }
 
+/* A small board's card has to fit too, or it would scroll to the button that has the focus. */
+@container (max-width: 23.5rem) {
+  .ending { top: 50%; gap: 0.2rem; padding: 0.4rem; font-size: 0.85rem; line-height: 1.2 }
+  .ending > :global(.stars) { font-size: 1.6rem }
+  h2 { font-size: 1.1rem }
+  .choices { margin-top: 0.2rem }
+  .choices > :global(:is(a, button)) { height: 2.25rem; min-height: 0; padding-inline: 0.5rem; font-size: 0.85rem }
+}
+
 /* The card waits for the last swings to miss, and then its stars arrive one by one. */
 @media (prefers-reduced-motion: no-preference) {
   .ending { animation: pop 0.3s ease-out 0.9s backwards }

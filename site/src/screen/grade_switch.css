@@ -6,3 +6,7 @@ button[aria-pressed="true"] { background: var(--edge); color: var(--paper); box-
 @media (max-width: 52rem), (max-height: 30rem) {
   button { height: 1.9rem; min-height: 0 }
 }
+
+@container (max-width: 18rem) {
+  button { gap: 0.2rem; font-size: 0.75rem }
+}

@@ -12,7 +12,7 @@ import ./star_row { StarRow }
 pub view TrailMap(on.close) {
   tonight = player.in_chosen_grade(nights.tonight)
 
-  <dialog.Dialog aria-label="The trail" on.close={on.close()}>
+  <dialog.Dialog class="trail" aria-label="The trail" on.close={on.close()}>
     <header>
       <h2>"The trail"</h2>
       <p id="star-total">"{player.stars_on_trail} of {3 * trail_length} stars"</p>

@@ -1,4 +1,4 @@
-aside { display: flex; flex-direction: column; gap: 0.75rem; min-height: min(40rem, 100dvh - 4.5rem); padding-top: 1rem }
+aside { container-type: inline-size; display: flex; flex-direction: column; gap: 0.75rem; min-height: min(40rem, 100dvh - 4.5rem); padding-top: 1rem }
 
 .heading { display: flex; align-items: center; justify-content: space-between; gap: 0.75rem; min-height: 3.8rem }
 h2 { margin: 0; font-size: 1.15rem; font-weight: 800 }
@@ -29,4 +29,14 @@ dd { margin: 0; font-size: 1.5rem; font-weight: 800; line-height: 1.15 }
   .controls button { flex: 1 1 auto; flex-direction: row; gap: 0.25rem; height: 2.5rem; min-height: 0 }
   .controls button :global(svg) { width: 1rem; height: 1rem }
   .advice { min-height: 2lh; font-size: 0.85rem; line-height: 1.25 }
+}
+
+@container (max-width: 21rem) {
+  .heading { gap: 0.3rem }
+  h2 { font-size: 0.9rem }
+  dl { gap: 0.2rem }
+  dl div { width: auto; min-width: 2.7rem }
+
+  /* The buttons stay in one row, so that Undo and Restart never take the place of "Take over". */
+  .controls button :global(svg) { display: none }
 }
