@@ -37,3 +37,51 @@ test "a second Enter or a click doesn't skip the card before it shows, and Enter
   wait(5s)
   expect tab.texts(css("aside h2")) == ["In the wild"]
 }
+
+fn is_untouched(tab: BrowserTab) -> Bool {
+  tab.address() == "/?tent=1" and moves(tab) == "3" and tab.copied() is none
+}
+
+test "no key, click or tap presses any of the card's buttons until it begins to show" {
+  set_time_limit(120s)
+  button = each("Play again", "Share", "Next tent")
+  tab = open_silently("/?tent=1")
+  spot = spot_of(tab, "E1 C1 B0", button)
+  fly(tab, "E1 C1 B0")
+  for pause in [0ms, 150ms, 400ms, 300ms] {
+    wait(pause)
+    for key in ["enter", "space"] { tab.press(key) }
+    click_at(tab, spot)
+    tab.finger_down(css(".board"), spot.x, spot.y)
+    tab.finger_up()
+    tab.press("tab")
+    expect is_untouched(tab) and tab.count(css(".ending :focus")) == 0
+    tab.press("shift+tab")
+  }
+
+  wait(100ms)
+  click_at(tab, spot)
+  expect not is_untouched(tab)
+}
+
+test "an Enter that's still held when the card shows doesn't press it" {
+  tab = open_silently("/?tent=1")
+  fly(tab, "E1 C1")
+  tab.hover("Fly to B0")
+  tab.key_down("enter")
+  for _ in 0..8 {
+    wait(250ms)
+    tab.key_repeat("enter")
+  }
+
+  tab.key_up("enter")
+  expect is_untouched(tab) and tab.is_focused("Next tent")
+}
+
+test "with reduced motion there's no wait, so the card works at once" {
+  tab = open_silently("/?tent=1")
+  tab.set_reduced_motion(true)
+  fly(tab, "E1 C1 B0")
+  tab.press("enter")
+  expect tab.address() == "/?tent=2"
+}
