@@ -62,6 +62,8 @@ It's written in Stet, whose pages are experimental. It has only been tried in Ch
 - Smaller phones show the whole board too, with squares of at least 34 pixels at 667 by 375 and 26 at
   568 by 320. On those, and at 320 by 568, nothing is wider than the screen, and the card opens with
   its stars in sight. The panel may scroll or wrap.
+- The card begins to show 0.9 seconds after an escape, or at once with reduced motion. Until then,
+  no key, click or tap presses its buttons.
 - Nothing sounds while the sound is off, not even the rest of a move that had begun.
 - Enter flies to the square that's being looked at, whether by the keys or the mouse, unless a
   control off the board has the focus. If none is, as after an undo, it only looks.
@@ -248,6 +250,7 @@ are only tested, by examples and against a second version in `model.tests`.
   afterwards.
 - That no held key and no double tap that ends a showing costs a move, for each such key, and across
   both buttons on six screens.
+- That the card's buttons can be pressed just from when it begins to show.
 - That a tap flies just when the panel asks for it, after each pair of some inputs by finger, mouse
   and keys, or by stylus and mouse. Those are Chromium's emulated ones, and no real device was tried.
 - That notes start when the sound is on, and that turning it off stops those that are still due.

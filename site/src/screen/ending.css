@@ -36,9 +36,11 @@ p { margin: 0; color: var(--quiet) }
   .choices > :global(:is(a, button)) { height: 2.25rem; min-height: 0; padding-inline: 0.5rem; font-size: 0.85rem }
 }
 
-/* The card waits for the last swings to miss, and then its stars arrive one by one. */
+.ending[inert] { opacity: 0 }
+
+/* The card pops up, and then its stars arrive one by one. */
 @media (prefers-reduced-motion: no-preference) {
-  .ending { animation: pop 0.3s ease-out 0.9s backwards }
-  .ending :global(.earned) { animation: pop 0.3s ease-out calc(1s + var(--place) * 0.15s) backwards }
+  .ending:not([inert]) { animation: pop 0.3s ease-out }
+  .ending:not([inert]) :global(.earned) { animation: pop 0.3s ease-out calc(0.1s + var(--place) * 0.15s) backwards }
 }
 @keyframes pop { from { opacity: 0; scale: 0.6 } 70% { scale: 1.05 } }

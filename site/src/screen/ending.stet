@@ -8,9 +8,17 @@ import ./share { Share }
 import ./star_row { StarRow }
 
 pub view Ending(attempt: Attempt) {
+  // The card waits for the last swings to miss. It's inert until then, which also hides it.
+  var has_appeared = Window.matches_media("(prefers-reduced-motion: reduce)")
+
+  task wait_for_the_swings {
+    await sleep(900ms)
+    @has_appeared = true
+  }
+
   (moves, par) = (attempt.moves(), attempt.puzzle.par())
 
-  <div class="ending">
+  <div class="ending" inert={not @has_appeared}>
     if game.is_helped {
       <h2>"Fresh air!"</h2>
       <p>"Out in {moves} moves, with help. Only an escape that's all your own earns stars."</p>
@@ -31,9 +39,13 @@ pub view Ending(attempt: Attempt) {
       <button on.click={game.restart()}>"Play again"</button>
       if not game.is_helped { <Share tent={game.name} moves={moves} par={par}/> }
       if game.number < trail_length {
-        <a class="button primary" autofocus href="?tent={game.number + 1}">"Next tent"</a>
+        <a class="button primary" autofocus={@has_appeared} href="?tent={game.number + 1}">
+          "Next tent"
+        </a>
       } else {
-        <button class="primary" autofocus on.click={game.go_wild()}>"Find a wild tent"</button>
+        <button class="primary" autofocus={@has_appeared} on.click={game.go_wild()}>
+          "Find a wild tent"
+        </button>
       }
     </div>
   </div>
