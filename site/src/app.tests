@@ -31,6 +31,13 @@ pub fn escape(tab: BrowserTab, grade: Grade, number: TentNumber) {
   fly(tab, route_out(grade, number).join(" "))
 }
 
+// A click would wait for the card by itself, but would then aim at a button that's still popping
+// up.
+pub fn press_on_card(tab: BrowserTab, button: Str) {
+  wait(1s)
+  tab.click(button)
+}
+
 pub fn moves(tab: BrowserTab) -> Text { tab.texts(css("#moves")).join("") }
 
 pub fn advice(tab: BrowserTab) -> Text { tab.texts(css(".advice")).join("") }

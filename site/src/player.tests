@@ -1,5 +1,5 @@
 import test_tabs { BrowserTab, css, open_blank_tab, wait }
-import ./app { escape, fly, moves, open_silently, route_out }
+import ./app { escape, fly, moves, open_silently, press_on_card, route_out }
 
 with test_tabs
 
@@ -120,7 +120,7 @@ test "each grade of a number has its own stars and kept moves" {
   tab = open_with_save("/?tent=21&grade=easy", `{"best":[[21,1]]}`)
   expect tab.texts(css("#par")) == ["5"] and tab.count(css("hgroup .earned")) == 0
   escape(tab, :easy, 21)
-  tab.click("Play again")
+  press_on_card(tab, "Play again")
   fly(tab, route_out(:easy, 21)[0])
 
   tab.visit("/?tent=21&grade=hard")

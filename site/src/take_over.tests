@@ -1,6 +1,6 @@
 // Stopping "Show me" partway, and playing on from there.
 import test_tabs { BrowserTab, css, wait }
-import ./app { advice, fly, moves, open_silently }
+import ./app { advice, fly, moves, open_silently, press_on_card }
 import ./kept_moves { hands, is_at, reload, stars_shown }
 import ./nights { saved_nights }
 import ./rules/grid
@@ -118,7 +118,7 @@ test "an escape with any shown move in it earns no stars, no night and nothing t
   expect tab.count(css(".earned")) == 0 and saved_nights(tab).is_empty()
   expect not tab.is_visible("Share")
 
-  tab.click("Play again")
+  press_on_card(tab, "Play again")
   fly(tab, route.join(" "))
   expect stars_shown(tab) == 3 and saved_nights(tab) == ["2027-03-01"]
   expect tab.count(css(".ending .run")) == 1

@@ -1,5 +1,5 @@
 import test_tabs { BrowserTab, css, wait }
-import ../app { escape, fly, moves, open_silently, route_out }
+import ../app { escape, fly, moves, open_silently, press_on_card, route_out }
 import ../kept_moves { is_at }
 import ../player { open_with_save }
 
@@ -81,7 +81,7 @@ test "wild tents are Medium until a grade is pressed, even the one that's alread
     from_the_map(tab, "Surprise me")
   } else {
     escape(tab, :easy, 21)
-    tab.click("Find a wild tent")
+    press_on_card(tab, "Find a wild tent")
     wait(5s)
   }
 

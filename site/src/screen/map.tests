@@ -1,5 +1,5 @@
 import test_tabs { BrowserTab, css, open_blank_tab, open_tab, wait }
-import ../app { fly, moves, open_silently, open_tent }
+import ../app { fly, moves, open_silently, open_tent, press_on_card }
 
 with test_tabs
 
@@ -13,11 +13,11 @@ test "an escape earns stars by how it compares with par, and a worse one takes n
   tab = open_tent(1)
   fly(tab, "G2 F2 E1 C1 B0")
   expect ending(tab) == (["Out in 5 moves, 1 over par."], 1)
-  tab.click("Play again")
+  press_on_card(tab, "Play again")
   fly(tab, "E1 C1 D0")
   expect ending(tab) == (["Out in 3 moves, which beats par."], 3)
   expect tab.texts(css(".ending h2")) == ["A perfect getaway!"]
-  tab.click("Play again")
+  press_on_card(tab, "Play again")
   fly(tab, "G1 E1 C1 C0")
   expect ending(tab) == (["Out in 4 moves, level with par. There's a way in 3."], 2)
   expect tab.texts(css(".ending h2")) == ["Fresh air!"]
@@ -30,7 +30,7 @@ test "stars are kept, and a new visit begins at the first tent that's left" {
   wait(1s)
   fly(tab, "G1 E1 C1 B0")
   expect tent_name(tab) == ["The Backyard", "Tent 1"]
-  tab.click("Next tent")
+  press_on_card(tab, "Next tent")
   wait(1s)
   expect tent_name(tab) == ["The Backyard", "Tent 2"] and moves(tab) == "0"
   fly(tab, "H2 G1 H2 H0")
@@ -158,7 +158,7 @@ test "the last tent of the trail leads into the wild" {
   tab = open_tent(18)
   fly(tab, "E5 G5 H4 H2 G1 E1 D1 E1 D0")
   expect ending(tab).0[1].starts_with("That's the end of the trail")
-  tab.click("Find a wild tent")
+  press_on_card(tab, "Find a wild tent")
   wait(5s)
   expect tent_name(tab)[0] == "In the wild" and moves(tab) == "0"
 }
@@ -178,7 +178,7 @@ test "Back returns to the tent that the visit began with, once that's been escap
   tab = open_tab("/")
   wait(1s)
   fly(tab, "E1 C1 D0")
-  tab.click("Next tent")
+  press_on_card(tab, "Next tent")
   wait(1s)
   fly(tab, "H2")
   tab.back()

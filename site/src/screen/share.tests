@@ -1,5 +1,5 @@
 import test_tabs { BrowserTab, css, wait }
-import ../app { escape, fly, moves, open_silently }
+import ../app { escape, fly, moves, open_silently, press_on_card }
 import ../player { open_with_save }
 
 with test_tabs
@@ -7,7 +7,7 @@ with test_tabs
 // The first line, and what follows the site's name in the second.
 fn shared(tab: BrowserTab) -> (Text, Text) {
   expect not tab.is_visible("Copied.")
-  tab.click("Share")
+  press_on_card(tab, "Share")
   expect tab.is_visible("Copied.")
   [boast, link] = (tab.copied() else "").lines() else panic("there should be two lines")
   address = link.cut_text("://").1 else panic("the link should be a full address")
@@ -25,7 +25,7 @@ test "a trail tent has no grade, and the link names it whatever the address says
   tab = open_silently(each("/", "/?tent=abc", "/?from=ann#top"))
   fly(tab, "E1 C1 B0")
   expect shared(tab) == ("Whine in the Tent 1: out in 3, par 4 ★★★", "/?tent=1")
-  tab.click("Play again")
+  press_on_card(tab, "Play again")
   fly(tab, "G2 F2 E1 C1 B0")
   expect shared(tab) == ("Whine in the Tent 1: out in 5, par 4 ★☆☆", "/?tent=1")
 }
