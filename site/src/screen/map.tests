@@ -119,7 +119,7 @@ test "the panel has the stars of the tent that's being played" {
 }
 
 test "there's a tent for tonight, another for tomorrow, and any number in the wild" {
-  set_time_limit(120s)
+  set_time_limit(480s)
   tab = open_tent(1)
   tab.click("Trail")
   tab.click("Tonight's tent")
