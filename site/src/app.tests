@@ -1,50 +1,7 @@
-import test_tabs { BrowserTab, css, open_tab, wait }
-import ./rules/grades { Grade, build_in }
-import ./rules/trail { TentNumber }
+import test_tabs { css }
+import ./helpers { advice, fly, moves, open_silently, open_tent, reload, style }
 
 with test_tabs
-
-pub fn open_tent(number: Int) -> BrowserTab {
-  tab = open_tab("/?tent={number}")
-  wait(1s)
-  tab
-}
-
-// Without sound, a test can make moves in the simulated browser, which is much quicker.
-pub fn open_silently(address: Str) -> BrowserTab {
-  tab = open_tab(address)
-  tab.store(:local, "whine-in-the-tent.muted", "true")
-  wait(1s)
-  tab
-}
-
-pub fn fly(tab: BrowserTab, route: Str) {
-  for name in route.words() { tab.click("Fly to {name}") }
-}
-
-// The squares of a tent's shortest escape.
-pub fn route_out(grade: Grade, number: TentNumber) -> List<Text> {
-  build_in(grade, number).escape.map(square => square.name())
-}
-
-pub fn escape(tab: BrowserTab, grade: Grade, number: TentNumber) {
-  fly(tab, route_out(grade, number).join(" "))
-}
-
-// A click would wait for the card by itself, but would then aim at a button that's still popping
-// up.
-pub fn press_on_card(tab: BrowserTab, button: Str) {
-  wait(1s)
-  tab.click(button)
-}
-
-pub fn moves(tab: BrowserTab) -> Text { tab.texts(css("#moves")).join("") }
-
-pub fn advice(tab: BrowserTab) -> Text { tab.texts(css(".advice")).join("") }
-
-pub fn style(tab: BrowserTab, selector: Str) -> Text {
-  tab.attribute(css(selector), "style") else ""
-}
 
 test "the address chooses the tent" {
   set_time_limit(120s)
@@ -113,8 +70,7 @@ test "a swatted mosquito can't move until it starts again" {
 test "the sound can be turned off, and stays off" {
   tab = open_tent(1)
   tab.click("Turn sound off")
-  tab.reload()
-  wait(1s)
+  reload(tab)
   fly(tab, "E1")
   expect tab.is_visible("Turn sound on") and moves(tab) == "1"
 }

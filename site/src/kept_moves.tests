@@ -1,10 +1,8 @@
 // What's kept of a tent, through reloads, showings and visits to other tents.
-import math
 import random
-import test_tabs { BrowserTab, css, wait }
-import ./app { advice, fly, moves, open_silently, style }
-import ./picture/measure { center_x, center_y }
-import ./rules/grid { Square, square }
+import test_tabs { css, wait }
+import ./helpers { advice, fly, hands, is_at, moves, open_silently, reload, stars_shown, visit }
+import ./rules/grid { Square }
 import ./rules/puzzle { Puzzle }
 import ./rules/solver { shortest_escape }
 import ./rules/tent { Tent }
@@ -12,42 +10,6 @@ import ./rules/trail { build }
 import ./rules/whine { flights, whine }
 
 with test_tabs
-
-pub fn reload(tab: BrowserTab) {
-  tab.reload()
-  wait(1s)
-}
-
-fn visit(tab: BrowserTab, tent: Int) {
-  tab.visit("/?tent={tent}")
-  wait(1s)
-}
-
-pub fn is_at(tab: BrowserTab, name: Str, count: Int) -> Bool {
-  place = "translate({center_x(square(name))}px, {center_y(square(name))}px)"
-  style(tab, ".mosquito").contains(place) and moves(tab) == "{count}"
-}
-
-pub fn stars_shown(tab: BrowserTab) -> Int { tab.count(css("hgroup .earned")) }
-
-// The square on which each camper's hand is drawn.
-pub fn hands(tab: BrowserTab) -> List<Text> {
-  List.filled_by(tab.count(css(".arm")), who => {
-    arm = ".arm.camper-{who}"
-    shoulder = numbers_in(tab.attribute(css(arm), "transform") else "")
-    angle = numbers_in(style(tab, "{arm} .swivel"))[0] * math.pi / 180.0
-    length = numbers_in(style(tab, "{arm} .hand"))[0]
-    (x, y) = (shoulder[0] + length * angle.cos(), shoulder[1] + length * angle.sin())
-    hand = grid.floor.first_where(it => (F64(center_x(it)) - x).hypot(F64(center_y(it)) - y) < 2.0)
-    hand?.name() else "nowhere"
-  })
-}
-
-// The numbers in a transform, such as "rotate(90deg)".
-fn numbers_in(transform: Str) -> List<F64> {
-  inside = (transform.cut('(').1 else "").cut(')').0.replace("deg", "").replace("px", "")
-  inside.words().list().filter_map(word => word.to_float())
-}
 
 test "a half-solved tent comes back as it was left, and opens fresh once it's been escaped" {
   set_time_limit(120s)
@@ -122,10 +84,10 @@ test "kept moves that can't be used are dropped, and nothing else is" {
   (e1, c1, b0) = (`{"column":4,"row":0}`, `{"column":2,"row":0}`, `{"column":1,"row":-1}`)
   flights = each("{e1},", "{e1},7", "{e1},{b0}", "{e1},{c1},{b0}")
   tab.store(:local, "whine-in-the-tent.moves.1", "\{\"flights\":[{flights}]}")
-  visit(tab, 1)
+  visit(tab, "/?tent=1")
   expect is_at(tab, "F2", 0) and stars_shown(tab) == 1
   expect tab.stored(:local, "whine-in-the-tent.moves.1") is none
-  visit(tab, 4)
+  visit(tab, "/?tent=4")
   expect is_at(tab, "B1", 1)
 }
 
@@ -214,7 +176,7 @@ test "whatever two tabs do, a tent has just its player's latest moves and stars"
       }
       :reload | :other_tent => {
         tent: Either = if deed is :reload { seat.tent } else { 1 - seat.tent }
-        visit(tab, tents[tent])
+        visit(tab, "/?tent={tents[tent]}")
         seat = Seat { tent, route: kept[tent] }
       }
     }

@@ -1,9 +1,7 @@
 // Whatever ends a showing mustn't run on into the player's own moves.
 import test_tabs { BrowserTab, css, wait }
-import ./app { fly, moves, open_silently }
-import ./kept_moves { is_at, reload }
+import ./helpers { fly, fly_by_touch, is_at, moves, open_silently, reload, watch }
 import ./phone { open_phone }
-import ./take_over { watch }
 
 with test_tabs
 
@@ -49,7 +47,7 @@ test "a held Z only ends a showing, though it undoes move after move in the play
 test "a second tap on Let me try presses neither Undo nor Restart, which work again later" {
   set_time_limit(120s)
   phone = open_phone("/?tent=19", 390, 740)
-  phone.fly(["E5", "D4", "D2"])
+  fly_by_touch(phone.tab, "E5 D4 D2")
   tab = phone.tab
   tab.tap("Show me")
   wait(1s)
@@ -91,7 +89,7 @@ test "no double tap that ends a showing costs a move, wherever it lands on whate
   set_time_limit(240s)
   (width, height) = each((1280, 800), (390, 740), (844, 390), (667, 375), (568, 320), (320, 568))
   phone = open_phone("/?tent=1", width, height)
-  phone.fly(["G1", "E1"])
+  fly_by_touch(phone.tab, "G1 E1")
   tab = phone.tab
   kept = kept_moves(tab)
 

@@ -1,37 +1,12 @@
-import test_tabs { BrowserTab, css, open_blank_tab, open_tab, wait }
-import ./app { escape, fly, open_silently }
+import test_tabs { BrowserTab, css, open_blank_tab, wait }
+import ./helpers {
+  begin_at, escape, fly, open_in, open_silently, reload, saved_nights, stars_shown, visit,
+  wait_until, warnings,
+}
 
 with test_tabs
 
-fn wait_until(moment: Str) {
-  wait((time.parse(moment) else panic("{moment} isn't a time")) - Clock.now())
-}
-
-// An open page reads the clock every second, so a long wait is much quicker before it opens.
-pub fn begin_at(moment: Str) {
-  // The simulated browser counts a wait twice if it comes before the test's first page.
-  open_tab("/?tent=1", browser: "other").close()
-  wait_until(moment)
-}
-
-pub fn open_in(zone: Str, address: Str) -> BrowserTab {
-  tab = open_blank_tab()
-  tab.set_time_zone(zone)
-  tab.store(:local, "whine-in-the-tent.muted", "true")
-  tab.visit(address)
-  wait(1s)
-  tab
-}
-
 fn run_on_card(tab: BrowserTab) -> Text { tab.texts(css(".ending .run")).join("") }
-
-pub fn saved_nights(tab: BrowserTab) -> List<Text> {
-  tab.stored_keys(:local).filter_map(key => key.strip_prefix(prefix).map(date => Text(date)))
-}
-
-fn warnings(tab: BrowserTab) -> Int {
-  tab.screen().split_text("Some saved nights couldn't be read.").size - 1
-}
 
 test "a night goes by the player's clock at the moment of flying out" {
   set_time_limit(120s)
@@ -43,7 +18,7 @@ test "a night goes by the player's clock at the moment of flying out" {
   fly(tab, "D3 D2 C1 D2")
   wait_until(out_at)
   fly(tab, "D0")
-  expect tab.count(css("hgroup .earned")) == 3
+  expect stars_shown(tab) == 3
   expect run_on_card(tab) == if is_marked { "On time! Your run is 1 night." } else { "" }
   expect saved_nights(tab).join(" ") == if is_marked { "2027-03-01" } else { "" }
 }
@@ -71,8 +46,7 @@ test "no night is marked by a showing, older stars or another tent" {
   wait(20s)
   expect tab.count(css(".mosquito.free")) == 1
   tab.click("Let me try")
-  tab.visit("/?tent=1")
-  wait(1s)
+  visit(tab, "/?tent=1")
   fly(tab, "E1 C1 B0")
   expect saved_nights(tab).is_empty() and run_on_card(tab) == ""
 }
@@ -118,14 +92,12 @@ test "damaged entries cost no other night and no stars, and are told of once" {
   for night in ["2027-02-27", "2027-02-28"] { tab.store(:local, "{prefix}{night}", "on time") }
   tab.store(:local, "{prefix}{date}", entry)
   tab.store(:local, "{prefix}junk", "\{")
-  tab.visit("/?tent=20270301")
-  wait(1s)
-  expect warnings(tab) == 1 and tab.count(css("hgroup .earned")) == 2
+  visit(tab, "/?tent=20270301")
+  expect warnings(tab, "nights") == 1 and stars_shown(tab) == 2
   expect tab.stored(:local, "whine-in-the-tent.unread-night.{date}") == entry
-  tab.reload()
-  wait(1s)
+  reload(tab)
   fly(tab, "D3 D2 C1 D2 D0")
-  expect warnings(tab) == 0 and run_on_card(tab) == "On time! Your run is 3 nights."
+  expect warnings(tab, "nights") == 0 and run_on_card(tab) == "On time! Your run is 3 nights."
 }
 
 test "with no room to store a night, the page says so, and it counts for this visit" {

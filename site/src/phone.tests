@@ -1,8 +1,8 @@
 // What's on a phone's screen without scrolling.
 import test_tabs { BrowserTab, css, open_blank_tab, wait }
-import ./app { moves, route_out }
-import ./kept_moves { hands, is_at }
-import ./take_over { buttons, dots, watch }
+import ./helpers {
+  advice, buttons, dots, fly_by_touch, hands, is_at, moves, route_out, visit, watch,
+}
 
 with test_tabs
 
@@ -13,8 +13,7 @@ pub fn open_phone(address: Str, width: Int, height: Int) -> Phone {
   tab.add_touch_screen()
   tab.resize(width, height)
   tab.set_reduced_motion(true)
-  tab.visit(address)
-  wait(5s)
+  visit(tab, address)
   Phone { tab, width, height }
 }
 
@@ -42,12 +41,6 @@ fn Phone.shows_the_game(self) -> Bool {
     and @shows(".board, .grades, .controls button, .forecast :is(li b, .number)")
 }
 
-pub fn Phone.fly(self, route: [Text]) {
-  for name in route {
-    for _ in 0..2 { @tab.tap("Fly to {name}") }
-  }
-}
-
 test "an upright phone shows the board, the buttons and each camper's first line" {
   set_time_limit(120s)
   (number, name) = each((17, "E3"), (19, "E5"))
@@ -62,7 +55,7 @@ test "an upright phone shows the board, the buttons and each camper's first line
 test "the last camper is on the screen even when the others have long reasons" {
   set_time_limit(120s)
   phone = open_phone("/?tent=1224", 390, 740)
-  phone.fly(["D2", "D4", "D2"])
+  fly_by_touch(phone.tab, "D2 D4 D2")
   phone.tab.tap("Look at F6")
   expect phone.tab.has_text(css(".forecast"), "E4 ties with G4 and D5 and H5.")
   expect phone.shows_the_game()
@@ -84,7 +77,7 @@ test "a small phone has a whole board with large enough squares, and a card with
   expect phone.shows(".board, .label, .squares button")
   expect tab.bounding_box("Look at A6").width >= least
     and not tab.overflows_horizontally(css("html"))
-  phone.fly(["D3", "D2", "C1", "D2", "D0"])
+  fly_by_touch(phone.tab, "D3 D2 C1 D2 D0")
   expect tab.count(css(".ending .earned")) == 3 and phone.shows_on_the_card(".stars")
   for button in ["Share", "Play again", "Find a wild tent"] { tab.hover(button) }
 }
@@ -93,7 +86,7 @@ test "the card after an on-time escape fits a phone, even once it's been shared"
   set_time_limit(120s)
   (width, height) = each((390, 740), (844, 390))
   phone = open_phone("/?tent=20270301&grade=easy", width, height)
-  phone.fly(route_out(:easy, 20270301))
+  fly_by_touch(phone.tab, route_out(:easy, 20270301).join(" "))
   phone.tab.tap("Share")
   expect phone.tab.is_visible("Copied.") and phone.shows(".ending")
 }
@@ -126,9 +119,9 @@ test "the advice after taking over leaves room for every camper, and its card fi
   phone.tab.tap("Show me")
   wait(1s)
   phone.tab.tap("Take over")
-  expect app.advice(phone.tab).starts_with("You took over") and phone.shows_the_game()
+  expect advice(phone.tab).starts_with("You took over") and phone.shows_the_game()
   expect phone.tab.bounding_box(css(".advice")).height < 36.0
-  phone.fly(route_out(:medium, 1224)[1..])
+  fly_by_touch(phone.tab, route_out(:medium, 1224)[1..].join(" "))
   expect phone.tab.has_text(css(".ending"), "with help") and phone.shows(".ending")
 }
 
@@ -183,7 +176,7 @@ test "on every phone, a card has its stars and all of its buttons in sight" {
     first.tab.tap("Take over")
   }
 
-  first.fly(route_out(:medium, number)[shown..])
+  fly_by_touch(first.tab, route_out(:medium, number)[shown..].join(" "))
   on_every_phone(first.tab, phone => {
     expect phone.shows_on_the_card(":is(.stars, h2, button)")
       and phone.is_wide_enough_for(".ending")

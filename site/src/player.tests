@@ -1,20 +1,10 @@
-import test_tabs { BrowserTab, css, open_blank_tab, wait }
-import ./app { escape, fly, moves, open_silently, press_on_card, route_out }
+import test_tabs { BrowserTab, css, wait }
+import ./helpers {
+  escape, fly, moves, open_silently, open_with_save, press_on_card, reload, route_out, stars_shown,
+  visit, warnings,
+}
 
 with test_tabs
-
-pub fn open_with_save(address: Str, save: Str) -> BrowserTab {
-  tab = open_blank_tab()
-  tab.store(:local, "whine-in-the-tent.muted", "true")
-  tab.store(:local, "whine-in-the-tent.progress", save)
-  tab.visit(address)
-  wait(1s)
-  tab
-}
-
-fn warnings(tab: BrowserTab) -> Int {
-  tab.screen().split_text("Some saved stars couldn't be read.").size - 1
-}
 
 fn first_three_tents(tab: BrowserTab) -> List<Text> {
   tab.click("Trail")
@@ -31,24 +21,21 @@ test "one bad entry in a save costs no other tent its stars, even after the next
   kept: List<Text> = ["Tent 1, 3 stars", "Tent 2, 0 stars", "Tent 3, 2 stars"]
   tab = open_with_save("/", `{"best":[[1,3],[2,7],[3,2]]}`)
   expect tab.texts(css("hgroup p")) == ["Tent 2"] and tab.address() == "/"
-  expect warnings(tab) == 1 and first_three_tents(tab) == kept
+  expect warnings(tab, "stars") == 1 and first_three_tents(tab) == kept
 
-  tab.visit("/?tent=19")
-  wait(1s)
+  visit(tab, "/?tent=19")
   fly(tab, "E5 D4 D2 E1 G1 H2 G1 F0")
-  tab.reload()
-  wait(1s)
-  expect first_three_tents(tab) == kept and tab.count(css("hgroup .earned")) == 3
+  reload(tab)
+  expect first_three_tents(tab) == kept and stars_shown(tab) == 3
 }
 
 test "a save that can't be read at all is reported, and the trail begins again" {
   tab = open_with_save("/", `{"best":[[1,3],[3,2`)
-  expect warnings(tab) == 1
+  expect warnings(tab, "stars") == 1
   expect tab.texts(css("hgroup p")) == ["Tent 1"] and tab.count(css(".earned")) == 0
   expect tab.stored(:local, "whine-in-the-tent.progress.unread") == `{"best":[[1,3],[3,2`
-  tab.reload()
-  wait(1s)
-  expect warnings(tab) == 0
+  reload(tab)
+  expect warnings(tab, "stars") == 0
 }
 
 test "a save that's damaged during a visit is reported before an escape is saved over it" {
@@ -56,7 +43,7 @@ test "a save that's damaged during a visit is reported before an escape is saved
   is_heard = each(true, false)
   tab.store(:local, "whine-in-the-tent.progress", `{"best":[[2,7],[3,2]]}`, is_heard: is_heard)
   fly(tab, "E1 C1 B0")
-  expect warnings(tab) == 1
+  expect warnings(tab, "stars") == 1
   expect first_three_tents(tab) == ["Tent 1, 3 stars", "Tent 2, 0 stars", "Tent 3, 2 stars"]
 }
 
@@ -64,13 +51,12 @@ test "a damaged save that can't be mended still shows its good stars, and is rep
   tab = open_silently("/?tent=1")
   tab.store(:local, "whine-in-the-tent.progress", `{"best":[[2,7],[3,2]]}`)
   tab.set_storage_full(true)
-  tab.reload()
-  wait(1s)
-  expect warnings(tab) == 1 and first_three_tents(tab)[2] == "Tent 3, 2 stars"
+  reload(tab)
+  expect warnings(tab, "stars") == 1 and first_three_tents(tab)[2] == "Tent 3, 2 stars"
   tab.click("Dismiss")
   fly(tab, "E1 C1 B0")
   wait(1s)
-  expect warnings(tab) == 0
+  expect warnings(tab, "stars") == 0
 }
 
 const bad_entries = [
@@ -104,34 +90,31 @@ test "whatever else a save holds, its good stars last, and a loss is told once" 
 
   tab = open_with_save("/?tent=1", "\{\"best\":[{entries.map(written).join(",")}]}")
   told = Int(entries.any(entry => entry is :bad(_)))
-  expect warnings(tab) == told and first_three_tents(tab) == labels(best)
+  expect warnings(tab, "stars") == told and first_three_tents(tab) == labels(best)
 
   // This escape is worth one star.
   fly(tab, "G2 F2 E1 C1 B0")
   best[0] = max(best[0], 1)
-  expect warnings(tab) == told
-  tab.reload()
-  wait(1s)
-  expect warnings(tab) == 0 and first_three_tents(tab) == labels(best)
+  expect warnings(tab, "stars") == told
+  reload(tab)
+  expect warnings(tab, "stars") == 0 and first_three_tents(tab) == labels(best)
 }
 
 test "each grade of a number has its own stars and kept moves" {
   set_time_limit(120s)
   tab = open_with_save("/?tent=21&grade=easy", `{"best":[[21,1]]}`)
-  expect tab.texts(css("#par")) == ["5"] and tab.count(css("hgroup .earned")) == 0
+  expect tab.texts(css("#par")) == ["5"] and stars_shown(tab) == 0
   escape(tab, :easy, 21)
   press_on_card(tab, "Play again")
   fly(tab, route_out(:easy, 21)[0])
 
-  tab.visit("/?tent=21&grade=hard")
-  wait(5s)
-  expect moves(tab) == "0" and tab.count(css("hgroup .earned")) == 0
+  visit(tab, "/?tent=21&grade=hard")
+  expect moves(tab) == "0" and stars_shown(tab) == 0
   route = route_out(:hard, 21)
   fly(tab, "{route[0]} {route[1]}")
   for (query, kept, earned) in [("", "0", 1), ("&grade=easy", "1", 3), ("&grade=hard", "2", 0)] {
-    tab.visit("/?tent=21{query}")
-    wait(5s)
-    expect moves(tab) == kept and tab.count(css("hgroup .earned")) == earned
+    visit(tab, "/?tent=21{query}")
+    expect moves(tab) == kept and stars_shown(tab) == earned
   }
 
   fly(tab, route[2..].join(" "))
@@ -144,9 +127,8 @@ test "damage to the stars of several grades is told once, and costs no good ones
   tab.store(:local, "whine-in-the-tent.progress.easy", `{"best":[[20,7],[21,1]]}`)
   tab.store(:local, "whine-in-the-tent.progress.hard", `{"best":[[21,`)
   for told in [1, 0] {
-    tab.visit("/?tent=21&grade=easy")
-    wait(1s)
-    expect warnings(tab) == told and tab.count(css("hgroup .earned")) == 1
+    visit(tab, "/?tent=21&grade=easy")
+    expect warnings(tab, "stars") == told and stars_shown(tab) == 1
     expect first_three_tents(tab)[0] == "Tent 1, 2 stars"
   }
 }

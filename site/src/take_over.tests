@@ -1,25 +1,11 @@
 // Stopping "Show me" partway, and playing on from there.
-import test_tabs { BrowserTab, css, wait }
-import ./app { advice, fly, moves, open_silently, press_on_card }
-import ./kept_moves { hands, is_at, reload, stars_shown }
-import ./nights { saved_nights }
-import ./rules/grid
+import test_tabs { css, wait }
+import ./helpers {
+  advice, buttons, dots, fly, hands, headline, is_at, open_silently, press_on_card, reload,
+  route_out, saved_nights, stars_shown, watch,
+}
 
 with test_tabs
-
-// Begins a showing, and waits until this many of its moves have begun. The last is still playing.
-pub fn watch(tab: BrowserTab, count: Int) {
-  tab.click("Show me")
-  if count > 0 { wait(800ms + 1800ms * (count - 1)) }
-  expect moves(tab) == "{count}"
-}
-
-pub fn dots(tab: BrowserTab) -> List<Text> {
-  names = grid.floor.map(square => square.name())
-  names.filter(name => tab.count(css(".flyable[aria-label='Fly to {name}']")) == 1).sorted()
-}
-
-pub fn buttons(tab: BrowserTab) -> List<Text> { tab.texts(css(".controls button")) }
 
 const usual_buttons: List<Text> = ["Undo", "Restart", "Hint", "Show me"]
 
@@ -81,7 +67,7 @@ test "neither the move that has begun nor the preview is cut short, and a second
   for _ in 0..2 {
     tab.press("t")
     expect is_at(tab, "E1", 1) and tab.count(css(".scene.moved")) == 1
-    expect tab.texts(css(".forecast h3")) == ["If you whine at C1…"]
+    expect headline(tab) == "If you whine at C1…"
   }
 
   tab.press("enter")
@@ -108,7 +94,7 @@ test "an escape with any shown move in it earns no stars, no night and nothing t
   set_time_limit(120s)
   (shown, undone) = each((1, 0), (4, 0), (3, 2))
   tab = open_silently("/?tent=20270301")
-  route = app.route_out(:medium, 20270301)
+  route = route_out(:medium, 20270301)
   watch(tab, shown)
   tab.press("t")
   for _ in 0..undone { tab.click("Undo") }

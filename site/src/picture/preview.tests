@@ -1,6 +1,6 @@
 // What a look finds out is proved. These tests check that it's drawn in the right places.
 import test_tabs { BrowserTab, css }
-import ../app { fly, open_silently }
+import ../helpers { fly, open_silently }
 import ../rules/swings { swings }
 import ../rules/trail { build }
 import ../rules/whine { flights, whine }

@@ -1,22 +1,18 @@
 import test_tabs { BoundingBox, BrowserTab, css, open_tab, wait }
-import ../app { fly, open_tent, style }
+import ../helpers { fly, open_tent, place_of, style }
 import ../rules/grid { floor }
 
 with test_tabs
 
-fn placed(tab: BrowserTab, selector: Str) -> Text {
-  tab.attribute(css(selector), "transform") else ""
-}
-
 // In tent 7, Ada lies at C3 and Bo at G2. The flashlight is at F2, and the door runs from A1 to C1.
 test "everything is drawn on its own square, and faces the right way" {
   tab = open_tent(7)
-  expect placed(tab, ".head.camper-0") == "translate(250 250)"
-  expect placed(tab, ".head.camper-1") == "translate(650 150)"
-  expect placed(tab, ".flashlight").starts_with("translate(550 150) rotate(161.5")
-  expect placed(tab, ".door > g:last-child") == "translate(50 50) scale(1 1)"
+  expect place_of(tab, ".head.camper-0") == "translate(250 250)"
+  expect place_of(tab, ".head.camper-1") == "translate(650 150)"
+  expect place_of(tab, ".flashlight").starts_with("translate(550 150) rotate(161.5")
+  expect place_of(tab, ".door > g:last-child") == "translate(50 50) scale(1 1)"
   expect tab.attribute(css(".goal"), "cx") == "200"
-  expect placed(open_tent(1), ".door > g:last-child") == "translate(350 50) scale(-1 1)"
+  expect place_of(open_tent(1), ".door > g:last-child") == "translate(350 50) scale(-1 1)"
 }
 
 test "the flashlight comes on, and the arm that it wakes stretches to the zipper" {
@@ -54,10 +50,10 @@ test "a link gives a friend the tent that numbers.txt has, on any day" {
   wait(each(0h, 1000h))
   tab = open_tab("/?tent=4242", browser: "friend")
   wait(1s)
-  heads = List.filled_by(4, who => placed(tab, ".head.camper-{who}"))
+  heads = List.filled_by(4, who => place_of(tab, ".head.camper-{who}"))
   expect heads
     == ["translate(250 250)", "translate(550 550)", "translate(750 450)", "translate(50 250)"]
-  expect placed(tab, ".backpack").starts_with("translate(350 350)")
+  expect place_of(tab, ".backpack").starts_with("translate(350 350)")
   expect style(tab, ".mosquito").contains("translate(450px, 350px)")
   expect tab.texts(css("#par")) == ["8"]
 }
@@ -66,7 +62,7 @@ test "a link gives a friend the tent that numbers.txt has, on any day" {
 test "a hand that would land where the mosquito is now isn't hidden under it" {
   tab = open_tent(2)
   tab.hover("Fly to H4")
-  expect placed(tab, ".landing") == "translate(750 250)"
+  expect place_of(tab, ".landing") == "translate(750 250)"
   expect style(tab, ".mosquito").contains("translate(750px, 250px)")
   expect tab.count(css(".mosquito ~ * .landing")) == 1
 }
@@ -176,7 +172,7 @@ test "nothing but a dot is ever on the pull, wherever the player points" {
 test "the pull doesn't hide the dot on its square" {
   tab = open_tent(17)
   expect tab.count(css(":has(> .pull) ~ .flight")) == 1
-  expect placed(tab, ":has(> .pull) ~ .flight") == "translate(450 50)"
+  expect place_of(tab, ":has(> .pull) ~ .flight") == "translate(450 50)"
 }
 
 test "the pull makes way for a mosquito on its square, so that both can be seen" {

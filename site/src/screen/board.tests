@@ -1,7 +1,6 @@
 import test_tabs { BrowserTab, css, wait }
-import ../app { fly, moves, open_silently, open_tent }
+import ../helpers { fly, headline, moves, open_on_phone, open_silently, open_tent }
 import ../rules/grid { Square, square }
-import ./forecast { headline, open_on_phone }
 
 with test_tabs
 

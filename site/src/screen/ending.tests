@@ -1,5 +1,5 @@
 import test_tabs { BrowserTab, css, wait }
-import ../app { fly, moves, open_silently }
+import ../helpers { fly, moves, open_silently }
 
 with test_tabs
 

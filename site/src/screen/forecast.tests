@@ -1,16 +1,10 @@
-import test_tabs { BrowserTab, css, open_blank_tab, wait }
-import ../app { fly, moves, open_tent }
+import test_tabs { BrowserTab, css, wait }
+import ../helpers { fly, headline, moves, open_on_phone, open_tent, place_of, reload }
 import ../rules/grid { square }
 
 with test_tabs
 
-pub fn headline(tab: BrowserTab) -> Text { tab.texts(css(".forecast h3")).join("") }
-
 fn lines(tab: BrowserTab) -> List<Text> { tab.texts(css(".forecast li p")) }
-
-fn place_of(tab: BrowserTab, selector: Str) -> Text {
-  tab.attribute(css(selector), "transform") else ""
-}
 
 test "pointing at a square shows where the hand would land, and how a tie is settled" {
   tab = open_tent(1)
@@ -96,14 +90,6 @@ test "a finger looks with its first tap, and flies with its second" {
   expect moves(tab) == "0"
 }
 
-pub fn open_on_phone() -> BrowserTab {
-  tab = open_blank_tab()
-  tab.add_touch_screen()
-  tab.visit("/?tent=1")
-  wait(1s)
-  tab
-}
-
 test "a finger isn't told to tap again while the page is showing its own escape" {
   tab = open_on_phone()
   tab.tap("Fly to E1")
@@ -136,8 +122,7 @@ test "a finger is told to tap again just when that would make a move" {
   tab = open_on_phone()
   for name in "E1 F1 A6 D3 F2 C0".words() {
     tab.store(:local, "whine-in-the-tent.moves.1", none)
-    tab.reload()
-    wait(1s)
+    reload(tab)
     for label in lead_up.split_text(", ").filter(it => not it.is_empty()) {
       tab.tap(label)
       wait(1s)

@@ -1,24 +1,10 @@
 import test_tabs { BrowserTab, css, wait }
-import ../app { escape, fly, moves, open_silently, press_on_card, route_out }
-import ../kept_moves { is_at }
-import ../player { open_with_save }
+import ../helpers {
+  choose_grade, escape, fly, is_at, moves, open_silently, open_with_save, opened, press_on_card,
+  route_out, stars_shown, visit,
+}
 
 with test_tabs
-
-pub fn choose(tab: BrowserTab, title: Str) {
-  tab.click(css(".grades button", text: title))
-  wait(5s)
-}
-
-// The tent's number, par and grade.
-pub fn opened(tab: BrowserTab) -> Text {
-  tab.texts(css("hgroup p, .grades [aria-pressed=true], #par")).join(", ")
-}
-
-fn visit(tab: BrowserTab, address: Str) {
-  tab.visit(address)
-  wait(5s)
-}
 
 fn from_the_map(tab: BrowserTab, label: Str) {
   tab.click("Trail")
@@ -33,20 +19,20 @@ test "an older save belongs to Medium, and the switch leads to two tents of thei
   tab.store(:local, "whine-in-the-tent.moves.19", flights)
   visit(tab, "/?tent=19")
   expect opened(tab) == "Tent 19, 9, Medium" and is_at(tab, "D2", 3)
-  expect tab.count(css("hgroup .earned")) == 3
+  expect stars_shown(tab) == 3
 
-  choose(tab, "Easy")
+  choose_grade(tab, "Easy")
   expect opened(tab) == "Tent 19, 6, Easy" and moves(tab) == "0"
-  expect tab.count(css("hgroup .earned")) == 0 and tab.address() == "/?tent=19&grade=easy"
+  expect stars_shown(tab) == 0 and tab.address() == "/?tent=19&grade=easy"
   fly(tab, route_out(:easy, 19)[0])
-  choose(tab, "Hard")
+  choose_grade(tab, "Hard")
   expect opened(tab) == "Tent 19, 13, Hard" and moves(tab) == "0"
-  expect tab.count(css("hgroup .earned")) == 0
+  expect stars_shown(tab) == 0
   expect ["Easy, 0 stars", "Medium, 3 stars", "Hard, 0 stars"].all(label => tab.is_visible(label))
   expect tab.count(css(".grades .earned")) == 3
 
   visit(tab, tab.address())
-  choose(tab, "Easy")
+  choose_grade(tab, "Easy")
   expect moves(tab) == "1"
   visit(tab, "/?tent=19&grade=medium")
   expect is_at(tab, "D2", 3)
@@ -55,7 +41,7 @@ test "an older save belongs to Medium, and the switch leads to two tents of thei
 test "the last choice outlasts a link, and tonight's tent and a bare address use it" {
   set_time_limit(120s)
   tab = open_silently("/?tent=19")
-  choose(tab, "Hard")
+  choose_grade(tab, "Hard")
   visit(tab, "/?tent=4242")
   expect opened(tab) == "Tent 4242, 8, Medium" and is_at(tab, "E4", 0)
   from_the_map(tab, "Tonight's tent")
@@ -76,7 +62,7 @@ test "wild tents are Medium until a grade is pressed, even the one that's alread
   set_time_limit(120s)
   tab = open_silently("/?tent=21&grade=easy")
   is_pressed = each(false, true)
-  if is_pressed { choose(tab, "Easy") }
+  if is_pressed { choose_grade(tab, "Easy") }
   if each("map", "card") == "map" {
     from_the_map(tab, "Surprise me")
   } else {
@@ -92,7 +78,7 @@ test "wild tents are Medium until a grade is pressed, even the one that's alread
 test "Back undoes a switch, but not the choice, and the map has that grade's stars" {
   set_time_limit(120s)
   tab = open_silently("/?tent=20270301")
-  choose(tab, "Easy")
+  choose_grade(tab, "Easy")
   escape(tab, :easy, 20270301)
   tab.back()
   wait(1s)
@@ -106,7 +92,7 @@ test "the switch still works, and keeps the focus, while a Hard tent is being bu
   tab = open_silently("/?tent=23&grade=easy")
   tab.press_in("Hard, 0 stars", "enter")
   expect tab.is_visible("Pitching the tent…") and tab.is_focused("Hard, 0 stars")
-  choose(tab, "Easy")
+  choose_grade(tab, "Easy")
   expect opened(tab) == "Tent 23, 5, Easy" and tab.count(css(".head")) == 2
 }
 

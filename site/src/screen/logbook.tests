@@ -1,7 +1,5 @@
 import test_tabs { BrowserTab, css, wait }
-import ../app { escape, fly, open_silently }
-import ../nights { begin_at, open_in }
-import ./grade_switch { choose, opened }
+import ../helpers { begin_at, choose_grade, escape, fly, open_in, open_silently, opened }
 
 with test_tabs
 
@@ -32,10 +30,10 @@ test "a run grows night by night, ends at a missed night, and isn't mended by a 
   tab.click("Let me try")
   fly(tab, "D3 D2 C1 D2 D0")
   expect tab.count(css(".ending .earned")) == 3 and logged(tab) == "1 1 [1]"
-  choose(tab, "Easy")
+  choose_grade(tab, "Easy")
   escape(tab, :easy, 20270301)
   expect logged(tab) == "1 1 [1]"
-  choose(tab, "Medium")
+  choose_grade(tab, "Medium")
 
   wait(24h)
   expect logged(tab) == "1 1 [1]"
@@ -115,7 +113,7 @@ test "a night that the clock has gone back before keeps its mark, but doesn't op
 test "the logbook works by keys, and opens a night in the chosen grade" {
   set_time_limit(120s)
   tab = open_silently("/?tent=21&grade=easy")
-  choose(tab, "Easy")
+  choose_grade(tab, "Easy")
   tab.press_in("Logbook", "enter")
   expect tab.is_focused(css("#night-1"))
   steps = [

@@ -1,5 +1,7 @@
 import test_tabs { BrowserTab, css, open_blank_tab, open_tab, wait }
-import ../app { fly, moves, open_silently, open_tent, press_on_card }
+import ../helpers {
+  fly, moves, open_silently, open_tent, press_on_card, reload, stars_shown, visit,
+}
 
 with test_tabs
 
@@ -21,7 +23,7 @@ test "an escape earns stars by how it compares with par, and a worse one takes n
   fly(tab, "G1 E1 C1 C0")
   expect ending(tab) == (["Out in 4 moves, level with par. There's a way in 3."], 2)
   expect tab.texts(css(".ending h2")) == ["Fresh air!"]
-  expect tab.count(css("hgroup .earned")) == 3
+  expect stars_shown(tab) == 3
 }
 
 test "stars are kept, and a new visit begins at the first tent that's left" {
@@ -55,8 +57,7 @@ test "someone who has finished the trail begins at tonight's tent, by their own 
   tab.visit("/?tent=1")
   best = List.filled_by(18, at => "[{at + 1},1]").join(",")
   tab.store(:local, "whine-in-the-tent.progress", "\{\"best\":[{best}]}")
-  tab.visit("/")
-  wait(5s)
+  visit(tab, "/")
   expect tent_name(tab) == ["Tonight's tent", expected]
   tab.click("Trail")
   expect tab.texts(css("#star-total")) == ["18 of 54 stars"]
@@ -115,7 +116,7 @@ test "the tent that was left can't be escaped while the next is being built" {
 test "the panel has the stars of the tent that's being played" {
   tab = open_silently("/?tent=2")
   tab.store(:local, "whine-in-the-tent.progress", `{"best":[[1,3],[2,1]]}`)
-  expect tab.count(css("hgroup .earned")) == 1
+  expect stars_shown(tab) == 1
 }
 
 test "there's a tent for tonight, another for tomorrow, and any number in the wild" {
@@ -138,8 +139,7 @@ test "there's a tent for tonight, another for tomorrow, and any number in the wi
 test "an address that names no tent, or a damaged save, starts at the beginning" {
   tab = open_tab("/?tent={each("0", "-3", "abc", "100000000", "99999999999999999999")}")
   tab.store(:local, "whine-in-the-tent.progress", `{"best": {"1": 9}}`)
-  tab.reload()
-  wait(1s)
+  reload(tab)
   expect tent_name(tab) == ["The Backyard", "Tent 1"]
 }
 
@@ -148,8 +148,7 @@ test "a save is believed only if its stars could have been earned" {
   (stars, expected) = each((3, "Tent 2"), (4, "Tent 1"), (0, "Tent 1"))
   tab = open_tab("/")
   tab.store(:local, "whine-in-the-tent.progress", "\{\"best\":[[1,{stars}]]}")
-  tab.reload()
-  wait(1s)
+  reload(tab)
   expect tent_name(tab) == ["The Backyard", expected]
 }
 

@@ -31,7 +31,7 @@ pub view Panel() {
     if has_grades(game.number) { <GradeSwitch/> }
     if game.attempt is some(attempt) {
       <Controls attempt={attempt}/>
-      <p class="advice" role="status">{advice(attempt, game.hint, game.is_showing, @tip)}</p>
+      <p class="advice" role="status">{advice_on(attempt, game.hint, game.is_showing, @tip)}</p>
       <Forecast attempt={attempt} look={game.look} awaits_second_tap={game.awaits_second_tap}/>
     }
   </aside>
@@ -91,7 +91,7 @@ view Controls(attempt: Attempt) {
   </div>
 }
 
-fn advice(attempt: Attempt, hint: Hint?, is_showing: Bool, tip: Str) -> Text {
+fn advice_on(attempt: Attempt, hint: Hint?, is_showing: Bool, tip: Str) -> Text {
   if is_showing {
     return "Here's one way out, in {attempt.puzzle.escape.size} moves."
   }

@@ -1,5 +1,5 @@
 import test_tabs { css, wait }
-import ../app { fly, moves, open_tent }
+import ../helpers { advice, fly, headline, moves, open_silently, open_tent, style }
 
 with test_tabs
 
@@ -17,7 +17,7 @@ test "a tent whose eight digits spell a date is headed with it, unless it's toni
     ("00010101", "In the wild"),
     ("4242", "In the wild"),
   )
-  tab = app.open_silently("/?tent={tent}")
+  tab = open_silently("/?tent={tent}")
   expect tab.texts(css("aside h2")) == [heading]
 }
 
@@ -35,46 +35,46 @@ test "a hint marks the next move, until the position changes" {
   tab = open_tent(1)
   fly(tab, "G1")
   tab.click("Hint")
-  expect app.advice(tab) == "Try E1. You could be out in 4 moves in all."
+  expect advice(tab) == "Try E1. You could be out in 4 moves in all."
   expect tab.attribute(css(".beacon"), "transform") == "translate(450 50)"
   tab.click("Undo")
   expect tab.count(css(".beacon")) == 0
   tab.press("h")
-  expect app.advice(tab) == "Try E1. You could be out in 3 moves in all."
+  expect advice(tab) == "Try E1. You could be out in 3 moves in all."
   fly(tab, "E1")
   expect tab.count(css(".beacon")) == 0
   fly(tab, "C1")
   tab.click("Hint")
-  expect app.advice(tab) == "Fly out of the door, at the arrow!"
+  expect advice(tab) == "Fly out of the door, at the arrow!"
 }
 
 test "after a swat, the hint is to go back" {
   tab = open_tent(1)
   fly(tab, "E1 F1")
   tab.click("Hint")
-  expect app.advice(tab) == "There's no way out from here. Undo 1 move."
+  expect advice(tab) == "There's no way out from here. Undo 1 move."
 }
 
 test "a mosquito with nowhere to fly is told so, and Undo stands out" {
   set_time_limit(120s)
   tab = open_tent(9453)
-  usual = app.advice(tab)
+  usual = advice(tab)
   fly(tab, "H6")
-  expect tab.count(css(".flight")) == 0 and app.advice(tab) == "Boxed in! Undo that move."
+  expect tab.count(css(".flight")) == 0 and advice(tab) == "Boxed in! Undo that move."
   expect tab.texts(css(".controls .primary")) == ["Undo"]
   tab.click("Hint")
-  expect app.advice(tab) == "There's no way out from here. Undo 1 move."
+  expect advice(tab) == "There's no way out from here. Undo 1 move."
   tab.click("Undo")
-  expect app.style(tab, ".mosquito").contains("translate(750px, 350px)")
-  expect app.advice(tab) == usual and usual.starts_with("Get the zipper")
+  expect style(tab, ".mosquito").contains("translate(750px, 350px)")
+  expect advice(tab) == usual and usual.starts_with("Get the zipper")
   expect tab.count(css(".controls .primary")) == 0
 }
 
 test "Undo stands out after a swat, but not after an escape, though neither leaves any dots" {
-  (route, advice, standing_out) = each(("F1", "Swatted!", 1), ("E1 C1 B0", "You're out!", 0))
-  tab = app.open_silently("/?tent=1")
+  (route, told, standing_out) = each(("F1", "Swatted!", 1), ("E1 C1 B0", "You're out!", 0))
+  tab = open_silently("/?tent=1")
   fly(tab, route)
-  expect app.advice(tab).starts_with(advice)
+  expect advice(tab).starts_with(told)
   expect tab.count(css(".controls .primary", text: "Undo")) == standing_out
 }
 
@@ -83,10 +83,10 @@ test "deep in a dead end, the hint says how many moves to undo, and then leads o
   tab = open_tent(19)
   fly(tab, "E5 D4 D6 E6 F6")
   tab.click("Hint")
-  expect app.advice(tab) == "There's no way out from here. Undo 3 moves."
+  expect advice(tab) == "There's no way out from here. Undo 3 moves."
   for _ in 0..3 { tab.press("z") }
   tab.click("Hint")
-  expect app.advice(tab) == "Try D2. You could be out in 8 moves in all."
+  expect advice(tab) == "Try D2. You could be out in 8 moves in all."
 }
 
 test "the page shows its own escape from the start, and gives no stars for it" {
@@ -94,7 +94,7 @@ test "the page shows its own escape from the start, and gives no stars for it" {
   fly(tab, "F4")
   tab.click("Show me")
   expect moves(tab) == "0"
-  expect app.advice(tab) == "Here's one way out, in 5 moves."
+  expect advice(tab) == "Here's one way out, in 5 moves."
   tab.click("Look at E2")
   tab.press("h")
   expect moves(tab) == "0" and tab.count(css(".beacon")) == 0
@@ -102,11 +102,11 @@ test "the page shows its own escape from the start, and gives no stars for it" {
   expect moves(tab) == "5" and tab.count(css(".mosquito.free")) == 1
   expect tab.count(css(".earned")) == 0
   tab.press("z")
-  expect moves(tab) == "1" and forecast.headline(tab) == "You whined at F4"
+  expect moves(tab) == "1" and headline(tab) == "You whined at F4"
 }
 
 test "however a showing is ended, and whenever, the player is back at their own position" {
-  tab = app.open_silently("/?tent=1")
+  tab = open_silently("/?tent=1")
   fly(tab, "G1 E1")
   tab.click("Show me")
   wait(each(0s, 3s, 20s))
@@ -121,10 +121,10 @@ test "however a showing is ended, and whenever, the player is back at their own 
   }
 
   wait(20s)
-  expect moves(tab) == "2" and forecast.headline(tab) == "You whined at E1"
+  expect moves(tab) == "2" and headline(tab) == "You whined at E1"
   expect tab.count(css(".earned")) == 0
   tab.click("Undo")
-  expect forecast.headline(tab) == "You whined at G1"
+  expect headline(tab) == "You whined at G1"
 }
 
 test "a double click on Show me doesn't call the showing off" {

@@ -1,6 +1,5 @@
-import test_tabs { BrowserTab, css, wait }
-import ../app { escape, fly, moves, open_silently, press_on_card }
-import ../player { open_with_save }
+import test_tabs { BrowserTab, wait }
+import ../helpers { escape, fly, moves, open_silently, open_with_save, press_on_card }
 
 with test_tabs
 

@@ -1,0 +1,180 @@
+// What the page's tests share: ways to open it, to play it and to read it back.
+import math
+import test_tabs { BrowserTab, css, open_blank_tab, open_tab, wait }
+import time
+import ./picture/measure { center_x, center_y }
+import ./rules/grades { Grade, build_in }
+import ./rules/grid { square }
+import ./rules/trail { TentNumber }
+
+// Opening the page.
+
+pub fn open_tent(number: Int) -> BrowserTab {
+  tab = open_tab("/?tent={number}")
+  wait(1s)
+  tab
+}
+
+// Without sound, a test can make moves in the simulated browser, which is much quicker.
+pub fn open_silently(address: Str) -> BrowserTab {
+  tab = open_tab(address)
+  tab.store(:local, "whine-in-the-tent.muted", "true")
+  wait(1s)
+  tab
+}
+
+pub fn open_in(zone: Str, address: Str) -> BrowserTab {
+  tab = open_blank_tab()
+  tab.set_time_zone(zone)
+  tab.store(:local, "whine-in-the-tent.muted", "true")
+  tab.visit(address)
+  wait(1s)
+  tab
+}
+
+pub fn open_with_save(address: Str, save: Str) -> BrowserTab {
+  tab = open_blank_tab()
+  tab.store(:local, "whine-in-the-tent.muted", "true")
+  tab.store(:local, "whine-in-the-tent.progress", save)
+  tab.visit(address)
+  wait(1s)
+  tab
+}
+
+pub fn open_on_phone() -> BrowserTab {
+  tab = open_blank_tab()
+  tab.add_touch_screen()
+  tab.visit("/?tent=1")
+  wait(1s)
+  tab
+}
+
+pub fn visit(tab: BrowserTab, address: Str) {
+  tab.visit(address)
+  wait(1s)
+}
+
+pub fn reload(tab: BrowserTab) {
+  tab.reload()
+  wait(1s)
+}
+
+pub fn wait_until(moment: Str) {
+  wait((time.parse(moment) else panic("{moment} isn't a time")) - Clock.now())
+}
+
+// An open page reads the clock every second, so a long wait is much quicker before it opens.
+pub fn begin_at(moment: Str) {
+  // The simulated browser counts a wait twice if it comes before the test's first page.
+  open_tab("/?tent=1", browser: "other").close()
+  wait_until(moment)
+}
+
+// Playing.
+
+pub fn fly(tab: BrowserTab, route: Str) {
+  for name in route.words() { tab.click("Fly to {name}") }
+}
+
+// A finger has to tap each square twice.
+pub fn fly_by_touch(tab: BrowserTab, route: Str) {
+  for name in route.words() {
+    for _ in 0..2 { tab.tap("Fly to {name}") }
+  }
+}
+
+// The squares of a tent's shortest escape.
+pub fn route_out(grade: Grade, number: TentNumber) -> List<Text> {
+  build_in(grade, number).escape.map(square => square.name())
+}
+
+pub fn escape(tab: BrowserTab, grade: Grade, number: TentNumber) {
+  fly(tab, route_out(grade, number).join(" "))
+}
+
+// A click would wait for the card by itself, but would then aim at a button that's still popping
+// up.
+pub fn press_on_card(tab: BrowserTab, button: Str) {
+  wait(1s)
+  tab.click(button)
+}
+
+// Begins a showing, and waits until this many of its moves have begun. The last is still playing.
+pub fn watch(tab: BrowserTab, count: Int) {
+  tab.click("Show me")
+  if count > 0 { wait(800ms + 1800ms * (count - 1)) }
+  expect moves(tab) == "{count}"
+}
+
+pub fn choose_grade(tab: BrowserTab, title: Str) {
+  tab.click(css(".grades button", text: title))
+  wait(5s)
+}
+
+// Reading the panel.
+
+pub fn moves(tab: BrowserTab) -> Text { tab.texts(css("#moves")).join("") }
+
+pub fn advice(tab: BrowserTab) -> Text { tab.texts(css(".advice")).join("") }
+
+pub fn headline(tab: BrowserTab) -> Text { tab.texts(css(".forecast h3")).join("") }
+
+pub fn buttons(tab: BrowserTab) -> List<Text> { tab.texts(css(".controls button")) }
+
+pub fn stars_shown(tab: BrowserTab) -> Int { tab.count(css("hgroup .earned")) }
+
+// The tent's number, par and grade.
+pub fn opened(tab: BrowserTab) -> Text {
+  tab.texts(css("hgroup p, .grades [aria-pressed=true], #par")).join(", ")
+}
+
+// How many times the page says that some saved "stars" or "nights" were lost.
+pub fn warnings(tab: BrowserTab, lost: Str) -> Int {
+  tab.screen().split_text("Some saved {lost} couldn't be read.").size - 1
+}
+
+// Reading the board.
+
+pub fn style(tab: BrowserTab, selector: Str) -> Text {
+  tab.attribute(css(selector), "style") else ""
+}
+
+pub fn place_of(tab: BrowserTab, selector: Str) -> Text {
+  tab.attribute(css(selector), "transform") else ""
+}
+
+pub fn is_at(tab: BrowserTab, name: Str, count: Int) -> Bool {
+  place = "translate({center_x(square(name))}px, {center_y(square(name))}px)"
+  style(tab, ".mosquito").contains(place) and moves(tab) == "{count}"
+}
+
+pub fn dots(tab: BrowserTab) -> List<Text> {
+  names = grid.floor.map(square => square.name())
+  names.filter(name => tab.count(css(".flyable[aria-label='Fly to {name}']")) == 1).sorted()
+}
+
+// The square on which each camper's hand is drawn.
+pub fn hands(tab: BrowserTab) -> List<Text> {
+  List.filled_by(tab.count(css(".arm")), who => {
+    arm = ".arm.camper-{who}"
+    shoulder = numbers_in(tab.attribute(css(arm), "transform") else "")
+    angle = numbers_in(style(tab, "{arm} .swivel"))[0] * math.pi / 180.0
+    length = numbers_in(style(tab, "{arm} .hand"))[0]
+    (x, y) = (shoulder[0] + length * angle.cos(), shoulder[1] + length * angle.sin())
+    hand = grid.floor.first_where(it => (F64(center_x(it)) - x).hypot(F64(center_y(it)) - y) < 2.0)
+    hand?.name() else "nowhere"
+  })
+}
+
+// The numbers in a transform, such as "rotate(90deg)".
+fn numbers_in(transform: Str) -> List<F64> {
+  inside = (transform.cut('(').1 else "").cut(')').0.replace("deg", "").replace("px", "")
+  inside.words().list().filter_map(word => word.to_float())
+}
+
+// What's saved.
+
+pub fn saved_nights(tab: BrowserTab) -> List<Text> {
+  tab.stored_keys(:local)
+    .filter_map(key => key.strip_prefix("whine-in-the-tent.night.").map(date => Text(date)))
+}
