@@ -1,11 +1,11 @@
 import test_tabs { css }
-import ./helpers { advice, fly, moves, open_silently, open_tent, reload, style }
+import ./helpers { advice, fly, moves, muted, open_page, reload, style }
 
 with test_tabs
 
 test "the address chooses the tent" {
   set_time_limit(120s)
-  tab = open_tent(17)
+  tab = open_page("/?tent=17")
   expect tab.texts(css("aside h2")) == ["The Summit"] and tab.texts(css("#par")) == ["9"]
   expect tab.count(css(".head")) == 4 and tab.count(css(".flashlight")) == 2
 }
@@ -20,13 +20,13 @@ test "a bad address says so and opens what a bare one would, which says nothing"
     "?grade=hard",
     "?tent=5&grade=medium",
   )
-  tab = open_silently("/{query}")
+  tab = open_page("/{query}", [muted])
   expect tab.texts(css("hgroup p")) == ["Tent 1"]
   expect tab.screen().contains("There's no such tent.") == (query != "")
 }
 
 test "a click on a dot flies there, and the hand answers" {
-  tab = open_tent(1)
+  tab = open_page("/?tent=1")
   expect tab.count(css(".flight")) == 11
   expect tab.count(css(".flyable")) == 11
   fly(tab, "E1")
@@ -39,7 +39,7 @@ test "a click on a dot flies there, and the hand answers" {
 }
 
 test "a click on a square that's too far, or a second click on the same one, isn't a move" {
-  tab = open_tent(1)
+  tab = open_page("/?tent=1")
   tab.click("Look at A6")
   expect moves(tab) == "0"
   fly(tab, "E1")
@@ -48,7 +48,7 @@ test "a click on a square that's too far, or a second click on the same one, isn
 }
 
 test "dragging the zipper opens the door, and Undo shuts it again" {
-  tab = open_tent(1)
+  tab = open_page("/?tent=1")
   fly(tab, "E1 C1")
   expect style(tab, ".pull").contains("translateX(200px)") and tab.count(css(".door.open")) == 1
   expect advice(tab).starts_with("The door is open!") and tab.count(css(".flight.exit")) == 3
@@ -58,7 +58,7 @@ test "dragging the zipper opens the door, and Undo shuts it again" {
 }
 
 test "a swatted mosquito can't move until it starts again" {
-  tab = open_tent(1)
+  tab = open_page("/?tent=1")
   expect tab.is_disabled("Undo") and tab.is_disabled("Restart")
   fly(tab, "E1 F1")
   expect advice(tab).starts_with("Swatted!") and tab.count(css(".mosquito.swatted")) == 1
@@ -68,7 +68,7 @@ test "a swatted mosquito can't move until it starts again" {
 }
 
 test "the sound can be turned off, and stays off" {
-  tab = open_tent(1)
+  tab = open_page("/?tent=1")
   tab.click("Turn sound off")
   reload(tab)
   fly(tab, "E1")
@@ -76,13 +76,13 @@ test "the sound can be turned off, and stays off" {
 }
 
 test "the rules explain grades and runs" {
-  tab = open_tent(1)
+  tab = open_page("/?tent=1")
   tab.click("How to play")
   expect tab.has_text(css("dialog"), "three grades") and tab.has_text(css("dialog"), "Your run is")
 }
 
 test "the rules explain taking over, and list its key" {
-  tab = open_tent(1)
+  tab = open_page("/?tent=1")
   tab.click("How to play")
   expect tab.has_text(css("dialog ul"), "Press “Take over”, or T, to stop it")
   tab.click("Keyboard")
@@ -90,7 +90,7 @@ test "the rules explain taking over, and list its key" {
 }
 
 test "the game's keys do nothing while the rules are open" {
-  tab = open_tent(1)
+  tab = open_page("/?tent=1")
   fly(tab, "E1")
   tab.click("How to play")
   expect tab.has_text(css("dialog"), "Ties go in reading order")
@@ -101,7 +101,7 @@ test "the game's keys do nothing while the rules are open" {
 
 test "the page fits a small phone, and each button lies over its square" {
   set_time_limit(120s)
-  tab = open_tent(17)
+  tab = open_page("/?tent=17")
   tab.resize(340, 700)
   expect not tab.overflows_horizontally(css("html"))
   (button, ground) = (tab.bounding_box("Look at H6"), tab.bounding_box(css(".patch:last-of-type")))
@@ -110,6 +110,6 @@ test "the page fits a small phone, and each button lies over its square" {
 
 test "nothing that's clicked at random breaks the page" {
   set_time_limit(120s)
-  tab = open_tent(each(1, 9))
+  tab = open_page("/?tent={each(1, 9)}")
   tab.run_random_steps(150)
 }

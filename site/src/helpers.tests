@@ -9,43 +9,36 @@ import ./rules/trail { TentNumber }
 
 // Opening the page.
 
-pub fn open_tent(number: Int) -> BrowserTab {
-  tab = open_tab("/?tent={number}")
-  wait(1s)
-  tab
-}
+pub data Screen { width: Int, height: Int }
 
-// Without sound, a test can make moves in the simulated browser, which is much quicker.
-pub fn open_silently(address: Str) -> BrowserTab {
-  tab = open_tab(address)
-  tab.store(:local, "whine-in-the-tent.muted", "true")
-  wait(1s)
-  tab
-}
+pub fn Screen.new(width: Int, height: Int) -> Screen { Screen { width, height } }
 
-pub fn open_in(zone: Str, address: Str) -> BrowserTab {
+// A tablet has a touch screen. A phone has too, and is smaller, and has its motion reduced so that
+// everything can be measured at once.
+pub type Device = laptop | tablet | phone(Screen)
+
+// A test that makes a move with the sound on has to run in Chromium, and one that has this saved
+// can often stay in the simulated browser, which is much quicker.
+pub const muted: (Str, Str) = ("muted", "true")
+
+// Opens a new tab, and waits for its tent. `saved` has the name and the text of each thing to save
+// beforehand.
+pub fn open_page(
+  address: Str,
+  saved: [(Str, Str)] = [],
+  on: Device = :laptop,
+  zone: Str? = none,
+) -> BrowserTab {
   tab = open_blank_tab()
-  tab.set_time_zone(zone)
-  tab.store(:local, "whine-in-the-tent.muted", "true")
-  tab.visit(address)
-  wait(1s)
-  tab
-}
+  if on is not :laptop { tab.add_touch_screen() }
+  if on is :phone(screen) {
+    tab.resize(screen.width, screen.height)
+    tab.set_reduced_motion(true)
+  }
 
-pub fn open_with_save(address: Str, save: Str) -> BrowserTab {
-  tab = open_blank_tab()
-  tab.store(:local, "whine-in-the-tent.muted", "true")
-  tab.store(:local, "whine-in-the-tent.progress", save)
-  tab.visit(address)
-  wait(1s)
-  tab
-}
-
-pub fn open_on_phone() -> BrowserTab {
-  tab = open_blank_tab()
-  tab.add_touch_screen()
-  tab.visit("/?tent=1")
-  wait(1s)
+  if zone is some(name) { tab.set_time_zone(name) }
+  for (name, text) in saved { save(tab, name, text) }
+  visit(tab, address)
   tab
 }
 
@@ -174,7 +167,22 @@ fn numbers_in(transform: Str) -> List<F64> {
 
 // What's saved.
 
+// This is spelled out apart from the page's own, so that a change to that fails the tests.
+const key_prefix = "whine-in-the-tent."
+
+// Saves a text as another tab would, or removes it. The page hears of it, unless it's asleep.
+pub fn save(tab: BrowserTab, name: Str, text: Str?, is_heard: Bool = true) {
+  tab.store(:local, key_prefix + name, text, is_heard: is_heard)
+}
+
+pub fn saved_text(tab: BrowserTab, name: Str) -> Text? { tab.stored(:local, key_prefix + name) }
+
 pub fn saved_nights(tab: BrowserTab) -> List<Text> {
-  tab.stored_keys(:local)
-    .filter_map(key => key.strip_prefix("whine-in-the-tent.night.").map(date => Text(date)))
+  prefix = "{key_prefix}night."
+  tab.stored_keys(:local).filter_map(key => key.strip_prefix(prefix).map(date => Text(date)))
+}
+
+// The saved stars of someone who has escaped each tent of the trail, with one star.
+pub fn whole_trail() -> Text {
+  "\{\"best\":[{List.filled_by(18, at => "[{at + 1},1]").join(",")}]}"
 }

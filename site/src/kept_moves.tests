@@ -1,7 +1,9 @@
 // What's kept of a tent, through reloads, showings and visits to other tents.
 import random
 import test_tabs { css, wait }
-import ./helpers { advice, fly, hands, is_at, moves, open_silently, reload, stars_shown, visit }
+import ./helpers {
+  advice, fly, hands, is_at, moves, muted, open_page, reload, save, saved_text, stars_shown, visit,
+}
 import ./rules/grid { Square }
 import ./rules/puzzle { Puzzle }
 import ./rules/solver { shortest_escape }
@@ -13,7 +15,7 @@ with test_tabs
 
 test "a half-solved tent comes back as it was left, and opens fresh once it's been escaped" {
   set_time_limit(120s)
-  tab = open_silently("/?tent=19")
+  tab = open_page("/?tent=19", [muted])
   fly(tab, "E5 D4 D2")
   reload(tab)
   expect is_at(tab, "D2", 3) and hands(tab) == ["D1", "D3", "C2", "G5"]
@@ -35,7 +37,7 @@ test "a half-solved tent comes back as it was left, and opens fresh once it's be
 
 test "a showing leaves the kept moves alone, and Restart clears them for good" {
   set_time_limit(120s)
-  tab = open_silently("/?tent=19")
+  tab = open_page("/?tent=19", [muted])
   fly(tab, "E5 D4 D2")
   tab.click("Show me")
   tab.click("Let me try")
@@ -55,7 +57,7 @@ test "a showing leaves the kept moves alone, and Restart clears them for good" {
 }
 
 test "a swatted mosquito comes back swatted, and Undo goes back to the start" {
-  tab = open_silently("/?tent=1")
+  tab = open_page("/?tent=1", [muted])
   fly(tab, "E1 F1")
   reload(tab)
   expect advice(tab).starts_with("Swatted!") and tab.count(css(".mosquito.swatted")) == 1
@@ -64,7 +66,7 @@ test "a swatted mosquito comes back swatted, and Undo goes back to the start" {
 }
 
 test "of two tabs on one tent, the latest to change it is kept" {
-  (first, second) = (open_silently("/?tent=1"), open_silently("/?tent=1"))
+  (first, second) = (open_page("/?tent=1", [muted]), open_page("/?tent=1", [muted]))
   fly(first, "E1")
   fly(second, "G1")
   fly(first, "C1")
@@ -78,21 +80,21 @@ test "of two tabs on one tent, the latest to change it is kept" {
 
 test "kept moves that can't be used are dropped, and nothing else is" {
   set_time_limit(120s)
-  tab = open_silently("/?tent=4")
-  tab.store(:local, "whine-in-the-tent.progress", `{"best":[[1,1]]}`)
+  tab = open_page("/?tent=4", [muted])
+  save(tab, "progress", `{"best":[[1,1]]}`)
   fly(tab, "B1")
   (e1, c1, b0) = (`{"column":4,"row":0}`, `{"column":2,"row":0}`, `{"column":1,"row":-1}`)
   flights = each("{e1},", "{e1},7", "{e1},{b0}", "{e1},{c1},{b0}")
-  tab.store(:local, "whine-in-the-tent.moves.1", "\{\"flights\":[{flights}]}")
+  save(tab, "moves.1", "\{\"flights\":[{flights}]}")
   visit(tab, "/?tent=1")
   expect is_at(tab, "F2", 0) and stars_shown(tab) == 1
-  expect tab.stored(:local, "whine-in-the-tent.moves.1") is none
+  expect saved_text(tab, "moves.1") is none
   visit(tab, "/?tent=4")
   expect is_at(tab, "B1", 1)
 }
 
 test "with no room to store a move, the game plays on, and no older position comes back" {
-  tab = open_silently("/?tent=1")
+  tab = open_page("/?tent=1", [muted])
   fly(tab, "G1")
   tab.set_storage_full(true)
   fly(tab, "E1 C1")
@@ -129,7 +131,7 @@ test "whatever two tabs do, a tent has just its player's latest moves and stars"
   set_time_limit(120s)
   var rng = random.new(each(0..10))
   puzzles = tents.map(number => build(number))
-  tabs = [open_silently("/?tent=1"), open_silently("/?tent=1")]
+  tabs = [open_page("/?tent=1", [muted]), open_page("/?tent=1", [muted])]
   var seats = [Seat {}, Seat {}], best = [0, 0]
   var kept: List<List<Square>> = [[], []]
   for _ in 0..60 {

@@ -1,7 +1,8 @@
 // Whatever ends a showing mustn't run on into the player's own moves.
 import test_tabs { BrowserTab, css, wait }
-import ./helpers { fly, fly_by_touch, is_at, moves, open_silently, reload, watch }
-import ./phone { open_phone }
+import ./helpers {
+  Screen, fly, fly_by_touch, is_at, moves, muted, open_page, reload, saved_text, watch,
+}
 
 with test_tabs
 
@@ -31,7 +32,7 @@ fn tap_twice(tab: BrowserTab, button: Str, across: F64, gap: Duration) {
 
 test "a held Z only ends a showing, though it undoes move after move in the player's own game" {
   set_time_limit(120s)
-  tab = open_silently("/?tent=19")
+  tab = open_page("/?tent=19", [muted])
   fly(tab, "E5 D4 D2")
   tab.click("Show me")
   hold(tab, "z", 2s)
@@ -46,9 +47,8 @@ test "a held Z only ends a showing, though it undoes move after move in the play
 
 test "a second tap on Let me try presses neither Undo nor Restart, which work again later" {
   set_time_limit(120s)
-  phone = open_phone("/?tent=19", 390, 740)
-  fly_by_touch(phone.tab, "E5 D4 D2")
-  tab = phone.tab
+  tab = open_page("/?tent=19", on: :phone(Screen(390, 740)))
+  fly_by_touch(tab, "E5 D4 D2")
   tab.tap("Show me")
   wait(1s)
   tap_twice(tab, "Let me try", each(0.75, 0.25), 500ms)
@@ -58,13 +58,13 @@ test "a second tap on Let me try presses neither Undo nor Restart, which work ag
   expect is_at(tab, "D4", 0)
 }
 
-fn kept_moves(tab: BrowserTab) -> Text? { tab.stored(:local, "whine-in-the-tent.moves.1") }
+fn kept_moves(tab: BrowserTab) -> Text? { saved_text(tab, "moves.1") }
 
 test "no key that ends a showing does any more until it's let go, whatever happens meanwhile" {
   set_time_limit(120s)
   (key, button) =
     each(("z", ""), ("r", ""), ("t", ""), ("enter", "Let me try"), ("enter", "Take over"))
-  tab = open_silently("/?tent=1")
+  tab = open_page("/?tent=1", [muted])
   fly(tab, "G1 E1")
   kept = kept_moves(tab)
   watch(tab, 1)
@@ -87,10 +87,16 @@ test "no key that ends a showing does any more until it's let go, whatever happe
 
 test "no double tap that ends a showing costs a move, wherever it lands on whatever screen" {
   set_time_limit(240s)
-  (width, height) = each((1280, 800), (390, 740), (844, 390), (667, 375), (568, 320), (320, 568))
-  phone = open_phone("/?tent=1", width, height)
-  fly_by_touch(phone.tab, "G1 E1")
-  tab = phone.tab
+  screen = each(
+    Screen(1280, 800),
+    Screen(390, 740),
+    Screen(844, 390),
+    Screen(667, 375),
+    Screen(568, 320),
+    Screen(320, 568),
+  )
+  tab = open_page("/?tent=1", on: :phone(screen))
+  fly_by_touch(tab, "G1 E1")
   kept = kept_moves(tab)
 
   // Once its mosquito is out, a showing has one wide button.
@@ -109,7 +115,7 @@ test "no double tap that ends a showing costs a move, wherever it lands on whate
 }
 
 test "Undo and Restart are back a second after Let me try, and their keys never wait" {
-  tab = open_silently("/?tent=1")
+  tab = open_page("/?tent=1", [muted])
   fly(tab, "G1 E1 C1")
   watch(tab, 1)
   tab.click("Let me try")

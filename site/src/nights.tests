@@ -1,7 +1,7 @@
-import test_tabs { BrowserTab, css, open_blank_tab, wait }
+import test_tabs { BrowserTab, css, wait }
 import ./helpers {
-  begin_at, escape, fly, open_in, open_silently, reload, saved_nights, stars_shown, visit,
-  wait_until, warnings,
+  begin_at, escape, fly, muted, open_page, reload, save, saved_nights, saved_text, stars_shown,
+  visit, wait_until, warnings,
 }
 
 with test_tabs
@@ -13,7 +13,7 @@ test "a night goes by the player's clock at the moment of flying out" {
   (out_at, is_marked) =
     each(("2027-03-01T23:59:55-10:00", true), ("2027-03-02T00:00:05-10:00", false))
   begin_at("2027-03-01T23:50:00-10:00")
-  tab = open_in("Pacific/Honolulu", "/?tent=20270301")
+  tab = open_page("/?tent=20270301", [muted], zone: "Pacific/Honolulu")
   wait_until("2027-03-01T23:59:50-10:00")
   fly(tab, "D3 D2 C1 D2")
   wait_until(out_at)
@@ -26,7 +26,7 @@ test "a night goes by the player's clock at the moment of flying out" {
 test "an early escape earns only stars, and a worse one on the night marks it" {
   set_time_limit(120s)
   begin_at("2027-03-01T23:50:00-10:00")
-  tab = open_in("Pacific/Honolulu", "/?tent=20270302")
+  tab = open_page("/?tent=20270302", [muted], zone: "Pacific/Honolulu")
   wait_until("2027-03-01T23:59:00-10:00")
   fly(tab, "D4 E3 E2 F1 H1 F1 E0")
   expect tab.count(css(".ending .earned")) == 3 and run_on_card(tab) == ""
@@ -40,8 +40,8 @@ test "an early escape earns only stars, and a worse one on the night marks it" {
 
 test "no night is marked by a showing, older stars or another tent" {
   set_time_limit(120s)
-  tab = open_silently("/?tent=20270301")
-  tab.store(:local, "whine-in-the-tent.progress", `{"best":[[20270228,3],[20270301,3]]}`)
+  tab = open_page("/?tent=20270301", [muted])
+  save(tab, "progress", `{"best":[[20270228,3],[20270301,3]]}`)
   tab.click("Show me")
   wait(20s)
   expect tab.count(css(".mosquito.free")) == 1
@@ -53,7 +53,7 @@ test "no night is marked by a showing, older stars or another tent" {
 
 test "the card of a later escape, in another tent, doesn't say that it was on time" {
   set_time_limit(120s)
-  tab = open_silently("/?tent=20270301&grade=easy")
+  tab = open_page("/?tent=20270301&grade=easy", [muted])
   escape(tab, :easy, 20270301)
   expect run_on_card(tab) == "On time! Your run is 1 night."
   tab.click("Trail")
@@ -66,8 +66,8 @@ test "the card of a later escape, in another tent, doesn't say that it was on ti
 test "two tabs that are open side by side keep each other's nights, in any grade" {
   set_time_limit(120s)
   begin_at("2027-03-01T23:50:00Z")
-  first = open_silently("/?tent=20270301&grade=hard")
-  second = open_silently("/?tent=20270302&grade=easy")
+  first = open_page("/?tent=20270301&grade=hard", [muted])
+  second = open_page("/?tent=20270302&grade=easy", [muted])
   wait(5s)
   escape(first, :hard, 20270301)
   wait_until("2027-03-02T00:10:00Z")
@@ -77,8 +77,8 @@ test "two tabs that are open side by side keep each other's nights, in any grade
 }
 
 test "a night that was saved while this tab was asleep counts in its run" {
-  tab = open_silently("/?tent=20270301")
-  tab.store(:local, "{prefix}2027-02-28", "on time", is_heard: false)
+  tab = open_page("/?tent=20270301", [muted])
+  save(tab, "night.2027-02-28", "on time", is_heard: false)
   fly(tab, "D3 D2 C1 D2 D0")
   expect run_on_card(tab) == "On time! Your run is 2 nights."
 }
@@ -86,22 +86,23 @@ test "a night that was saved while this tab was asleep counts in its run" {
 test "damaged entries cost no other night and no stars, and are told of once" {
   set_time_limit(120s)
   (date, entry) = each(("2027-02-26", ""), ("2027-02-26", "on ti"), ("2027-02-30", "on time"))
-  tab = open_blank_tab()
-  tab.store(:local, "whine-in-the-tent.muted", "true")
-  tab.store(:local, "whine-in-the-tent.progress", `{"best":[[20270301,2]]}`)
-  for night in ["2027-02-27", "2027-02-28"] { tab.store(:local, "{prefix}{night}", "on time") }
-  tab.store(:local, "{prefix}{date}", entry)
-  tab.store(:local, "{prefix}junk", "\{")
-  visit(tab, "/?tent=20270301")
+  tab = open_page("/?tent=20270301", [
+    muted,
+    ("progress", `{"best":[[20270301,2]]}`),
+    ("night.2027-02-27", "on time"),
+    ("night.2027-02-28", "on time"),
+    ("night.{date}", entry),
+    ("night.junk", "\{"),
+  ])
   expect warnings(tab, "nights") == 1 and stars_shown(tab) == 2
-  expect tab.stored(:local, "whine-in-the-tent.unread-night.{date}") == entry
+  expect saved_text(tab, "unread-night.{date}") == entry
   reload(tab)
   fly(tab, "D3 D2 C1 D2 D0")
   expect warnings(tab, "nights") == 0 and run_on_card(tab) == "On time! Your run is 3 nights."
 }
 
 test "with no room to store a night, the page says so, and it counts for this visit" {
-  tab = open_silently("/?tent=20270301")
+  tab = open_page("/?tent=20270301", [muted])
   tab.set_storage_full(true)
   fly(tab, "D3 D2 C1 D2 D0")
   expect tab.screen().contains("Tonight couldn't be saved in the logbook.")

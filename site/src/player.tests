@@ -1,7 +1,7 @@
 import test_tabs { BrowserTab, css, wait }
 import ./helpers {
-  escape, fly, moves, open_silently, open_with_save, press_on_card, reload, route_out, stars_shown,
-  visit, warnings,
+  escape, fly, moves, muted, open_page, press_on_card, reload, route_out, save, saved_text,
+  stars_shown, visit, warnings,
 }
 
 with test_tabs
@@ -19,7 +19,7 @@ fn first_three_tents(tab: BrowserTab) -> List<Text> {
 test "one bad entry in a save costs no other tent its stars, even after the next escape" {
   set_time_limit(120s)
   kept: List<Text> = ["Tent 1, 3 stars", "Tent 2, 0 stars", "Tent 3, 2 stars"]
-  tab = open_with_save("/", `{"best":[[1,3],[2,7],[3,2]]}`)
+  tab = open_page("/", [muted, ("progress", `{"best":[[1,3],[2,7],[3,2]]}`)])
   expect tab.texts(css("hgroup p")) == ["Tent 2"] and tab.address() == "/"
   expect warnings(tab, "stars") == 1 and first_three_tents(tab) == kept
 
@@ -30,26 +30,26 @@ test "one bad entry in a save costs no other tent its stars, even after the next
 }
 
 test "a save that can't be read at all is reported, and the trail begins again" {
-  tab = open_with_save("/", `{"best":[[1,3],[3,2`)
+  tab = open_page("/", [muted, ("progress", `{"best":[[1,3],[3,2`)])
   expect warnings(tab, "stars") == 1
   expect tab.texts(css("hgroup p")) == ["Tent 1"] and tab.count(css(".earned")) == 0
-  expect tab.stored(:local, "whine-in-the-tent.progress.unread") == `{"best":[[1,3],[3,2`
+  expect saved_text(tab, "progress.unread") == `{"best":[[1,3],[3,2`
   reload(tab)
   expect warnings(tab, "stars") == 0
 }
 
 test "a save that's damaged during a visit is reported before an escape is saved over it" {
-  tab = open_silently("/?tent=1")
+  tab = open_page("/?tent=1", [muted])
   is_heard = each(true, false)
-  tab.store(:local, "whine-in-the-tent.progress", `{"best":[[2,7],[3,2]]}`, is_heard: is_heard)
+  save(tab, "progress", `{"best":[[2,7],[3,2]]}`, is_heard: is_heard)
   fly(tab, "E1 C1 B0")
   expect warnings(tab, "stars") == 1
   expect first_three_tents(tab) == ["Tent 1, 3 stars", "Tent 2, 0 stars", "Tent 3, 2 stars"]
 }
 
 test "a damaged save that can't be mended still shows its good stars, and is reported once" {
-  tab = open_silently("/?tent=1")
-  tab.store(:local, "whine-in-the-tent.progress", `{"best":[[2,7],[3,2]]}`)
+  tab = open_page("/?tent=1", [muted])
+  save(tab, "progress", `{"best":[[2,7],[3,2]]}`)
   tab.set_storage_full(true)
   reload(tab)
   expect warnings(tab, "stars") == 1 and first_three_tents(tab)[2] == "Tent 3, 2 stars"
@@ -88,7 +88,10 @@ test "whatever else a save holds, its good stars last, and a loss is told once" 
     if entry is :good(tent, stars) { best[tent - 1] = max(best[tent - 1], stars) }
   }
 
-  tab = open_with_save("/?tent=1", "\{\"best\":[{entries.map(written).join(",")}]}")
+  tab = open_page("/?tent=1", [
+    muted,
+    ("progress", "\{\"best\":[{entries.map(written).join(",")}]}"),
+  ])
   told = Int(entries.any(entry => entry is :bad(_)))
   expect warnings(tab, "stars") == told and first_three_tents(tab) == labels(best)
 
@@ -102,7 +105,7 @@ test "whatever else a save holds, its good stars last, and a loss is told once" 
 
 test "each grade of a number has its own stars and kept moves" {
   set_time_limit(120s)
-  tab = open_with_save("/?tent=21&grade=easy", `{"best":[[21,1]]}`)
+  tab = open_page("/?tent=21&grade=easy", [muted, ("progress", `{"best":[[21,1]]}`)])
   expect tab.texts(css("#par")) == ["5"] and stars_shown(tab) == 0
   escape(tab, :easy, 21)
   press_on_card(tab, "Play again")
@@ -118,14 +121,14 @@ test "each grade of a number has its own stars and kept moves" {
   }
 
   fly(tab, route[2..].join(" "))
-  expect tab.stored(:local, "whine-in-the-tent.progress.hard") == `{"best":[[21,3]]}`
-  expect tab.stored(:local, "whine-in-the-tent.progress") == `{"best":[[21,1]]}`
+  expect saved_text(tab, "progress.hard") == `{"best":[[21,3]]}`
+  expect saved_text(tab, "progress") == `{"best":[[21,1]]}`
 }
 
 test "damage to the stars of several grades is told once, and costs no good ones" {
-  tab = open_with_save("/?tent=1", `{"best":[[1,2]]}`)
-  tab.store(:local, "whine-in-the-tent.progress.easy", `{"best":[[20,7],[21,1]]}`)
-  tab.store(:local, "whine-in-the-tent.progress.hard", `{"best":[[21,`)
+  tab = open_page("/?tent=1", [muted, ("progress", `{"best":[[1,2]]}`)])
+  save(tab, "progress.easy", `{"best":[[20,7],[21,1]]}`)
+  save(tab, "progress.hard", `{"best":[[21,`)
   for told in [1, 0] {
     visit(tab, "/?tent=21&grade=easy")
     expect warnings(tab, "stars") == told and stars_shown(tab) == 1

@@ -1,7 +1,7 @@
 // Stopping "Show me" partway, and playing on from there.
 import test_tabs { css, wait }
 import ./helpers {
-  advice, buttons, dots, fly, hands, headline, is_at, open_silently, press_on_card, reload,
+  advice, buttons, dots, fly, hands, headline, is_at, muted, open_page, press_on_card, reload,
   route_out, saved_nights, stars_shown, watch,
 }
 
@@ -11,7 +11,7 @@ const usual_buttons: List<Text> = ["Undo", "Restart", "Hint", "Show me"]
 
 test "the board stays as it's taken over, and the game goes on from there" {
   set_time_limit(120s)
-  tab = open_silently("/?tent=19")
+  tab = open_page("/?tent=19", [muted])
   watch(tab, 3)
   expect buttons(tab) == ["Let me try", "Take over"]
   tab.click("Take over")
@@ -30,7 +30,7 @@ test "the board stays as it's taken over, and the game goes on from there" {
 
 test "after T there are swats and dead ends, and Undo goes back through the moves that were shown" {
   set_time_limit(120s)
-  tab = open_silently("/?tent=19")
+  tab = open_page("/?tent=19", [muted])
   watch(tab, 3)
   tab.press("t")
   fly(tab, "C1")
@@ -47,7 +47,7 @@ test "after T there are swats and dead ends, and Undo goes back through the move
 }
 
 test "taking over is offered from the start of a showing until its mosquito is out" {
-  tab = open_silently("/?tent=1")
+  tab = open_page("/?tent=1", [muted])
   tab.press("t")
   expect is_at(tab, "F2", 0) and buttons(tab) == usual_buttons
   watch(tab, 0)
@@ -61,7 +61,7 @@ test "taking over is offered from the start of a showing until its mosquito is o
 }
 
 test "neither the move that has begun nor the preview is cut short, and a second T does nothing" {
-  tab = open_silently("/?tent=1")
+  tab = open_page("/?tent=1", [muted])
   watch(tab, 1)
   tab.hover("Look at C1")
   for _ in 0..2 {
@@ -76,7 +76,7 @@ test "neither the move that has begun nor the preview is cut short, and a second
 
 test "from the start again, an escape is the player's own" {
   (shown, way_back) = each((1, "Restart"), (1, "Undo"), (0, ""))
-  tab = open_silently("/?tent=1")
+  tab = open_page("/?tent=1", [muted])
   watch(tab, shown)
   tab.press("t")
   if shown > 0 {
@@ -93,7 +93,7 @@ test "from the start again, an escape is the player's own" {
 test "an escape with any shown move in it earns no stars, no night and nothing to share" {
   set_time_limit(120s)
   (shown, undone) = each((1, 0), (4, 0), (3, 2))
-  tab = open_silently("/?tent=20270301")
+  tab = open_page("/?tent=20270301", [muted])
   route = route_out(:medium, 20270301)
   watch(tab, shown)
   tab.press("t")
@@ -118,7 +118,7 @@ test "an escape with any shown move in it earns no stars, no night and nothing t
 }
 
 test "a later showing returns to the game that was taken over, which still earns nothing" {
-  tab = open_silently("/?tent=1")
+  tab = open_page("/?tent=1", [muted])
   watch(tab, 1)
   tab.press("t")
   fly(tab, "C1")
@@ -142,7 +142,7 @@ test "a reload returns to the player's own moves, unless they've gone back to th
     ("", "z", "F2", 0),
     ("C1", "r", "F2", 0),
   )
-  tab = open_silently("/?tent=1")
+  tab = open_page("/?tent=1", [muted])
   fly(tab, "G1")
   watch(tab, 1)
   tab.press("t")

@@ -1,6 +1,6 @@
 // What a look finds out is proved. These tests check that it's drawn in the right places.
 import test_tabs { BrowserTab, css }
-import ../helpers { fly, open_silently }
+import ../helpers { fly, muted, open_page }
 import ../rules/swings { swings }
 import ../rules/trail { build }
 import ../rules/whine { flights, whine }
@@ -17,7 +17,7 @@ test "along an escape, each dot and each part of its preview is on its own squar
   set_time_limit(120s)
   number = each(10, 21)
   puzzle = build(number)
-  tab = open_silently("/?tent={number}")
+  tab = open_page("/?tent={number}", [muted])
   var tent = copy puzzle.start
   for step in puzzle.escape {
     expect is_drawn_on(tab, ".flight", flights(tent))

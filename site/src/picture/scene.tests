@@ -1,22 +1,22 @@
 import test_tabs { BoundingBox, BrowserTab, css, open_tab, wait }
-import ../helpers { fly, open_tent, place_of, style }
+import ../helpers { fly, open_page, place_of, style }
 import ../rules/grid { floor }
 
 with test_tabs
 
 // In tent 7, Ada lies at C3 and Bo at G2. The flashlight is at F2, and the door runs from A1 to C1.
 test "everything is drawn on its own square, and faces the right way" {
-  tab = open_tent(7)
+  tab = open_page("/?tent=7")
   expect place_of(tab, ".head.camper-0") == "translate(250 250)"
   expect place_of(tab, ".head.camper-1") == "translate(650 150)"
   expect place_of(tab, ".flashlight").starts_with("translate(550 150) rotate(161.5")
   expect place_of(tab, ".door > g:last-child") == "translate(50 50) scale(1 1)"
   expect tab.attribute(css(".goal"), "cx") == "200"
-  expect place_of(open_tent(1), ".door > g:last-child") == "translate(350 50) scale(-1 1)"
+  expect place_of(open_page("/?tent=1"), ".door > g:last-child") == "translate(350 50) scale(-1 1)"
 }
 
 test "the flashlight comes on, and the arm that it wakes stretches to the zipper" {
-  tab = open_tent(7)
+  tab = open_page("/?tent=7")
   expect tab.count(css(".flashlight.on")) == 0
   fly(tab, "E2 D1 B1")
   expect tab.count(css(".flashlight.on")) == 1
@@ -33,7 +33,7 @@ test "the flashlight comes on, and the arm that it wakes stretches to the zipper
 
 // In tent 13, Ada lies at C3 and Bo at G3, and the door opens from G1 to C1.
 test "each camper's own arm is drawn, and so is a zipper that's half open" {
-  tab = open_tent(13)
+  tab = open_page("/?tent=13")
   fly(tab, "F1 D1")
 
   // Ada's hand is at C1, and Bo's has dragged the pull to E1.
@@ -60,7 +60,7 @@ test "a link gives a friend the tent that numbers.txt has, on any day" {
 
 // SVG paints its elements in order, so the ring has to come after the mosquito.
 test "a hand that would land where the mosquito is now isn't hidden under it" {
-  tab = open_tent(2)
+  tab = open_page("/?tent=2")
   tab.hover("Fly to H4")
   expect place_of(tab, ".landing") == "translate(750 250)"
   expect style(tab, ".mosquito").contains("translate(750px, 250px)")
@@ -84,7 +84,7 @@ fn shapes_over(tab: BrowserTab, marks: Str, allowed: Str) -> Int {
 
 test "only the pull and its dot cover a landing, and nothing at all a tie's place or a camper's number" {
   set_time_limit(120s)
-  tab = open_tent(each(2, 10, 21))
+  tab = open_page("/?tent={each(2, 10, 21)}")
   var ties = 0
   for square in floor {
     tab.hover(css("#square-{square.column}-{square.row}"))
@@ -104,7 +104,7 @@ test "only the pull and its dot cover a landing, and nothing at all a tie's plac
 // Dev lies at G3, and the path to E1 leaves that head by the corner that has its number.
 test "a camper's number isn't hidden under the path that their hand would take" {
   set_time_limit(120s)
-  tab = open_tent(17)
+  tab = open_page("/?tent=17")
   fly(tab, "E3 E5 D4 D3 E2")
   tab.hover("Fly to F1")
   (number, path) = (".scene .camper-3 > .number", ".camper-3 > .path")
@@ -114,7 +114,7 @@ test "a camper's number isn't hidden under the path that their hand would take" 
 }
 
 test "the campers' numbers, and the names on the tent's edges, are those that the panel uses" {
-  tab = open_tent(7)
+  tab = open_page("/?tent=7")
   expect tab.texts(css(".digit")) == ["1", "2"]
     and tab.texts(css(".forecast .number")) == ["1", "2"]
   expect tab.texts(css("[transform='translate(250 250)'] > .digit")) == ["1"]
@@ -127,7 +127,7 @@ test "the campers' numbers, and the names on the tent's edges, are those that th
 // Tent 7's door opens from A1 to C1, and tent 1's from D1 back to B1.
 test "the doorway spans the zipper, whichever way that opens" {
   (number, left) = each((7, "8"), (1, "108"))
-  tab = open_tent(number)
+  tab = open_page("/?tent={number}")
   expect tab.attribute(css(".doorway"), "x") == left
   expect tab.attribute(css(".doorway"), "width") == "284"
 }
@@ -143,7 +143,7 @@ fn middle(box: BoundingBox) -> BoundingBox {
 
 test "the pull can be seen in the hand that holds it, and under a preview" {
   set_time_limit(120s)
-  tab = open_tent(17)
+  tab = open_page("/?tent=17")
   fly(tab, "E3 E5 D4 D3 E2")
   wait(2s)
   pull = middle(tab.bounding_box(css(".slider")))
@@ -159,7 +159,7 @@ test "the pull can be seen in the hand that holds it, and under a preview" {
 test "nothing but a dot is ever on the pull, wherever the player points" {
   set_time_limit(120s)
   (number, route) = each((10, ""), (17, "E3 E5 D4 D3 E2"), (19, "E5 D4 D2 E1 G1"))
-  tab = open_tent(number)
+  tab = open_page("/?tent={number}")
   fly(tab, route)
   wait(2s)
   for square in floor[..24] {
@@ -170,14 +170,14 @@ test "nothing but a dot is ever on the pull, wherever the player points" {
 }
 
 test "the pull doesn't hide the dot on its square" {
-  tab = open_tent(17)
+  tab = open_page("/?tent=17")
   expect tab.count(css(":has(> .pull) ~ .flight")) == 1
   expect place_of(tab, ":has(> .pull) ~ .flight") == "translate(450 50)"
 }
 
 test "the pull makes way for a mosquito on its square, so that both can be seen" {
   set_time_limit(120s)
-  tab = open_tent(17)
+  tab = open_page("/?tent=17")
   tab.set_reduced_motion(true)
   at_rest = tab.bounding_box(css(".pull"))
   fly(tab, "E1")

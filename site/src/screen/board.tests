@@ -1,11 +1,11 @@
 import test_tabs { BrowserTab, css, wait }
-import ../helpers { fly, headline, moves, open_on_phone, open_silently, open_tent }
+import ../helpers { Device, fly, headline, moves, muted, open_page }
 import ../rules/grid { Square, square }
 
 with test_tabs
 
 test "Enter flies to the square that the mouse is on, and not to one that the keys left behind" {
-  tab = open_tent(1)
+  tab = open_page("/?tent=1")
   tab.press("up")
   tab.hover("Fly to E1")
   expect headline(tab) == "If you whine at E1…"
@@ -14,7 +14,7 @@ test "Enter flies to the square that the mouse is on, and not to one that the ke
 }
 
 test "after an undo, Enter looks at the square that has the focus before it flies there again" {
-  tab = open_tent(1)
+  tab = open_page("/?tent=1")
   for key in ["up", "enter", "z", "enter"] { tab.press(key) }
   expect moves(tab) == "0" and headline(tab) == "If you whine at F1…"
   tab.press("enter")
@@ -24,7 +24,7 @@ test "after an undo, Enter looks at the square that has the focus before it flie
 test "the key that flies out doesn't press the ending's button too" {
   set_time_limit(120s)
   (key, has_focus) = each(("enter", true), ("space", true), ("enter", false))
-  tab = open_tent(19)
+  tab = open_page("/?tent=19")
   fly(tab, "E5 D4 D2 E1 G1 H2 G1")
   if not has_focus { tab.click(css("h1")) }
   tab.hover("Fly to G0")
@@ -69,7 +69,7 @@ fn take_step(tab: BrowserTab, step: Step) {
 
 test "however keys and mouse are mixed, a key flies just where the panel says" (steps: Steps) {
   set_time_limit(120s)
-  tab = open_silently("/?tent=1")
+  tab = open_page("/?tent=1", [muted])
   for step in steps + [Step.enter] {
     (offer, moves_before) = (headline(tab), moves(tab))
 
@@ -94,7 +94,7 @@ type Input = tap(Square) | other(Step)
 // Tapping E1 ends each run, to find out what a tap there would do after any two inputs.
 test "however finger, mouse and keys are mixed, a tap flies just when the panel asks for it" {
   set_time_limit(120s)
-  tab = if each("tablet", "laptop") == "tablet" { open_on_phone() } else { open_tent(1) }
+  tab = open_page("/?tent=1", on: each(Device.tablet, Device.laptop))
   (dot, next_dot) = (square("E1"), square("G1"))
   inputs: List<Input> = [
     :tap(dot),

@@ -1,5 +1,5 @@
 import test_tabs { BrowserTab, css, wait }
-import ../helpers { fly, moves, open_silently }
+import ../helpers { fly, moves, muted, open_page }
 
 with test_tabs
 
@@ -23,7 +23,7 @@ fn click_at(tab: BrowserTab, spot: Spot) {
 
 test "a second Enter or a click doesn't skip the card before it shows, and Enter works afterwards" {
   set_time_limit(120s)
-  tab = open_silently("/?tent=20270301")
+  tab = open_page("/?tent=20270301", [muted])
   wild = spot_of(tab, "D3 D2 C1 D2 D0", "Find a wild tent")
   fly(tab, "D3 D2 C1 D2")
   tab.hover("Fly to D0")
@@ -45,7 +45,7 @@ fn is_untouched(tab: BrowserTab) -> Bool {
 test "no key, click or tap presses any of the card's buttons until it begins to show" {
   set_time_limit(120s)
   button = each("Play again", "Share", "Next tent")
-  tab = open_silently("/?tent=1")
+  tab = open_page("/?tent=1", [muted])
   spot = spot_of(tab, "E1 C1 B0", button)
   fly(tab, "E1 C1 B0")
   for pause in [0ms, 150ms, 400ms, 300ms] {
@@ -65,7 +65,7 @@ test "no key, click or tap presses any of the card's buttons until it begins to 
 }
 
 test "an Enter that's still held when the card shows doesn't press it" {
-  tab = open_silently("/?tent=1")
+  tab = open_page("/?tent=1", [muted])
   fly(tab, "E1 C1")
   tab.hover("Fly to B0")
   tab.key_down("enter")
@@ -79,7 +79,7 @@ test "an Enter that's still held when the card shows doesn't press it" {
 }
 
 test "with reduced motion there's no wait, so the card works at once" {
-  tab = open_silently("/?tent=1")
+  tab = open_page("/?tent=1", [muted])
   tab.set_reduced_motion(true)
   fly(tab, "E1 C1 B0")
   tab.press("enter")

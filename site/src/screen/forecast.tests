@@ -1,5 +1,5 @@
 import test_tabs { BrowserTab, css, wait }
-import ../helpers { fly, headline, moves, open_on_phone, open_tent, place_of, reload }
+import ../helpers { Device, fly, headline, moves, open_page, place_of, reload, save }
 import ../rules/grid { square }
 
 with test_tabs
@@ -7,7 +7,7 @@ with test_tabs
 fn lines(tab: BrowserTab) -> List<Text> { tab.texts(css(".forecast li p")) }
 
 test "pointing at a square shows where the hand would land, and how a tie is settled" {
-  tab = open_tent(1)
+  tab = open_page("/?tent=1")
   expect lines(tab) == ["Ada can reach 2 squares away."]
   tab.hover("Fly to E1")
   expect headline(tab) == "If you whine at E1…" and moves(tab) == "0"
@@ -22,14 +22,14 @@ test "pointing at a square shows where the hand would land, and how a tie is set
 }
 
 test "the order of ties is stated beside the board, and in the rules" {
-  tab = open_tent(1)
+  tab = open_page("/?tent=1")
   expect tab.has_text(css(".ties"), "Ties go in reading order: higher first, then left.")
   tab.click("How to play")
   expect tab.has_text(css("dialog"), "the higher square first, and then the left one.")
 }
 
 test "a tie with a square that's lower and further left is explained truly" {
-  tab = open_tent(47)
+  tab = open_page("/?tent=47")
   fly(tab, "E5")
   tab.hover("Fly to G5")
   tie = "F3 ties with H3 and E4. It's further left than H3, and higher than E4."
@@ -37,7 +37,7 @@ test "a tie with a square that's lower and further left is explained truly" {
 }
 
 test "each square of a four-way tie has its own place" {
-  tab = open_tent(10)
+  tab = open_page("/?tent=10")
   fly(tab, "C2")
   tab.hover("Fly to C3")
   expect tab.texts(css(".place")) == ["1st", "2nd", "3rd", "4th"]
@@ -49,13 +49,13 @@ test "each square of a four-way tie has its own place" {
 }
 
 test "a fatal square is marked before it's too late" {
-  tab = open_tent(1)
+  tab = open_page("/?tent=1")
   tab.hover("Fly to F1")
   expect lines(tab) == ["Ada swats you!"] and tab.count(css(".ghost.fatal")) == 1
 }
 
 test "pointing at a camper shows their reach, and at anything else says why it can't be flown to" {
-  tab = open_tent(1)
+  tab = open_page("/?tent=1")
   tab.hover("Look at D3")
   expect tab.count(css(".reach")) == 16
   tab.hover("Look at C4")
@@ -68,7 +68,7 @@ test "pointing at a camper shows their reach, and at anything else says why it c
 }
 
 test "after a move, the panel tells what happened, and a light lengthens an arm" {
-  tab = open_tent(7)
+  tab = open_page("/?tent=7")
   fly(tab, "E2")
   expect headline(tab) == "You whined at E2"
   expect lines(tab) == ["Ada slaps D2.", "Bo slaps F2, and lights up Ada."]
@@ -79,7 +79,7 @@ test "after a move, the panel tells what happened, and a light lengthens an arm"
 }
 
 test "a finger looks with its first tap, and flies with its second" {
-  tab = open_tent(1)
+  tab = open_page("/?tent=1")
   tab.tap("Fly to F1")
   tab.tap("Fly to E1")
   expect moves(tab) == "0" and headline(tab) == "If you whine at E1…"
@@ -91,7 +91,7 @@ test "a finger looks with its first tap, and flies with its second" {
 }
 
 test "a finger isn't told to tap again while the page is showing its own escape" {
-  tab = open_on_phone()
+  tab = open_page("/?tent=1", on: :tablet)
   tab.tap("Fly to E1")
   expect tab.is_visible("Tap again to go")
   tab.tap("Show me")
@@ -100,13 +100,13 @@ test "a finger isn't told to tap again while the page is showing its own escape"
 }
 
 test "a finger is told to tap again on a touch screen that also has a mouse" {
-  tab = open_tent(1)
+  tab = open_page("/?tent=1")
   tab.tap("Fly to E1")
   expect tab.is_visible("Tap again to go") and moves(tab) == "0"
 }
 
 test "a mouse is never told to tap again, even on a tablet, and flies with one click" {
-  tab = if each("tablet", "laptop") == "tablet" { open_on_phone() } else { open_tent(1) }
+  tab = open_page("/?tent=1", on: each(Device.tablet, Device.laptop))
   if each(true, false) { tab.tap("Fly to E1") }
   tab.hover("Fly to E2")
   expect headline(tab) == "If you whine at E2…" and not tab.is_visible("Tap again to go")
@@ -119,9 +119,9 @@ test "a finger is told to tap again just when that would make a move" {
   set_time_limit(120s)
   lead_up =
     each("", "Show me", "Show me, Let me try", "Fly to F1, Fly to F1", "Fly to F1, Fly to F1, Undo")
-  tab = open_on_phone()
+  tab = open_page("/?tent=1", on: :tablet)
   for name in "E1 F1 A6 D3 F2 C0".words() {
-    tab.store(:local, "whine-in-the-tent.moves.1", none)
+    save(tab, "moves.1", none)
     reload(tab)
     for label in lead_up.split_text(", ").filter(it => not it.is_empty()) {
       tab.tap(label)
@@ -137,7 +137,7 @@ test "a finger is told to tap again just when that would make a move" {
 }
 
 test "a tent can be played from the keyboard" {
-  tab = open_tent(1)
+  tab = open_page("/?tent=1")
   for key in ["up", "left", "enter", "left", "left", "enter"] { tab.press(key) }
   expect moves(tab) == "2" and lines(tab)[0].starts_with("Ada drags the zipper open.")
   tab.press("z")

@@ -1,7 +1,7 @@
 import test_tabs { BrowserTab, css, wait }
 import ../helpers {
-  choose_grade, escape, fly, is_at, moves, open_silently, open_with_save, opened, press_on_card,
-  route_out, stars_shown, visit,
+  choose_grade, escape, fly, is_at, moves, muted, open_page, opened, press_on_card, route_out, save,
+  stars_shown, visit, whole_trail,
 }
 
 with test_tabs
@@ -14,9 +14,9 @@ fn from_the_map(tab: BrowserTab, label: Str) {
 
 test "an older save belongs to Medium, and the switch leads to two tents of their own" {
   set_time_limit(120s)
-  tab = open_with_save("/?tent=1", `{"best":[[19,3]]}`)
+  tab = open_page("/?tent=1", [muted, ("progress", `{"best":[[19,3]]}`)])
   flights = `{"flights":[{"column":4,"row":4},{"column":3,"row":3},{"column":3,"row":1}]}`
-  tab.store(:local, "whine-in-the-tent.moves.19", flights)
+  save(tab, "moves.19", flights)
   visit(tab, "/?tent=19")
   expect opened(tab) == "Tent 19, 9, Medium" and is_at(tab, "D2", 3)
   expect stars_shown(tab) == 3
@@ -40,7 +40,7 @@ test "an older save belongs to Medium, and the switch leads to two tents of thei
 
 test "the last choice outlasts a link, and tonight's tent and a bare address use it" {
   set_time_limit(120s)
-  tab = open_silently("/?tent=19")
+  tab = open_page("/?tent=19", [muted])
   choose_grade(tab, "Hard")
   visit(tab, "/?tent=4242")
   expect opened(tab) == "Tent 4242, 8, Medium" and is_at(tab, "E4", 0)
@@ -50,8 +50,7 @@ test "the last choice outlasts a link, and tonight's tent and a bare address use
   // The trail has no grades.
   visit(tab, "/")
   expect opened(tab) == "Tent 1, 4" and tab.count(css(".grades")) == 0
-  best = List.filled_by(18, at => "[{at + 1},1]").join(",")
-  tab.store(:local, "whine-in-the-tent.progress", "\{\"best\":[{best}]}")
+  save(tab, "progress", whole_trail())
   for address in ["/", "/?tent=abc"] {
     visit(tab, address)
     expect opened(tab) == "Tent 20270301, 12, Hard" and tab.address() == address
@@ -60,7 +59,7 @@ test "the last choice outlasts a link, and tonight's tent and a bare address use
 
 test "wild tents are Medium until a grade is pressed, even the one that's already open" {
   set_time_limit(120s)
-  tab = open_silently("/?tent=21&grade=easy")
+  tab = open_page("/?tent=21&grade=easy", [muted])
   is_pressed = each(false, true)
   if is_pressed { choose_grade(tab, "Easy") }
   if each("map", "card") == "map" {
@@ -77,7 +76,7 @@ test "wild tents are Medium until a grade is pressed, even the one that's alread
 
 test "Back undoes a switch, but not the choice, and the map has that grade's stars" {
   set_time_limit(120s)
-  tab = open_silently("/?tent=20270301")
+  tab = open_page("/?tent=20270301", [muted])
   choose_grade(tab, "Easy")
   escape(tab, :easy, 20270301)
   tab.back()
@@ -89,7 +88,7 @@ test "Back undoes a switch, but not the choice, and the map has that grade's sta
 
 test "the switch still works, and keeps the focus, while a Hard tent is being built" {
   set_time_limit(120s)
-  tab = open_silently("/?tent=23&grade=easy")
+  tab = open_page("/?tent=23&grade=easy", [muted])
   tab.press_in("Hard, 0 stars", "enter")
   expect tab.is_visible("Pitching the tent…") and tab.is_focused("Hard, 0 stars")
   choose_grade(tab, "Easy")
@@ -97,8 +96,8 @@ test "the switch still works, and keeps the focus, while a Hard tent is being bu
 }
 
 test "a remembered grade that can't be read is Medium" {
-  tab = open_silently("/?tent=1")
-  tab.store(:local, "whine-in-the-tent.grade", each(`"brutal"`, "7", "\{"))
+  tab = open_page("/?tent=1", [muted])
+  save(tab, "grade", each(`"brutal"`, "7", "\{"))
   tab.click("Trail")
   expect tab.attribute("Tonight's tent", "href") == "?tent=20270301"
 }

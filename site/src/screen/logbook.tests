@@ -1,5 +1,5 @@
 import test_tabs { BrowserTab, css, wait }
-import ../helpers { begin_at, choose_grade, escape, fly, open_in, open_silently, opened }
+import ../helpers { begin_at, choose_grade, escape, fly, muted, open_page, opened, save }
 
 with test_tabs
 
@@ -23,7 +23,7 @@ fn label(tab: BrowserTab, day: Int) -> Text { tab.name_of(css("#night-{day}")) }
 
 test "a run grows night by night, ends at a missed night, and isn't mended by a late escape" {
   set_time_limit(480s)
-  tab = open_silently("/?tent=20270301")
+  tab = open_page("/?tent=20270301", [muted])
   tab.click("Show me")
   wait(20s)
   expect logged(tab) == "0 0 []"
@@ -62,7 +62,7 @@ test "a run grows night by night, ends at a missed night, and isn't mended by a 
 fn escape_on(date: Str) -> BrowserTab {
   begin_at("{date}T20:00:00Z")
   number = trail.parse_number(date.replace("-", "")) else panic("{date} isn't a date")
-  tab = open_silently("/?tent={number}&grade=easy")
+  tab = open_page("/?tent={number}&grade=easy", [muted])
   escape(tab, :easy, number)
   tab
 }
@@ -87,7 +87,7 @@ test "a leap day has its place in the calendar, and missing it breaks a run" {
 
 test "the calendar opens at the player's own month, and later nights don't open from it" {
   set_time_limit(120s)
-  tab = open_in("Pacific/Honolulu", "/?tent=1")
+  tab = open_page("/?tent=1", [muted], zone: "Pacific/Honolulu")
   tab.click("Logbook")
   expect month(tab) == "February 2027" and tab.count(css("a.night")) == 28
   expect tab.attribute("Next month", "aria-disabled") == "true"
@@ -100,10 +100,8 @@ test "the calendar opens at the player's own month, and later nights don't open 
 }
 
 test "a night that the clock has gone back before keeps its mark, but doesn't open" {
-  tab = open_silently("/?tent=1")
-  for day in 1..=3 {
-    tab.store(:local, "whine-in-the-tent.night.2027-03-0{day}", "on time")
-  }
+  tab = open_page("/?tent=1", [muted])
+  for day in 1..=3 { save(tab, "night.2027-03-0{day}", "on time") }
 
   expect logged(tab) == "1 3 [1 2 3]"
   tab.click("Logbook")
@@ -112,7 +110,7 @@ test "a night that the clock has gone back before keeps its mark, but doesn't op
 
 test "the logbook works by keys, and opens a night in the chosen grade" {
   set_time_limit(120s)
-  tab = open_silently("/?tent=21&grade=easy")
+  tab = open_page("/?tent=21&grade=easy", [muted])
   choose_grade(tab, "Easy")
   tab.press_in("Logbook", "enter")
   expect tab.is_focused(css("#night-1"))
@@ -134,8 +132,8 @@ test "the logbook works by keys, and opens a night in the chosen grade" {
 
 test "the logbook fits the width of a phone, whichever way that's held" {
   set_time_limit(120s)
-  tab = open_silently("/?tent=1")
-  tab.store(:local, "whine-in-the-tent.night.2027-02-28", "on time")
+  tab = open_page("/?tent=1", [muted])
+  save(tab, "night.2027-02-28", "on time")
   (width, height) = each((340, 700), (390, 740), (844, 390))
   tab.resize(width, height)
   tab.click("Logbook")
@@ -147,7 +145,7 @@ test "the logbook fits the width of a phone, whichever way that's held" {
 
 test "the button that turns back a month stays under the pointer" {
   set_time_limit(120s)
-  tab = open_silently("/?tent=1")
+  tab = open_page("/?tent=1", [muted])
   tab.click("Logbook")
   place = tab.bounding_box("Previous month")
   for _ in 0..4 {

@@ -1,7 +1,5 @@
-import test_tabs { BrowserTab, css, open_blank_tab, open_tab, wait }
-import ../helpers {
-  fly, moves, open_silently, open_tent, press_on_card, reload, stars_shown, visit,
-}
+import test_tabs { BrowserTab, css, open_tab, wait }
+import ../helpers { fly, moves, muted, open_page, press_on_card, save, stars_shown, whole_trail }
 
 with test_tabs
 
@@ -12,7 +10,7 @@ fn ending(tab: BrowserTab) -> (List<Text>, Int) {
 }
 
 test "an escape earns stars by how it compares with par, and a worse one takes none away" {
-  tab = open_tent(1)
+  tab = open_page("/?tent=1")
   fly(tab, "G2 F2 E1 C1 B0")
   expect ending(tab) == (["Out in 5 moves, 1 over par."], 1)
   press_on_card(tab, "Play again")
@@ -28,8 +26,7 @@ test "an escape earns stars by how it compares with par, and a worse one takes n
 
 test "stars are kept, and a new visit begins at the first tent that's left" {
   set_time_limit(120s)
-  tab = open_tab("/")
-  wait(1s)
+  tab = open_page("/")
   fly(tab, "G1 E1 C1 B0")
   expect tent_name(tab) == ["The Backyard", "Tent 1"]
   press_on_card(tab, "Next tent")
@@ -37,8 +34,7 @@ test "stars are kept, and a new visit begins at the first tent that's left" {
   expect tent_name(tab) == ["The Backyard", "Tent 2"] and moves(tab) == "0"
   fly(tab, "H2 G1 H2 H0")
 
-  later = open_tab("/")
-  wait(1s)
+  later = open_page("/")
   expect tent_name(later) == ["The Backyard", "Tent 3"]
   later.click("Trail")
   expect later.texts(css("#star-total")) == ["5 of 54 stars"]
@@ -52,12 +48,7 @@ test "stars are kept, and a new visit begins at the first tent that's left" {
 test "someone who has finished the trail begins at tonight's tent, by their own date" {
   set_time_limit(120s)
   (zone, expected) = each(("UTC", "Tent 20270301"), ("Pacific/Honolulu", "Tent 20270228"))
-  tab = open_blank_tab()
-  tab.set_time_zone(zone)
-  tab.visit("/?tent=1")
-  best = List.filled_by(18, at => "[{at + 1},1]").join(",")
-  tab.store(:local, "whine-in-the-tent.progress", "\{\"best\":[{best}]}")
-  visit(tab, "/")
+  tab = open_page("/", [("progress", whole_trail())], zone: zone)
   expect tent_name(tab) == ["Tonight's tent", expected]
   tab.click("Trail")
   expect tab.texts(css("#star-total")) == ["18 of 54 stars"]
@@ -65,7 +56,7 @@ test "someone who has finished the trail begins at tonight's tent, by their own 
 
 test "tonight's stars are shown on the map, apart from the trail's" {
   set_time_limit(120s)
-  tab = open_tent(20270301)
+  tab = open_page("/?tent=20270301")
   fly(tab, "D3 D2 C1 E1 D0")
   tab.visit("/?tent=1")
   tab.click("Trail")
@@ -74,7 +65,7 @@ test "tonight's stars are shown on the map, apart from the trail's" {
 
 test "tabs that are played side by side keep each other's stars" {
   set_time_limit(120s)
-  (quick, other, slow) = (open_tent(1), open_tent(2), open_tent(1))
+  (quick, other, slow) = (open_page("/?tent=1"), open_page("/?tent=2"), open_page("/?tent=1"))
   fly(quick, "E1 C1")
   fly(other, "H2 G1 H2")
   fly(slow, "G2 F2 E1 C1")
@@ -89,7 +80,7 @@ test "tabs that are played side by side keep each other's stars" {
 }
 
 test "a swat earns nothing" {
-  tab = open_tent(1)
+  tab = open_page("/?tent=1")
   fly(tab, "F1")
   expect tab.count(css(".earned")) == 0 and tab.count(css(".ending")) == 0
 }
@@ -106,7 +97,7 @@ test "leaving a tent while it's being built doesn't bring it back" {
 // Stars go to the tent in the address, so the old board mustn't be left there to be played.
 test "the tent that was left can't be escaped while the next is being built" {
   set_time_limit(120s)
-  tab = open_silently("/?tent=1")
+  tab = open_page("/?tent=1", [muted])
   fly(tab, "E1 C1")
   tab.click("Trail")
   tab.click("Tent 14, 0 stars")
@@ -114,14 +105,14 @@ test "the tent that was left can't be escaped while the next is being built" {
 }
 
 test "the panel has the stars of the tent that's being played" {
-  tab = open_silently("/?tent=2")
-  tab.store(:local, "whine-in-the-tent.progress", `{"best":[[1,3],[2,1]]}`)
+  tab = open_page("/?tent=2", [muted])
+  save(tab, "progress", `{"best":[[1,3],[2,1]]}`)
   expect stars_shown(tab) == 1
 }
 
 test "there's a tent for tonight, another for tomorrow, and any number in the wild" {
   set_time_limit(480s)
-  tab = open_tent(1)
+  tab = open_page("/?tent=1")
   tab.click("Trail")
   tab.click("Tonight's tent")
   wait(1s)
@@ -137,24 +128,21 @@ test "there's a tent for tonight, another for tomorrow, and any number in the wi
 }
 
 test "an address that names no tent, or a damaged save, starts at the beginning" {
-  tab = open_tab("/?tent={each("0", "-3", "abc", "100000000", "99999999999999999999")}")
-  tab.store(:local, "whine-in-the-tent.progress", `{"best": {"1": 9}}`)
-  reload(tab)
+  number = each("0", "-3", "abc", "100000000", "99999999999999999999")
+  tab = open_page("/?tent={number}", [("progress", `{"best": {"1": 9}}`)])
   expect tent_name(tab) == ["The Backyard", "Tent 1"]
 }
 
 // The save above isn't even in the right form. These are, apart from the first tent's stars.
 test "a save is believed only if its stars could have been earned" {
   (stars, expected) = each((3, "Tent 2"), (4, "Tent 1"), (0, "Tent 1"))
-  tab = open_tab("/")
-  tab.store(:local, "whine-in-the-tent.progress", "\{\"best\":[[1,{stars}]]}")
-  reload(tab)
+  tab = open_page("/", [("progress", "\{\"best\":[[1,{stars}]]}")])
   expect tent_name(tab) == ["The Backyard", expected]
 }
 
 test "the last tent of the trail leads into the wild" {
   set_time_limit(120s)
-  tab = open_tent(18)
+  tab = open_page("/?tent=18")
   fly(tab, "E5 G5 H4 H2 G1 E1 D1 E1 D0")
   expect ending(tab).0[1].starts_with("That's the end of the trail")
   press_on_card(tab, "Find a wild tent")
@@ -163,8 +151,7 @@ test "the last tent of the trail leads into the wild" {
 }
 
 test "choosing the tent that's being played keeps its moves, even if the address didn't name it" {
-  tab = open_tab("/")
-  wait(1s)
+  tab = open_page("/")
   fly(tab, "E1")
   tab.click("Trail")
   tab.click("Tent 1, 0 stars")
@@ -174,8 +161,7 @@ test "choosing the tent that's being played keeps its moves, even if the address
 
 test "Back returns to the tent that the visit began with, once that's been escaped" {
   set_time_limit(120s)
-  tab = open_tab("/")
-  wait(1s)
+  tab = open_page("/")
   fly(tab, "E1 C1 D0")
   press_on_card(tab, "Next tent")
   wait(1s)
@@ -212,7 +198,7 @@ fn run_errand(tab: BrowserTab, errand: Errand) {
 
 test "in a visit, an address keeps its tent, and a tent its unfinished moves" (errands: Errands) {
   set_time_limit(120s)
-  tab = open_silently("/")
+  tab = open_page("/", [muted])
   var tent_at = Map<Text, Text>()
   tent_at["/"] = "Tent 1"
   for number in [1, 4] { tent_at["/?tent={number}"] = "Tent {number}" }

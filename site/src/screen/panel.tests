@@ -1,5 +1,5 @@
 import test_tabs { css, wait }
-import ../helpers { advice, fly, headline, moves, open_silently, open_tent, style }
+import ../helpers { advice, fly, headline, moves, muted, open_page, style }
 
 with test_tabs
 
@@ -17,7 +17,7 @@ test "a tent whose eight digits spell a date is headed with it, unless it's toni
     ("00010101", "In the wild"),
     ("4242", "In the wild"),
   )
-  tab = open_silently("/?tent={tent}")
+  tab = open_page("/?tent={tent}", [muted])
   expect tab.texts(css("aside h2")) == [heading]
 }
 
@@ -25,14 +25,14 @@ test "a tent whose eight digits spell a date is headed with it, unless it's toni
 test "the longest date fits on one line" {
   set_time_limit(120s)
   (width, height) = each((1280, 800), (390, 740), (844, 390))
-  tab = open_tent(20280930)
+  tab = open_page("/?tent=20280930")
   tab.resize(width, height)
   expect tab.is_visible("Moves")
   expect tab.bounding_box(css("h2", text: "30 September 2028")).height < 30.0
 }
 
 test "a hint marks the next move, until the position changes" {
-  tab = open_tent(1)
+  tab = open_page("/?tent=1")
   fly(tab, "G1")
   tab.click("Hint")
   expect advice(tab) == "Try E1. You could be out in 4 moves in all."
@@ -49,7 +49,7 @@ test "a hint marks the next move, until the position changes" {
 }
 
 test "after a swat, the hint is to go back" {
-  tab = open_tent(1)
+  tab = open_page("/?tent=1")
   fly(tab, "E1 F1")
   tab.click("Hint")
   expect advice(tab) == "There's no way out from here. Undo 1 move."
@@ -57,7 +57,7 @@ test "after a swat, the hint is to go back" {
 
 test "a mosquito with nowhere to fly is told so, and Undo stands out" {
   set_time_limit(120s)
-  tab = open_tent(9453)
+  tab = open_page("/?tent=9453")
   usual = advice(tab)
   fly(tab, "H6")
   expect tab.count(css(".flight")) == 0 and advice(tab) == "Boxed in! Undo that move."
@@ -72,7 +72,7 @@ test "a mosquito with nowhere to fly is told so, and Undo stands out" {
 
 test "Undo stands out after a swat, but not after an escape, though neither leaves any dots" {
   (route, told, standing_out) = each(("F1", "Swatted!", 1), ("E1 C1 B0", "You're out!", 0))
-  tab = open_silently("/?tent=1")
+  tab = open_page("/?tent=1", [muted])
   fly(tab, route)
   expect advice(tab).starts_with(told)
   expect tab.count(css(".controls .primary", text: "Undo")) == standing_out
@@ -80,7 +80,7 @@ test "Undo stands out after a swat, but not after an escape, though neither leav
 
 test "deep in a dead end, the hint says how many moves to undo, and then leads on" {
   set_time_limit(120s)
-  tab = open_tent(19)
+  tab = open_page("/?tent=19")
   fly(tab, "E5 D4 D6 E6 F6")
   tab.click("Hint")
   expect advice(tab) == "There's no way out from here. Undo 3 moves."
@@ -90,7 +90,7 @@ test "deep in a dead end, the hint says how many moves to undo, and then leads o
 }
 
 test "the page shows its own escape from the start, and gives no stars for it" {
-  tab = open_tent(7)
+  tab = open_page("/?tent=7")
   fly(tab, "F4")
   tab.click("Show me")
   expect moves(tab) == "0"
@@ -106,7 +106,7 @@ test "the page shows its own escape from the start, and gives no stars for it" {
 }
 
 test "however a showing is ended, and whenever, the player is back at their own position" {
-  tab = open_silently("/?tent=1")
+  tab = open_page("/?tent=1", [muted])
   fly(tab, "G1 E1")
   tab.click("Show me")
   wait(each(0s, 3s, 20s))
@@ -128,14 +128,14 @@ test "however a showing is ended, and whenever, the player is back at their own 
 }
 
 test "a double click on Show me doesn't call the showing off" {
-  tab = open_tent(1)
+  tab = open_page("/?tent=1")
   tab.double_click("Show me")
   wait(10s)
   expect moves(tab) == "3"
 }
 
 test "the showing stops when it's interrupted" {
-  tab = open_tent(7)
+  tab = open_page("/?tent=7")
   tab.click("Show me")
   wait(3s)
   expect moves(tab) == "2"

@@ -1,5 +1,5 @@
 import test_tabs { BrowserTab, wait }
-import ../helpers { escape, fly, moves, open_silently, open_with_save, press_on_card }
+import ../helpers { escape, fly, moves, muted, open_page, press_on_card }
 
 with test_tabs
 
@@ -15,13 +15,13 @@ fn shared(tab: BrowserTab) -> (Text, Text) {
 
 test "Share has this escape's moves and stars, and not the best" {
   set_time_limit(120s)
-  tab = open_with_save("/?tent=4242", `{"best":[[4242,3]]}`)
+  tab = open_page("/?tent=4242", [muted, ("progress", `{"best":[[4242,3]]}`)])
   fly(tab, "D5 E4 E2 D1 B1 A1 B1 A0")
   expect shared(tab) == ("Whine in the Tent 4242 (Medium): out in 8, par 8 ★★☆", "/?tent=4242")
 }
 
 test "a trail tent has no grade, and the link names it whatever the address says" {
-  tab = open_silently(each("/", "/?tent=abc", "/?from=ann#top"))
+  tab = open_page(each("/", "/?tent=abc", "/?from=ann#top"), [muted])
   fly(tab, "E1 C1 B0")
   expect shared(tab) == ("Whine in the Tent 1: out in 3, par 4 ★★★", "/?tent=1")
   press_on_card(tab, "Play again")
@@ -30,13 +30,13 @@ test "a trail tent has no grade, and the link names it whatever the address says
 }
 
 test "the link to an Easy tent has its grade" {
-  tab = open_silently("/?tent=21&grade=easy")
+  tab = open_page("/?tent=21&grade=easy", [muted])
   escape(tab, :easy, 21)
   expect shared(tab) == ("Whine in the Tent 21 (Easy): out in 4, par 5 ★★★", "/?tent=21&grade=easy")
 }
 
 test "there's nothing to share after a showing" {
-  tab = open_silently("/?tent=1")
+  tab = open_page("/?tent=1", [muted])
   tab.click("Show me")
   wait(20s)
   expect moves(tab) == "3" and not tab.is_visible("Share")
