@@ -26,8 +26,8 @@ async function flyOutAndWatch() {
 }
 
 await withTab(async tab => {
-  for (const value of ["no-preference", "reduce"]) {
-    await tab.send("Emulation.setEmulatedMedia", { features: [{ name: "prefers-reduced-motion", value }] })
+  for (const isReduced of [false, true]) {
+    await tab.setReducedMotion(isReduced)
     await tab.visit("/?tent=1")
     await tab.fly("E1 C1")
     const { early, late } = await tab.run(flyOutAndWatch)

@@ -40,6 +40,16 @@ function connect(browser) {
   }
 }
 
+// Runs in the page. It lets the clock be set without any timer noticing, as after a sleep.
+function addClock() {
+  const now = Date.now
+  window.setClock = moment => {
+    const ahead = Date.parse(moment) - now()
+    Date.now = () => now() + ahead
+  }
+  setClock("2027-03-01T12:00:00Z")
+}
+
 class Tab {
   constructor(send, origin) { Object.assign(this, { send, origin }) }
 
@@ -55,6 +65,18 @@ class Tab {
   async runInEachPage(code) {
     await this.send("Page.enable")
     await this.send("Page.addScriptToEvaluateOnNewDocument", { source: `(${code})()` })
+  }
+
+  // Has each later page begin at noon UTC on 1 March 2027, with a clock that `setClock` can move.
+  startEachPageAtNoon() { return this.runInEachPage(addClock) }
+
+  setClock(moment) { return this.run(it => setClock(it), moment) }
+
+  setZone(timezoneId) { return this.send("Emulation.setTimezoneOverride", { timezoneId }) }
+
+  setReducedMotion(isReduced) {
+    const value = isReduced ? "reduce" : "no-preference"
+    return this.send("Emulation.setEmulatedMedia", { features: [{ name: "prefers-reduced-motion", value }] })
   }
 
   text(selector) { return this.run(it => document.querySelector(it)?.innerText ?? null, selector) }

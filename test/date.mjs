@@ -5,19 +5,6 @@ import assert from "node:assert/strict"
 import { withTab } from "./chromium.mjs"
 import { drawer } from "./draw.mjs"
 
-// Lets the clock be set without any timer noticing, as after a sleep. Each page begins at noon.
-function addClock() {
-  const now = Date.now
-  window.setClock = moment => {
-    const ahead = Date.parse(moment) - now()
-    Date.now = () => now() + ahead
-  }
-  setClock("2027-03-01T12:00:00Z")
-}
-
-const setClock = (tab, moment) => tab.run(it => setClock(it), moment)
-const setZone = (tab, timezoneId) => tab.send("Emulation.setTimezoneOverride", { timezoneId })
-
 // Where tonight's link leads, in the trail or in the logbook.
 function tonightsLink(tab) {
   return tab.run(() => document.querySelector(".wild a, [aria-current=date]").getAttribute("href"))
@@ -25,7 +12,7 @@ function tonightsLink(tab) {
 
 async function wakesOnTheNextDay(tab) {
   await tab.visit("/?tent=4")
-  await setClock(tab, "2027-03-02T08:00:00Z")
+  await tab.setClock("2027-03-02T08:00:00Z")
   await tab.wait(3000)
   await tab.press("Trail")
   assert.equal(await tonightsLink(tab), "?tent=20270302")
@@ -41,7 +28,7 @@ async function landsInAuckland(tab) {
   await tab.visit("/?tent=20270301")
   await tab.fly("D3")
   assert.equal(await tab.text("aside h2"), "Tonight's tent")
-  await setZone(tab, "Pacific/Auckland")
+  await tab.setZone("Pacific/Auckland")
   await tab.wait(3000)
   assert.equal(await tab.text("aside h2"), "1 March 2027")
   assert.equal(await tab.position(), "D3, Moves 1")
@@ -65,14 +52,14 @@ async function followsAnyChange(tab) {
   const draw = drawer(1)
   let now = { moment: Date.parse("2027-03-02T12:00Z"), zone: "UTC" }
   await tab.visit("/?tent=20270302")
-  await setClock(tab, new Date(now.moment))
+  await tab.setClock(new Date(now.moment))
   await tab.fly("D4 E3 E2 F1 H1 F1 E0")
   for (const dialog of [null, "Trail", "Logbook"]) {
     if (dialog) await tab.press(dialog)
     for (const [part, choices] of [["moment", moments], ["zone", zones], ["moment", moments]]) {
       const others = choices.map(choice => ({ ...now, [part]: choice }))
       now = draw(others.filter(it => tentOfTheNight(it) !== tentOfTheNight(now)))
-      await (part === "zone" ? setZone(tab, now.zone) : setClock(tab, new Date(now.moment)))
+      await (part === "zone" ? tab.setZone(now.zone) : tab.setClock(new Date(now.moment)))
       await tab.wait(2000)
 
       const tonight = tentOfTheNight(now)
@@ -90,9 +77,9 @@ async function followsAnyChange(tab) {
 }
 
 await withTab(async tab => {
-  await tab.runInEachPage(addClock)
+  await tab.startEachPageAtNoon()
   for (const story of [followsAnyChange, wakesOnTheNextDay, landsInAuckland]) {
-    await setZone(tab, "UTC")
+    await tab.setZone("UTC")
     await story(tab)
     await tab.run(() => localStorage.clear())
   }

@@ -10,9 +10,10 @@ function refuseCopying() {
 
 await withTab(async tab => {
   await tab.runInEachPage(refuseCopying)
-  await tab.send("Emulation.setEmulatedMedia", { features: [{ name: "prefers-reduced-motion", value: "reduce" }] })
+  await tab.setReducedMotion(true)
   await tab.visit("/")
-  for (const name of ["E1", "C1", "B0", "Share"]) await tab.press(name)
+  await tab.fly("E1 C1 B0")
+  await tab.press("Share")
   await tab.waitFor(".outcome [role=status]", "It couldn't be copied, so select it here.")
 
   // The text has the focus, and the game leaves it the keys that select it.

@@ -23,13 +23,6 @@ function saveNights() {
   }
 }
 
-// Starts the clock at noon, so that the date can't turn while the script runs.
-function startAtNoon() {
-  const now = Date.now
-  const ahead = Date.parse("2027-03-01T12:00:00Z") - now()
-  Date.now = () => now() + ahead
-}
-
 function watchForReplay() {
   window.replayed = []
   document.addEventListener("transitionrun", event => {
@@ -52,7 +45,7 @@ await withTab(async tab => {
   await tab.visit("/?tent=1")
   await tab.run(saveALot, longAttempt)
   await tab.visit("/?tent=1", longAttempt)
-  assert.equal(await tab.run(() => document.querySelectorAll("hgroup .earned").length), 2)
+  assert.equal(await tab.count("hgroup .earned"), 2)
   assert.match(await tab.text("body"), /Some saved stars couldn't be read/)
   await tab.settle()
   assert.deepEqual(await tab.run(() => replayed), [])
@@ -66,20 +59,21 @@ await withTab(async tab => {
   assert.match(await tab.text(".advice"), /You took over/)
   await tab.visit("/?tent=1", longAttempt + 1)
 
-  await tab.send("Emulation.setTimezoneOverride", { timezoneId: "UTC" })
-  await tab.runInEachPage(startAtNoon)
+  // The date mustn't turn while the script runs.
+  await tab.setZone("UTC")
+  await tab.startEachPageAtNoon()
   await tab.visit("/?tent=4")
   await tab.run(() => localStorage.clear())
   await tab.run(saveNights)
   await tab.visit("/?tent=20270301")
   assert.match(await tab.text("body"), /Some saved nights couldn't be read/)
-  for (const name of ["D3", "D2", "C1", "D2", "D0"]) await tab.press(name)
+  await tab.fly("D3 D2 C1 D2 D0")
   assert.equal(await tab.text(".ending .run"), "On time! Your run is 10,000 nights.")
   await tab.press("Logbook")
   assert.deepEqual([await tab.text("#run"), await tab.text("#longest")], ["10000", "26500"])
 
   await tab.runInEachPage(refuseStorage)
   await tab.visit("/?tent=1")
-  for (const name of ["E1", "C1", "B0"]) await tab.press(name)
+  await tab.fly("E1 C1 B0")
   assert.equal(await tab.text(".ending h2"), "A perfect getaway!")
 })
