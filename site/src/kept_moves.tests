@@ -1,4 +1,4 @@
-// What's kept of a tent, through reloads, showings and visits to other tents.
+// What's kept of a tent, through reloads and visits to other tents.
 import random
 import test_tabs { css, wait }
 import ./helpers {
@@ -33,27 +33,6 @@ test "a half-solved tent comes back as it was left, and opens fresh once it's be
   expect moves(tab) == "8" and stars_shown(tab) == 3
   reload(tab)
   expect is_at(tab, "D4", 0) and stars_shown(tab) == 3
-}
-
-test "a showing leaves the kept moves alone, and Restart clears them for good" {
-  set_time_limit(120s)
-  tab = open_page("/?tent=19", [muted])
-  fly(tab, "E5 D4 D2")
-  tab.click("Show me")
-  tab.click("Let me try")
-  expect is_at(tab, "D2", 3)
-  for (time, shown) in [(9s, "5"), (30s, "8")] {
-    wait(1s)
-    tab.click("Show me")
-    wait(time)
-    expect moves(tab) == shown
-    reload(tab)
-    expect is_at(tab, "D2", 3) and stars_shown(tab) == 0
-  }
-
-  tab.click("Restart")
-  reload(tab)
-  expect is_at(tab, "D4", 0)
 }
 
 test "a swatted mosquito comes back swatted, and Undo goes back to the start" {

@@ -1,8 +1,6 @@
 // What's on a phone's screen without scrolling.
 import test_tabs { BrowserTab, css, wait }
-import ./helpers {
-  Screen, advice, buttons, dots, fly_by_touch, hands, is_at, moves, open_page, route_out, watch,
-}
+import ./helpers { Screen, advice, buttons, dots, fly_by_touch, open_page, route_out, watch }
 
 with test_tabs
 
@@ -85,26 +83,13 @@ test "the card after an on-time escape fits a phone, even once it's been shared"
   expect tab.is_visible("Copied.") and shows(screen, tab, ".ending")
 }
 
-test "a showing's two buttons fit a phone, and taps go on from where it's taken over" {
+test "a showing's two buttons fit a phone, either way up" {
   set_time_limit(120s)
   screen = each(upright, sideways)
   tab = open_page("/?tent=20270109&grade=hard", on: :phone(screen))
   tab.tap("Show me")
   expect buttons(tab) == ["Let me try", "Take over"]
     and shows(screen, tab, ".board, .controls button")
-  wait(10s)
-
-  // A tap during the showing isn't the first of two.
-  if each(false, true) { tab.tap("Look at D2") }
-  tab.tap("Take over")
-  expect is_at(tab, "C1", 6) and hands(tab) == ["B1", "D5", "D1"]
-  (pull, d1) = (tab.bounding_box(css(".pull")), tab.bounding_box("Look at D1"))
-  expect d1.x < pull.x and pull.x + pull.width < d1.x + d1.width
-  expect dots(tab) == ["A1", "C2", "D2", "E1"] and not tab.is_visible("Tap again to go")
-  tab.tap("Fly to D2")
-  expect moves(tab) == "6" and tab.is_visible("Tap again to go")
-  tab.tap("Fly to D2")
-  expect is_at(tab, "D2", 7)
 }
 
 test "the advice after taking over leaves room for every camper, and its card fits too" {

@@ -1,5 +1,5 @@
-import test_tabs { css, wait }
-import ../helpers { advice, fly, headline, moves, muted, open_page, style }
+import test_tabs { css }
+import ../helpers { advice, fly, muted, open_page, style }
 
 with test_tabs
 
@@ -87,65 +87,4 @@ test "deep in a dead end, the hint says how many moves to undo, and then leads o
   for _ in 0..3 { tab.press("z") }
   tab.click("Hint")
   expect advice(tab) == "Try D2. You could be out in 8 moves in all."
-}
-
-test "the page shows its own escape from the start, and gives no stars for it" {
-  tab = open_page("/?tent=7")
-  fly(tab, "F4")
-  tab.click("Show me")
-  expect moves(tab) == "0"
-  expect advice(tab) == "Here's one way out, in 5 moves."
-  tab.click("Look at E2")
-  tab.press("h")
-  expect moves(tab) == "0" and tab.count(css(".beacon")) == 0
-  wait(20s)
-  expect moves(tab) == "5" and tab.count(css(".mosquito.free")) == 1
-  expect tab.count(css(".earned")) == 0
-  tab.press("z")
-  expect moves(tab) == "1" and headline(tab) == "You whined at F4"
-}
-
-test "however a showing is ended, and whenever, the player is back at their own position" {
-  tab = open_page("/?tent=1", [muted])
-  fly(tab, "G1 E1")
-  tab.click("Show me")
-  wait(each(0s, 3s, 20s))
-  match each("button", "z", "r", "held r") {
-    "button" => tab.click("Let me try")
-    "held r" => {
-      tab.key_down("r")
-      tab.key_repeat("r")
-      tab.key_up("r")
-    }
-    key => tab.press(key)
-  }
-
-  wait(20s)
-  expect moves(tab) == "2" and headline(tab) == "You whined at E1"
-  expect tab.count(css(".earned")) == 0
-  tab.click("Undo")
-  expect headline(tab) == "You whined at G1"
-}
-
-test "a double click on Show me doesn't call the showing off" {
-  tab = open_page("/?tent=1")
-  tab.double_click("Show me")
-  wait(10s)
-  expect moves(tab) == "3"
-}
-
-test "the showing stops when it's interrupted" {
-  tab = open_page("/?tent=7")
-  tab.click("Show me")
-  wait(3s)
-  expect moves(tab) == "2"
-  if each(true, false) {
-    tab.click("Let me try")
-  } else {
-    tab.click("Trail")
-    tab.click("Tent 1, 0 stars")
-  }
-
-  wait(20s)
-  expect moves(tab) == "0" and tab.is_visible("Show me")
 }

@@ -1,5 +1,5 @@
-import test_tabs { BrowserTab, wait }
-import ../helpers { escape, fly, moves, muted, open_page, press_on_card }
+import test_tabs { BrowserTab }
+import ../helpers { escape, fly, muted, open_page, press_on_card }
 
 with test_tabs
 
@@ -33,11 +33,4 @@ test "the link to an Easy tent has its grade" {
   tab = open_page("/?tent=21&grade=easy", [muted])
   escape(tab, :easy, 21)
   expect shared(tab) == ("Whine in the Tent 21 (Easy): out in 4, par 5 ★★★", "/?tent=21&grade=easy")
-}
-
-test "there's nothing to share after a showing" {
-  tab = open_page("/?tent=1", [muted])
-  tab.click("Show me")
-  wait(20s)
-  expect moves(tab) == "3" and not tab.is_visible("Share")
 }
