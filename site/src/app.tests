@@ -99,15 +99,6 @@ test "the game's keys do nothing while the rules are open" {
   expect tab.count(css("dialog")) == 0 and moves(tab) == "1"
 }
 
-test "the page fits a small phone, and each button lies over its square" {
-  set_time_limit(120s)
-  tab = open_page("/?tent=17")
-  tab.resize(340, 700)
-  expect not tab.overflows_horizontally(css("html"))
-  (button, ground) = (tab.bounding_box("Look at H6"), tab.bounding_box(css(".patch:last-of-type")))
-  expect (button.x - ground.x).abs() < 2.0 and (button.y - ground.y).abs() < 2.0
-}
-
 test "nothing that's clicked at random breaks the page" {
   set_time_limit(120s)
   tab = open_page("/?tent={each(1, 9)}")

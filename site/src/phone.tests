@@ -1,6 +1,8 @@
-// What's on a phone's screen without scrolling.
+// That the page fits a phone, and what's on its screen without scrolling.
 import test_tabs { BrowserTab, css, wait }
-import ./helpers { Screen, advice, buttons, dots, fly_by_touch, open_page, route_out, watch }
+import ./helpers {
+  Device, Screen, advice, buttons, dots, fly_by_touch, open_page, route_out, watch,
+}
 
 with test_tabs
 
@@ -53,14 +55,6 @@ test "the last camper is on the screen even when the others have long reasons" {
   expect shows_the_game(upright, tab)
 }
 
-test "a phone on its side shows the whole board, beside the panel" {
-  set_time_limit(120s)
-  screen = each(sideways, Screen(667, 375))
-  tab = open_page("/?tent=19", on: :phone(screen))
-  expect shows(screen, tab, ".board, .label, .squares button, .grades, .controls button")
-  expect not tab.overflows_horizontally(css("html, .controls"))
-}
-
 test "a small phone has a whole board with large enough squares, and a card with its stars in sight" {
   set_time_limit(120s)
   (screen, least) =
@@ -104,6 +98,25 @@ test "the advice after taking over leaves room for every camper, and its card fi
   expect tab.has_text(css(".ending"), "with help") and shows(upright, tab, ".ending")
 }
 
+test "the page fits a small phone, and each button lies over its square" {
+  set_time_limit(120s)
+  tab = open_page("/?tent=17")
+  tab.resize(340, 700)
+  expect not tab.overflows_horizontally(css("html"))
+  (button, ground) = (tab.bounding_box("Look at H6"), tab.bounding_box(css(".patch:last-of-type")))
+  expect (button.x - ground.x).abs() < 2.0 and (button.y - ground.y).abs() < 2.0
+}
+
+// Otherwise the switch would jump each time that Moves and Par appear beside it.
+test "the longest date fits on one line" {
+  set_time_limit(120s)
+  (width, height) = each((1280, 800), (390, 740), (844, 390))
+  tab = open_page("/?tent=20280930")
+  tab.resize(width, height)
+  expect tab.is_visible("Moves")
+  expect tab.bounding_box(css("h2", text: "30 September 2028")).height < 30.0
+}
+
 const upright_sizes = [(320, 568), (340, 700), (355, 640), (375, 667), (390, 740), (430, 932)]
 
 const sideways_sizes = [
@@ -126,15 +139,15 @@ fn is_wide_enough_for(screen: Screen, tab: BrowserTab, selector: Str) -> Bool {
 
 test "on every phone, the board takes the room that there is, and the panel fits beside or below" {
   set_time_limit(120s)
-  tab = open_page("/?tent=20280930", on: :phone(Screen(320, 568)))
-  tab.tap("Fly to {dots(tab)[0]}")
+  tab = open_page("/?tent={each(19, 20280930)}", on: :phone(Screen(320, 568)))
+  if each(false, true) { tab.tap("Fly to {dots(tab)[0]}") }
   on_every_phone(tab, screen => {
     // It's as tall as the header allows, or else as wide as the narrowest panel does.
     board = tab.bounding_box(css(".board"))
     spare_width =
       F64(screen.width - if screen.width > screen.height { 280 } else { 0 }) - board.width
     expect min(spare_width, F64(screen.height) - board.y - board.height) <= 16.0
-    expect shows(screen, tab, ".board, .label, .squares button, .controls button")
+    expect shows(screen, tab, ".board, .label, .squares button, .grades, .controls button")
     expect is_wide_enough_for(
       screen,
       tab,
@@ -143,11 +156,16 @@ test "on every phone, the board takes the room that there is, and the panel fits
   })
 }
 
-test "on every phone, every dialog fits the width" {
+test "on every phone, and in a window as small, every dialog fits the width" {
   set_time_limit(120s)
-  tab = open_page("/?tent=1", on: :phone(Screen(320, 568)))
-  tab.tap(each("Trail", "Logbook", "How to play"))
-  on_every_phone(tab, screen => { expect is_wide_enough_for(screen, tab, "dialog") })
+  device = each(Device.phone(Screen(320, 568)), Device.laptop)
+  tab = open_page("/?tent=1", [("night.2027-02-28", "on time")], on: device)
+  for button in each("Trail", "How to play", "Logbook", "Logbook, Previous month")
+      .split_text(", ") {
+    tab.click(button)
+  }
+
+  on_every_phone(tab, screen => { expect is_wide_enough_for(screen, tab, "dialog, .night") })
 }
 
 // These are the cards with the most to say. One that needn't scroll can't open scrolled.

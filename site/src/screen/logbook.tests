@@ -130,19 +130,6 @@ test "the logbook works by keys, and opens a night in the chosen grade" {
   expect tab.count(css("dialog")) == 0
 }
 
-test "the logbook fits the width of a phone, whichever way that's held" {
-  set_time_limit(120s)
-  tab = open_page("/?tent=1", [muted])
-  save(tab, "night.2027-02-28", "on time")
-  (width, height) = each((340, 700), (390, 740), (844, 390))
-  tab.resize(width, height)
-  tab.click("Logbook")
-  tab.click("Previous month")
-  box = tab.bounding_box(css("dialog"))
-  expect box.x >= 0.0 and box.x + box.width <= F64(width)
-  expect not tab.overflows_horizontally(css("html, dialog, .night"))
-}
-
 test "the button that turns back a month stays under the pointer" {
   set_time_limit(120s)
   tab = open_page("/?tent=1", [muted])

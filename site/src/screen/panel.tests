@@ -21,16 +21,6 @@ test "a tent whose eight digits spell a date is headed with it, unless it's toni
   expect tab.texts(css("aside h2")) == [heading]
 }
 
-// Otherwise the switch would jump each time that Moves and Par appear beside it.
-test "the longest date fits on one line" {
-  set_time_limit(120s)
-  (width, height) = each((1280, 800), (390, 740), (844, 390))
-  tab = open_page("/?tent=20280930")
-  tab.resize(width, height)
-  expect tab.is_visible("Moves")
-  expect tab.bounding_box(css("h2", text: "30 September 2028")).height < 30.0
-}
-
 test "a hint marks the next move, until the position changes" {
   tab = open_page("/?tent=1")
   fly(tab, "G1")
