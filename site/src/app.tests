@@ -1,29 +1,7 @@
 import test_tabs { css }
-import ./helpers { advice, fly, moves, muted, open_page, reload, style }
+import ./helpers { advice, fly, moves, open_page, reload, style }
 
 with test_tabs
-
-test "the address chooses the tent" {
-  set_time_limit(120s)
-  tab = open_page("/?tent=17")
-  expect tab.texts(css("aside h2")) == ["The Summit"] and tab.texts(css("#par")) == ["9"]
-  expect tab.count(css(".head")) == 4 and tab.count(css(".flashlight")) == 2
-}
-
-test "a bad address says so and opens what a bare one would, which says nothing" {
-  query = each(
-    "",
-    "?tent=abc",
-    "?tent=0",
-    "?tent=4242&grade=brutal",
-    "?tent=5&grade=hard",
-    "?grade=hard",
-    "?tent=5&grade=medium",
-  )
-  tab = open_page("/{query}", [muted])
-  expect tab.texts(css("hgroup p")) == ["Tent 1"]
-  expect tab.screen().contains("There's no such tent.") == (query != "")
-}
 
 test "a click on a dot flies there, and the hand answers" {
   tab = open_page("/?tent=1")

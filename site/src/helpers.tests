@@ -116,6 +116,9 @@ pub fn buttons(tab: BrowserTab) -> List<Text> { tab.texts(css(".controls button"
 
 pub fn stars_shown(tab: BrowserTab) -> Int { tab.count(css("hgroup .earned")) }
 
+// The heading, and the tent's number below it.
+pub fn tent_name(tab: BrowserTab) -> List<Text> { tab.texts(css("hgroup > *")) }
+
 // The tent's number, par and grade.
 pub fn opened(tab: BrowserTab) -> Text {
   tab.texts(css("hgroup p, .grades [aria-pressed=true], #par")).join(", ")

@@ -1,7 +1,7 @@
 import test_tabs { BrowserTab, css, wait }
 import ./helpers {
   escape, fly, moves, muted, open_page, press_on_card, reload, route_out, save, saved_text,
-  stars_shown, visit, warnings,
+  stars_shown, tent_name, visit, warnings,
 }
 
 with test_tabs
@@ -14,6 +14,35 @@ fn first_three_tents(tab: BrowserTab) -> List<Text> {
   )
   tab.press("escape")
   found
+}
+
+test "a swat earns nothing" {
+  tab = open_page("/?tent=1")
+  fly(tab, "F1")
+  expect tab.count(css(".earned")) == 0 and tab.count(css(".ending")) == 0
+}
+
+test "tabs that are played side by side keep each other's stars" {
+  set_time_limit(120s)
+  (quick, other, slow) = (open_page("/?tent=1"), open_page("/?tent=2"), open_page("/?tent=1"))
+  fly(quick, "E1 C1")
+  fly(other, "H2 G1 H2")
+  fly(slow, "G2 F2 E1 C1")
+  fly(quick, "D0")
+  fly(other, "H0")
+  fly(slow, "B0")
+  for tab in [quick, other, slow] {
+    tab.click("Trail")
+    expect tab.is_visible("Tent 1, 3 stars") and tab.is_visible("Tent 2, 3 stars")
+    expect tab.texts(css("#star-total")) == ["6 of 54 stars"]
+  }
+}
+
+// These saves are in the right form, apart from the first tent's stars.
+test "a save is believed only if its stars could have been earned" {
+  (stars, expected) = each((3, "Tent 2"), (4, "Tent 1"), (0, "Tent 1"))
+  tab = open_page("/", [("progress", "\{\"best\":[[1,{stars}]]}")])
+  expect tent_name(tab) == ["The Backyard", expected]
 }
 
 test "one bad entry in a save costs no other tent its stars, even after the next escape" {

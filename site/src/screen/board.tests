@@ -1,5 +1,5 @@
-import test_tabs { BrowserTab, css, wait }
-import ../helpers { Device, fly, headline, moves, muted, open_page }
+import test_tabs { BrowserTab, css }
+import ../helpers { Device, headline, moves, muted, open_page }
 import ../rules/grid { Square, square }
 
 with test_tabs
@@ -19,18 +19,6 @@ test "after an undo, Enter looks at the square that has the focus before it flie
   expect moves(tab) == "0" and headline(tab) == "If you whine at F1…"
   tab.press("enter")
   expect moves(tab) == "1"
-}
-
-test "the key that flies out doesn't press the ending's button too" {
-  set_time_limit(120s)
-  (key, has_focus) = each(("enter", true), ("space", true), ("enter", false))
-  tab = open_page("/?tent=19")
-  fly(tab, "E5 D4 D2 E1 G1 H2 G1")
-  if not has_focus { tab.click(css("h1")) }
-  tab.hover("Fly to G0")
-  tab.press(key)
-  wait(2s)
-  expect tab.address() == "/?tent=19" and tab.is_focused("Find a wild tent")
 }
 
 table Key | name_on_keyboard: Str {

@@ -1,7 +1,36 @@
 import test_tabs { BrowserTab, css, wait }
-import ../helpers { fly, moves, muted, open_page }
+import ../helpers { fly, moves, muted, open_page, press_on_card, stars_shown, tent_name }
 
 with test_tabs
+
+fn ending(tab: BrowserTab) -> (List<Text>, Int) {
+  (tab.texts(css(".ending p")), tab.count(css(".ending .earned")))
+}
+
+test "an escape earns stars by how it compares with par, and a worse one takes none away" {
+  tab = open_page("/?tent=1")
+  fly(tab, "G2 F2 E1 C1 B0")
+  expect ending(tab) == (["Out in 5 moves, 1 over par."], 1)
+  press_on_card(tab, "Play again")
+  fly(tab, "E1 C1 D0")
+  expect ending(tab) == (["Out in 3 moves, which beats par."], 3)
+  expect tab.texts(css(".ending h2")) == ["A perfect getaway!"]
+  press_on_card(tab, "Play again")
+  fly(tab, "G1 E1 C1 C0")
+  expect ending(tab) == (["Out in 4 moves, level with par. There's a way in 3."], 2)
+  expect tab.texts(css(".ending h2")) == ["Fresh air!"]
+  expect stars_shown(tab) == 3
+}
+
+test "the last tent of the trail leads into the wild" {
+  set_time_limit(120s)
+  tab = open_page("/?tent=18")
+  fly(tab, "E5 G5 H4 H2 G1 E1 D1 E1 D0")
+  expect ending(tab).0[1].starts_with("That's the end of the trail")
+  press_on_card(tab, "Find a wild tent")
+  wait(5s)
+  expect tent_name(tab)[0] == "In the wild" and moves(tab) == "0"
+}
 
 // A spot on the board, in pixels from its corner.
 data Spot { x: F64, y: F64 }
@@ -62,6 +91,18 @@ test "no key, click or tap presses any of the card's buttons until it begins to 
   wait(100ms)
   click_at(tab, spot)
   expect not is_untouched(tab)
+}
+
+test "the key that flies out doesn't press the ending's button too" {
+  set_time_limit(120s)
+  (key, has_focus) = each(("enter", true), ("space", true), ("enter", false))
+  tab = open_page("/?tent=19")
+  fly(tab, "E5 D4 D2 E1 G1 H2 G1")
+  if not has_focus { tab.click(css("h1")) }
+  tab.hover("Fly to G0")
+  tab.press(key)
+  wait(2s)
+  expect tab.address() == "/?tent=19" and tab.is_focused("Find a wild tent")
 }
 
 test "an Enter that's still held when the card shows doesn't press it" {

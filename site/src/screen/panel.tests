@@ -1,5 +1,5 @@
 import test_tabs { css }
-import ../helpers { advice, fly, muted, open_page, style }
+import ../helpers { advice, fly, muted, open_page, save, stars_shown, style }
 
 with test_tabs
 
@@ -19,6 +19,12 @@ test "a tent whose eight digits spell a date is headed with it, unless it's toni
   )
   tab = open_page("/?tent={tent}", [muted])
   expect tab.texts(css("aside h2")) == [heading]
+}
+
+test "the panel has the stars of the tent that's being played" {
+  tab = open_page("/?tent=2", [muted])
+  save(tab, "progress", `{"best":[[1,3],[2,1]]}`)
+  expect stars_shown(tab) == 1
 }
 
 test "a hint marks the next move, until the position changes" {
