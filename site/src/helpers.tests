@@ -112,6 +112,8 @@ pub fn advice(tab: BrowserTab) -> Text { tab.texts(css(".advice")).join("") }
 
 pub fn headline(tab: BrowserTab) -> Text { tab.texts(css(".forecast h3")).join("") }
 
+pub fn camper_lines(tab: BrowserTab) -> List<Text> { tab.texts(css(".forecast li p")) }
+
 pub fn buttons(tab: BrowserTab) -> List<Text> { tab.texts(css(".controls button")) }
 
 pub fn stars_shown(tab: BrowserTab) -> Int { tab.count(css("hgroup .earned")) }

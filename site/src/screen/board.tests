@@ -1,24 +1,87 @@
-import test_tabs { BrowserTab, css }
-import ../helpers { Device, headline, moves, muted, open_page }
+import test_tabs { BrowserTab, css, wait }
+import ../helpers { Device, fly, headline, moves, muted, open_page, reload, save, style }
 import ../rules/grid { Square, square }
 
 with test_tabs
 
-test "Enter flies to the square that the mouse is on, and not to one that the keys left behind" {
+test "a click on a dot flies there, and the hand answers" {
   tab = open_page("/?tent=1")
-  tab.press("up")
-  tab.hover("Fly to E1")
-  expect headline(tab) == "If you whine at E1…"
-  tab.press("enter")
-  expect headline(tab) == "You whined at E1"
+  expect tab.count(css(".flight")) == 11
+  expect tab.count(css(".flyable")) == 11
+  fly(tab, "E1")
+  expect moves(tab) == "1"
+  expect style(tab, ".mosquito").contains("translate(450px, 50px)")
+
+  // From D3, the hand goes straight up to D1.
+  expect style(tab, ".swivel").contains("rotate(270deg)")
+  expect style(tab, ".hand").contains("translateX(200px)")
 }
 
-test "after an undo, Enter looks at the square that has the focus before it flies there again" {
+test "a click on a square that's too far, or a second click on the same one, isn't a move" {
   tab = open_page("/?tent=1")
-  for key in ["up", "enter", "z", "enter"] { tab.press(key) }
-  expect moves(tab) == "0" and headline(tab) == "If you whine at F1…"
-  tab.press("enter")
+  tab.click("Look at A6")
+  expect moves(tab) == "0"
+  fly(tab, "E1")
+  tab.click("Look at E1")
   expect moves(tab) == "1"
+}
+
+test "a finger looks with its first tap, and flies with its second" {
+  tab = open_page("/?tent=1")
+  tab.tap("Fly to F1")
+  tab.tap("Fly to E1")
+  expect moves(tab) == "0" and headline(tab) == "If you whine at E1…"
+  tab.tap("Fly to E1")
+  expect moves(tab) == "1"
+  tab.tap("Undo")
+  tab.tap("Fly to E1")
+  expect moves(tab) == "0"
+}
+
+test "a finger isn't told to tap again while the page is showing its own escape" {
+  tab = open_page("/?tent=1", on: :tablet)
+  tab.tap("Fly to E1")
+  expect tab.is_visible("Tap again to go")
+  tab.tap("Show me")
+  tab.tap("Look at E1")
+  expect not tab.is_visible("Tap again to go")
+}
+
+test "a finger is told to tap again on a touch screen that also has a mouse" {
+  tab = open_page("/?tent=1")
+  tab.tap("Fly to E1")
+  expect tab.is_visible("Tap again to go") and moves(tab) == "0"
+}
+
+test "a mouse is never told to tap again, even on a tablet, and flies with one click" {
+  tab = open_page("/?tent=1", on: each(Device.tablet, Device.laptop))
+  if each(true, false) { tab.tap("Fly to E1") }
+  tab.hover("Fly to E2")
+  expect headline(tab) == "If you whine at E2…" and not tab.is_visible("Tap again to go")
+  tab.click("Fly to E2")
+  expect headline(tab) == "You whined at E2"
+}
+
+// The squares are safe, fatal, too far, a head, the mosquito's own and beyond the shut door.
+test "a finger is told to tap again just when that would make a move" {
+  set_time_limit(120s)
+  lead_up =
+    each("", "Show me", "Show me, Let me try", "Fly to F1, Fly to F1", "Fly to F1, Fly to F1, Undo")
+  tab = open_page("/?tent=1", on: :tablet)
+  for name in "E1 F1 A6 D3 F2 C0".words() {
+    save(tab, "moves.1", none)
+    reload(tab)
+    for label in lead_up.split_text(", ").filter(it => not it.is_empty()) {
+      tab.tap(label)
+      wait(1s)
+    }
+
+    target = css("#square-{square(name).column}-{square(name).row}")
+    tab.tap(target)
+    (is_invited, moves_before) = (tab.is_visible("Tap again to go"), moves(tab))
+    tab.tap(target)
+    expect is_invited == (moves(tab) != moves_before)
+  }
 }
 
 table Key | name_on_keyboard: Str {

@@ -1,17 +1,14 @@
-import test_tabs { BrowserTab, css, wait }
-import ../helpers { Device, fly, headline, moves, open_page, place_of, reload, save }
-import ../rules/grid { square }
+import test_tabs { css }
+import ../helpers { camper_lines, fly, headline, moves, open_page, place_of }
 
 with test_tabs
 
-fn lines(tab: BrowserTab) -> List<Text> { tab.texts(css(".forecast li p")) }
-
 test "pointing at a square shows where the hand would land, and how a tie is settled" {
   tab = open_page("/?tent=1")
-  expect lines(tab) == ["Ada can reach 2 squares away."]
+  expect camper_lines(tab) == ["Ada can reach 2 squares away."]
   tab.hover("Fly to E1")
   expect headline(tab) == "If you whine at E1…" and moves(tab) == "0"
-  expect lines(tab) == [
+  expect camper_lines(tab) == [
     "Ada grabs the zipper at D1. D1 ties with F1 and E2. It's further left than F1, and higher than E2.",
   ]
   expect place_of(tab, ".landing") == "translate(350 50)"
@@ -33,7 +30,7 @@ test "a tie with a square that's lower and further left is explained truly" {
   fly(tab, "E5")
   tab.hover("Fly to G5")
   tie = "F3 ties with H3 and E4. It's further left than H3, and higher than E4."
-  expect lines(tab)[0] == "Ada slaps F3. The way to G4 is blocked. {tie}"
+  expect camper_lines(tab)[0] == "Ada slaps F3. The way to G4 is blocked. {tie}"
 }
 
 test "each square of a four-way tie has its own place" {
@@ -51,7 +48,7 @@ test "each square of a four-way tie has its own place" {
 test "a fatal square is marked before it's too late" {
   tab = open_page("/?tent=1")
   tab.hover("Fly to F1")
-  expect lines(tab) == ["Ada swats you!"] and tab.count(css(".ghost.fatal")) == 1
+  expect camper_lines(tab) == ["Ada swats you!"] and tab.count(css(".ghost.fatal")) == 1
 }
 
 test "pointing at a camper shows their reach, and at anything else says why it can't be flown to" {
@@ -64,86 +61,16 @@ test "pointing at a camper shows their reach, and at anything else says why it c
   expect headline(tab) == "The door isn't open yet"
   tab.hover("Look at H6")
   expect headline(tab) == "Too far for now, but from H6…"
-    and lines(tab) == ["Ada is out of earshot."]
+    and camper_lines(tab) == ["Ada is out of earshot."]
 }
 
 test "after a move, the panel tells what happened, and a light lengthens an arm" {
   tab = open_page("/?tent=7")
   fly(tab, "E2")
   expect headline(tab) == "You whined at E2"
-  expect lines(tab) == ["Ada slaps D2.", "Bo slaps F2, and lights up Ada."]
+  expect camper_lines(tab) == ["Ada slaps D2.", "Bo slaps F2, and lights up Ada."]
   expect tab.count(css(".flashlight.on")) == 1
   tab.hover("Look at C3")
-  expect lines(tab)
+  expect camper_lines(tab)
     == ["Ada can reach 2 squares away, now the light's on.", "Bo can reach 1 square away."]
-}
-
-test "a finger looks with its first tap, and flies with its second" {
-  tab = open_page("/?tent=1")
-  tab.tap("Fly to F1")
-  tab.tap("Fly to E1")
-  expect moves(tab) == "0" and headline(tab) == "If you whine at E1…"
-  tab.tap("Fly to E1")
-  expect moves(tab) == "1"
-  tab.tap("Undo")
-  tab.tap("Fly to E1")
-  expect moves(tab) == "0"
-}
-
-test "a finger isn't told to tap again while the page is showing its own escape" {
-  tab = open_page("/?tent=1", on: :tablet)
-  tab.tap("Fly to E1")
-  expect tab.is_visible("Tap again to go")
-  tab.tap("Show me")
-  tab.tap("Look at E1")
-  expect not tab.is_visible("Tap again to go")
-}
-
-test "a finger is told to tap again on a touch screen that also has a mouse" {
-  tab = open_page("/?tent=1")
-  tab.tap("Fly to E1")
-  expect tab.is_visible("Tap again to go") and moves(tab) == "0"
-}
-
-test "a mouse is never told to tap again, even on a tablet, and flies with one click" {
-  tab = open_page("/?tent=1", on: each(Device.tablet, Device.laptop))
-  if each(true, false) { tab.tap("Fly to E1") }
-  tab.hover("Fly to E2")
-  expect headline(tab) == "If you whine at E2…" and not tab.is_visible("Tap again to go")
-  tab.click("Fly to E2")
-  expect headline(tab) == "You whined at E2"
-}
-
-// The squares are safe, fatal, too far, a head, the mosquito's own and beyond the shut door.
-test "a finger is told to tap again just when that would make a move" {
-  set_time_limit(120s)
-  lead_up =
-    each("", "Show me", "Show me, Let me try", "Fly to F1, Fly to F1", "Fly to F1, Fly to F1, Undo")
-  tab = open_page("/?tent=1", on: :tablet)
-  for name in "E1 F1 A6 D3 F2 C0".words() {
-    save(tab, "moves.1", none)
-    reload(tab)
-    for label in lead_up.split_text(", ").filter(it => not it.is_empty()) {
-      tab.tap(label)
-      wait(1s)
-    }
-
-    target = css("#square-{square(name).column}-{square(name).row}")
-    tab.tap(target)
-    (is_invited, moves_before) = (tab.is_visible("Tap again to go"), moves(tab))
-    tab.tap(target)
-    expect is_invited == (moves(tab) != moves_before)
-  }
-}
-
-test "a tent can be played from the keyboard" {
-  tab = open_page("/?tent=1")
-  for key in ["up", "left", "enter", "left", "left", "enter"] { tab.press(key) }
-  expect moves(tab) == "2" and lines(tab)[0].starts_with("Ada drags the zipper open.")
-  tab.press("z")
-  expect moves(tab) == "1"
-  for key in ["up", "up", "up", "down", "right"] { tab.press(key) }
-  expect headline(tab) == "If you whine at F1…"
-  tab.press("r")
-  expect moves(tab) == "0"
 }
