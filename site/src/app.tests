@@ -1,8 +1,29 @@
 // The page as a whole. Each part's own tests are beside it.
 import test_tabs { css, open_tab, wait }
-import ./helpers { advice, fly, moves, muted, open_page, style, tent_name }
+import ./helpers {
+  advice, begin_at, fly, headline, moves, muted, open_page, stars_shown, style, tent_name,
+}
 
 with test_tabs
+
+test "the panel follows the first tent from its opening to the flight out" {
+  begin_at("2027-03-10T12:00:00Z")
+  tab = open_page("/?tent=1")
+  expect headline(tab) == "Pick a dot to fly there and whine"
+  tab.hover("Look at D3")
+  expect headline(tab) == "The squares that Ada can reach now"
+  fly(tab, "E1 C1 A1")
+  tab.hover("Look at D0")
+  expect headline(tab) == "Get closer to fly out here"
+  tab.click("Look at D0")
+  expect moves(tab) == "3"
+  tab.hover("Fly to B0")
+  expect headline(tab) == "If you fly out here…"
+  fly(tab, "B0")
+  expect stars_shown(tab) == 2 and tab.is_disabled("Hint")
+  tab.press("h")
+  expect advice(tab) == "You're out!"
+}
 
 test "dragging the zipper opens the door, and Undo shuts it again" {
   tab = open_page("/?tent=1")

@@ -92,6 +92,14 @@ pub fn press_on_card(tab: BrowserTab, button: Str) {
   tab.click(button)
 }
 
+// Repeats a key that's down, for this long.
+pub fn repeat(tab: BrowserTab, key: Str, time: Duration) {
+  for _ in 0..time.ms() / 250 {
+    wait(250ms)
+    tab.key_repeat(key)
+  }
+}
+
 // Begins a showing, and waits until this many of its moves have begun. The last is still playing.
 pub fn watch(tab: BrowserTab, count: Int) {
   tab.click("Show me")
@@ -182,9 +190,15 @@ pub fn save(tab: BrowserTab, name: Str, text: Str?, is_heard: Bool = true) {
 
 pub fn saved_text(tab: BrowserTab, name: Str) -> Text? { tab.stored(:local, key_prefix + name) }
 
-pub fn saved_nights(tab: BrowserTab) -> List<Text> {
-  prefix = "{key_prefix}night."
-  tab.stored_keys(:local).filter_map(key => key.strip_prefix(prefix).map(date => Text(date)))
+// The name of everything that the game has saved, in alphabetical order.
+pub fn saved_names(tab: BrowserTab) -> List<Text> {
+  after(key_prefix, tab.stored_keys(:local)).sorted()
+}
+
+pub fn saved_nights(tab: BrowserTab) -> List<Text> { after("night.", saved_names(tab)) }
+
+fn after(prefix: Str, keys: [Text]) -> List<Text> {
+  keys.filter_map(key => key.strip_prefix(prefix).map(rest => Text(rest)))
 }
 
 // The saved stars of someone who has escaped each tent of the trail, with one star.

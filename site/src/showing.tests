@@ -1,8 +1,8 @@
 // "Show me": watching it, calling it off, taking it over, and what's ignored once it has ended.
 import test_tabs { BrowserTab, css, wait }
 import ./helpers {
-  Screen, advice, buttons, dots, fly, fly_by_touch, hands, headline, is_at, moves, muted, open_page,
-  press_on_card, reload, route_out, saved_nights, saved_text, stars_shown, watch,
+  Screen, advice, begin_at, buttons, dots, fly, fly_by_touch, hands, headline, is_at, moves, muted,
+  open_page, press_on_card, reload, repeat, route_out, saved_nights, saved_text, stars_shown, watch,
 }
 
 with test_tabs
@@ -267,13 +267,6 @@ test "taps go on from where a showing is taken over" {
 
 // Whatever ends a showing mustn't run on into the player's own moves.
 
-fn repeat(tab: BrowserTab, key: Str, time: Duration) {
-  for _ in 0..time.ms() / 250 {
-    wait(250ms)
-    tab.key_repeat(key)
-  }
-}
-
 fn hold(tab: BrowserTab, key: Str, time: Duration) {
   tab.key_down(key)
   repeat(tab, key, time)
@@ -387,4 +380,20 @@ test "Undo and Restart are back a second after Let me try, and their keys never 
   wait(20ms)
   tab.click("Undo")
   expect moves(tab) == "1"
+}
+
+test "Undo and Restart wait only after Let me try, and not after Z or after each other" {
+  begin_at("2027-03-10T12:00:00Z")
+  tab = open_page("/?tent=1")
+  fly(tab, "G1 E1")
+  tab.click("Show me")
+  wait(1s)
+  tab.press("z")
+  expect is_at(tab, "E1", 2)
+  tab.click("Undo")
+  expect is_at(tab, "G1", 1)
+  tab.click("Restart")
+  fly(tab, "E1")
+  tab.click("Undo")
+  expect is_at(tab, "F2", 0)
 }

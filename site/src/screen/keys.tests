@@ -1,5 +1,5 @@
 import test_tabs { css }
-import ../helpers { camper_lines, fly, headline, moves, open_page }
+import ../helpers { advice, begin_at, camper_lines, fly, headline, is_at, moves, open_page, repeat }
 
 with test_tabs
 
@@ -40,4 +40,34 @@ test "the game's keys do nothing while the rules are open" {
   tab.press("z")
   tab.press("escape")
   expect tab.count(css("dialog")) == 0 and moves(tab) == "1"
+}
+
+test "the game's keys do nothing while the trail or the logbook is open" {
+  begin_at("2027-03-10T12:00:00Z")
+  tab = open_page("/?tent=1")
+  fly(tab, "E1")
+  usual = advice(tab)
+  for dialog in ["Trail", "Logbook"] {
+    tab.click(dialog)
+    for key in ["z", "r", "h", "escape"] { tab.press(key) }
+    expect is_at(tab, "E1", 1) and tab.count(css("dialog")) == 0
+    expect advice(tab) == usual and tab.count(css(".beacon")) == 0
+  }
+
+  tab.press("z")
+  expect is_at(tab, "F2", 0)
+}
+
+test "a held R restarts once, and leaves the moves that are made while it's down" {
+  begin_at("2027-03-10T12:00:00Z")
+  tab = open_page("/?tent=1")
+  fly(tab, "G1")
+  tab.key_down("r")
+  expect is_at(tab, "F2", 0)
+  fly(tab, "E1")
+  repeat(tab, "r", 3s)
+  expect is_at(tab, "E1", 1)
+  tab.key_up("r")
+  tab.press("r")
+  expect is_at(tab, "F2", 0)
 }

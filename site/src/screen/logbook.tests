@@ -130,6 +130,17 @@ test "the logbook works by keys, and opens a night in the chosen grade" {
   expect tab.count(css("dialog")) == 0
 }
 
+test "the logbook leaves Ctrl and an arrow to the browser, and Down stops at tonight" {
+  begin_at("2027-03-10T12:00:00Z")
+  tab = open_page("/")
+  tab.click("Logbook")
+  expect tab.is_focused(css("#night-10"))
+  for (key, day) in [("ctrl+left", 10), ("left", 9), ("down", 10)] {
+    tab.press(key)
+    expect tab.is_focused(css("#night-{day}"))
+  }
+}
+
 test "the button that turns back a month stays under the pointer" {
   set_time_limit(120s)
   tab = open_page("/?tent=1", [muted])
