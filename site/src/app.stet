@@ -1,14 +1,14 @@
 import icons { Icon }
 import router
-import widgets/shortcuts
 import widgets/toasts
 import ./game
 import ./nights
 import ./player
 import ./rules/address { read_address }
+import ./rules/play { Play }
 import ./screen/board { Board }
 import ./screen/help { Help }
-import ./screen/keys { commands, run }
+import ./screen/keys
 import ./screen/logbook { Logbook }
 import ./screen/map { TrailMap }
 import ./screen/panel { Panel }
@@ -18,6 +18,11 @@ import ./sound
 // only tested.
 claim never uses player.record except [game.fly]
 claim never uses nights.log_escape except [game.fly]
+
+// Any file can change the game, but the player's own moves change only where they're then kept.
+claim never uses Play.fly except [game.fly]
+claim never uses Play.undo except [game.undo]
+claim never uses Play.restart except [game.restart]
 
 // Only the switch changes the grade that's remembered, so opening a link can't.
 claim never uses player.choose_grade except [game.switch_to]
@@ -43,28 +48,11 @@ task tell_of_bad_address {
 }
 
 view Page() {
-  var listener = shortcuts.Listener()
   var shows_map = false
   var shows_logbook = false
   var shows_help = false
 
-  <div
-    class="page dark"
-    on.keydown={
-      if keys.is_spent(event) { return }
-      was_showing = game.is_showing
-      if @listener.press(event, commands) is some(command) { run(command, event.repeat) }
-
-      // Enter doesn't press a showing's button until this handler is over.
-      keys.note(event, ends_showing: was_showing and (not game.is_showing or event.key == "Enter"))
-
-      // A control that has the focus answers Enter itself.
-      if event.key == "Enter" and event.target_is_self {
-        event.prevent_default()
-        game.fly_to_cursor()
-      }
-    }
-  >
+  <div class="page dark" on.keydown={keys.press(event)}>
     <header>
       <h1>"Whine " <small>"in the"</small> " Tent"</h1>
       <button class="ghost" on.click={@shows_map = true}><Icon name={icons.tent}/>"Trail"</button>

@@ -21,7 +21,7 @@ pub var name = TentName { number: 1 }
 pub live number = @name.number
 
 // This is none while the tent is being built.
-var play: Play? = none
+pub var play: Play? = none
 
 // How many times a tent has been opened. Each time has a new board, so that no motion is replayed.
 pub var openings = 0
@@ -31,8 +31,6 @@ pub live attempt: Attempt? = @play?.on_board()
 
 // Whether that's the page's own showing of the escape, which earns no stars.
 pub live is_showing = @play?.shown is not none
-
-pub live can_take_over = @play?.can_take_over() else false
 
 // Whether the game that's being played has moves from a showing, so that it earns nothing.
 pub live is_helped = @play is some(current) and current.own() is none
@@ -121,16 +119,51 @@ pub fn tap() {
   if @is_tapped { fly_to_cursor() } else { @is_tapped = true }
 }
 
+// Changes the game, and leaves all else as it is. Returns none while the tent is being built.
+pub fn change<R: Owned>(how: fn(edit Play) -> R) -> R? {
+  if edit @play is some(current) { how(edit current) } else { none }
+}
+
+// Tries a move, and returns whether it was made. It's then seen and heard, swing by swing.
+pub fn make_move(how: fn(edit Play) -> Bool) -> Bool {
+  if change(how) != true { return false }
+  @has_just_moved = true
+  @hint = none
+  if @attempt is some(current) and current.previous() is some(before) {
+    sound.play_move(swings(before, current.now().mosquito), fate(current.now()))
+  }
+
+  true
+}
+
+// Clears away whatever belonged to the position that's been left behind, so that the new one is
+// shown at once.
+pub fn settle() {
+  point_at(none)
+  @has_just_moved = false
+  @hint = none
+}
+
 pub fn fly(to: Square) {
-  if edit @play is some(current) and current.fly(to) {
-    present_move()
-    keep_own_moves()
-    if @play?.own() is some(own) and fate(own.now()) == :free {
-      @was_on_time = nights.log_escape(@number)
-      player.record(@name, stars(own.moves(), own.puzzle.par()))
-    }
+  if not make_move(it => it.fly(to)) { return }
+  keep_own_moves()
+  if @play?.own() is some(own) and fate(own.now()) == :free {
+    @was_on_time = nights.log_escape(@number)
+    player.record(@name, stars(own.moves(), own.puzzle.par()))
   }
 }
+
+pub fn undo() {
+  if change(it => it.undo()) == true { keep_own_moves() }
+  settle()
+}
+
+pub fn restart() {
+  if change(it => it.restart()) == true { keep_own_moves() }
+  settle()
+}
+
+pub fn forget_tap() { @is_tapped = false }
 
 pub fn fly_to_cursor() {
   if @cursor is some(square) { fly(square) }
@@ -140,54 +173,8 @@ fn keep_own_moves() {
   if @play?.own() is some(own) { player.keep_moves(@name, own) }
 }
 
-fn present_move() {
-  @has_just_moved = true
-  @hint = none
-  if @attempt is some(current) and current.previous() is some(before) {
-    sound.play_move(swings(before, current.now().mosquito), fate(current.now()))
-  }
-}
-
 pub fn ask_for_hint() {
   if @is_showing { return }
   current = @attempt else return
   @hint = hint_for(current)
-}
-
-pub fn show_escape() {
-  if edit @play is some(current) { current.begin_showing() }
-  settle()
-}
-
-// This doesn't settle the board, so a move that has begun is seen to its end.
-pub fn take_over() {
-  if edit @play is some(current) and current.take_over() { @is_tapped = false }
-}
-
-task play_the_escape {
-  run while @is_showing
-
-  escape = @attempt?.puzzle.escape else return
-  await sleep(700ms)
-  for square in escape {
-    if edit @play is some(current) and current.show_move(square) { present_move() }
-    await sleep(1800ms)
-  }
-}
-
-pub fn undo() {
-  if edit @play is some(current) and current.undo() { keep_own_moves() }
-  settle()
-}
-
-pub fn restart() {
-  if edit @play is some(current) and current.restart() { keep_own_moves() }
-  settle()
-}
-
-// Clears away whatever belonged to the position that's been left behind.
-fn settle() {
-  point_at(none)
-  @has_just_moved = false
-  @hint = none
 }

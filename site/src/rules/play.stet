@@ -49,6 +49,14 @@ pub fn Play.show_move(edit self, to: Square) -> Bool {
   edit @shown is some(shown) and shown.fly(to)
 }
 
+// Ends the showing, and returns to the game as it was before.
+pub fn Play.call_off_showing(edit self) {
+  claim identical(@played, old @played) and @is_helped == old @is_helped
+  claim @shown is none
+
+  @shown = none
+}
+
 pub fn Play.can_take_over(self) -> Bool { @shown is some(shown) and fate(shown.now()) != :free }
 
 // Ends the showing where it is, to be played on from there. Returns whether there was one to take.
@@ -66,28 +74,28 @@ pub fn Play.take_over(edit self) -> Bool {
   true
 }
 
-// During a showing, this and `restart` only end it. Each returns whether it took back any move.
+// This and `restart` are refused during a showing. Each returns whether it took back any move.
 pub fn Play.undo(edit self) -> Bool {
-  claim @shown is none and result == (old @shown is none and (old @played).moves() > 0)
+  claim result == (old @shown is none and (old @played).moves() > 0)
   claim if result {
     @played.tents == (old @played.tents)[..(old @played).moves()]
   }
 
-  claim if not result { identical(@played, old @played) }
+  claim if result { @shown is none } else { identical(self, old self) }
   claim @is_helped == (old @is_helped and @played.moves() > 0)
 
-  if @shown.take() is not none or @played.moves() == 0 { return false }
+  if @shown is not none or @played.moves() == 0 { return false }
   @played.undo()
   if @played.moves() == 0 { @is_helped = false }
   true
 }
 
 pub fn Play.restart(edit self) -> Bool {
-  claim @shown is none and result == (old @shown is none and (old @played).moves() > 0)
-  claim if result { @played.moves() == 0 } else { identical(@played, old @played) }
+  claim result == (old @shown is none and (old @played).moves() > 0)
+  claim if result { @shown is none and @played.moves() == 0 } else { identical(self, old self) }
   claim @is_helped == (old @is_helped and not result)
 
-  if @shown.take() is not none or @played.moves() == 0 { return false }
+  if @shown is not none or @played.moves() == 0 { return false }
   @played.restart()
   @is_helped = false
   true

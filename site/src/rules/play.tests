@@ -31,3 +31,10 @@ test "a game that's taken over is the player's own only once it's back at the st
 
   expect play.fly(square("E1")) and play.own()?.route() == [square("E1")]
 }
+
+test "Undo and Restart leave a showing alone, and calling it off returns to the player's move" {
+  var play = showing(2)
+  expect not play.undo() and not play.restart() and play.on_board().moves() == 2
+  play.call_off_showing()
+  expect play.shown is none and play.on_board().route() == [square("G1")]
+}

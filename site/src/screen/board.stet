@@ -57,24 +57,16 @@ view SquareButton(square: Square, can_fly: Bool, is_tab_stop: Bool) {
     }
     on.focus={game.point_at(square)}
     on.keydown={
-      // The mouse and Undo both move the cursor, and leave the focus behind.
       if event.key is not "Enter" | " " { return }
+
+      // Otherwise the browser would click this square, and the page would hear the key again.
       event.prevent_default()
-      if keys.is_spent(event) { return }
-      if game.cursor is none { game.point_at(square) } else { game.fly_to_cursor() }
+      event.stop_propagation()
+      keys.press(event, square: square)
     }
     on.click={
       game.point_at(square)
       if @is_tapping { game.tap() } else { game.fly(square) }
     }
   ></button>
-}
-
-// Moves the cursor by one square, starting from the mosquito.
-pub fn step_cursor(across: Int, down: Int) {
-  attempt = game.attempt else return
-  from = game.cursor else attempt.now().mosquito
-  to = Square.at(from.column + across, from.row + down) else from
-  game.point_at(to)
-  Window.focus("square-{to.column}-{to.row}")
 }

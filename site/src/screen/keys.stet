@@ -1,7 +1,8 @@
-// The keyboard's shortcuts.
+// What each key does in the game.
 import widgets/shortcuts { Command }
 import ../game
-import ./board { step_cursor }
+import ../rules/grid { Square }
+import ../showing
 
 pub type Action = up | down | left | right | undo | restart | hint | take_over
 
@@ -16,25 +17,44 @@ pub const commands: List<Command<Action>> = [
   Command { id: Action.take_over, label: "Take over", keys: "t" },
 ]
 
-// The keys whose latest press ended a showing. Their repeats would go on to change the player's own
-// moves, so they're ignored.
-var spent = Set<Text>()
+var listener = shortcuts.Listener()
 
-pub fn note(key: KeyEvent, ends_showing: Bool) {
-  if ends_showing { @spent.add(key.code) } else { _ = @spent.swap_remove(key.code) }
+// Takes every key that's pressed outside a dialog. `square` is the one whose button it presses.
+pub fn press(key: KeyEvent, square: Square? = none) {
+  if not showing.lets_through(key) { return }
+  if @listener.press(key, commands) is some(action) {
+    run(action, key)
+  } else if square is some(focused) {
+    // The mouse and Undo both move the cursor, and leave the focus behind.
+    if game.cursor is none { game.point_at(focused) } else { game.fly_to_cursor() }
+  } else if key.key == "Enter" and key.target_is_self {
+    // Nothing has the focus. A control that has it answers Enter itself.
+    key.prevent_default()
+    game.fly_to_cursor()
+  }
 }
 
-pub fn is_spent(key: KeyEvent) -> Bool { key.repeat and @spent.has(key.code) }
-
-pub fn run(action: Action, is_repeat: Bool) {
+fn run(action: Action, key: KeyEvent) {
   match action {
     :up => step_cursor(0, -1)
     :down => step_cursor(0, 1)
     :left => step_cursor(-1, 0)
     :right => step_cursor(1, 0)
+    // A held R restarts once, or it would wipe out each move that's clicked while it's still down.
+    :restart if key.repeat => {}
+    :undo | :restart if game.is_showing => showing.call_off_by(key)
     :undo => game.undo()
-    :restart => if not is_repeat { game.restart() }
+    :restart => game.restart()
     :hint => game.ask_for_hint()
-    :take_over => game.take_over()
+    :take_over => showing.take_over_by(key)
   }
+}
+
+// Moves the cursor by one square, starting from the mosquito.
+fn step_cursor(across: Int, down: Int) {
+  attempt = game.attempt else return
+  from = game.cursor else attempt.now().mosquito
+  to = Square.at(from.column + across, from.row + down) else from
+  game.point_at(to)
+  Window.focus("square-{to.column}-{to.row}")
 }

@@ -8,6 +8,7 @@ import ../rules/grades { has_grades }
 import ../rules/hint { Hint }
 import ../rules/trail { campground_of, night_of }
 import ../rules/whine { fate, is_boxed_in }
+import ../showing
 import ../words
 import ./forecast { Forecast }
 import ./grade_switch { GradeSwitch }
@@ -56,37 +57,33 @@ live tip = if game.is_helped {
 }
 
 view Controls(attempt: Attempt) {
+  live guard = showing.second_tap_guard()
+
   is_at_start = attempt.moves() == 0
   outcome = fate(attempt.now())
   is_stuck = outcome == :swatted or is_boxed_in(attempt.now())
 
-  // Undo and Restart take this button's place, so they ignore a second tap while this runs.
-  action let_me_try() {
-    restart if running
-
-    game.restart()
-    await sleep(1s)
-  }
-
   <div class="controls">
     if game.is_showing {
-      <button class="primary" autofocus on.click={let_me_try()}>"Let me try"</button>
-      if game.can_take_over { <button on.click={game.take_over()}>"Take over"</button> }
+      <button class="primary" autofocus on.click={@guard.let_me_try()}>"Let me try"</button>
+      if showing.can_take_over {
+        <button on.click={showing.take_over()}>"Take over"</button>
+      }
     } else {
       <button
         class.primary={is_stuck}
         disabled={is_at_start}
-        on.click={if not let_me_try.running { game.undo() }}
+        on.click={if not @guard.is_up { game.undo() }}
       >
         <Icon name={icons.undo_2}/>"Undo"
       </button>
-      <button disabled={is_at_start} on.click={if not let_me_try.running { game.restart() }}>
+      <button disabled={is_at_start} on.click={if not @guard.is_up { game.restart() }}>
         <Icon name={icons.rotate_ccw}/>"Restart"
       </button>
       <button disabled={outcome == :free} on.click={game.ask_for_hint()}>
         <Icon name={icons.lightbulb}/>"Hint"
       </button>
-      <button on.click={game.show_escape()}><Icon name={icons.play}/>"Show me"</button>
+      <button on.click={showing.begin()}><Icon name={icons.play}/>"Show me"</button>
     }
   </div>
 }
