@@ -1,6 +1,7 @@
 // The tent that's being played.
 import browser
 import router
+import ./cursor
 import ./nights
 import ./player
 import ./rules/address { address_of }
@@ -41,23 +42,15 @@ pub var has_just_moved = false
 // Whether the player's latest escape was on time.
 pub var was_on_time = false
 
-// The square that the pointer or the keyboard is on.
-pub var cursor: Square? = none
-
-// Whether a tap chose the cursor's square, so that the next tap there will fly.
-var is_tapped = false
-
 // The hint that was asked for, which lasts until the position changes.
 pub var hint: Hint? = none
 
+// What the cursor's square has to show.
 pub live look = if @attempt is some(attempt) {
-  look_at(attempt.now(), @cursor)
+  look_at(attempt.now(), cursor.square)
 } else {
   Look.nothing
 }
-
-pub live awaits_second_tap =
-  @is_tapped and not @is_showing and @look is :whine(outlook) and outlook.is_in_range
 
 pub action open(wanted: TentName) {
   restart if running
@@ -109,16 +102,6 @@ fn build(wanted: TentName) -> Puzzle {
   }
 }
 
-pub fn point_at(square: Square?) {
-  if square != @cursor { @is_tapped = false }
-  @cursor = square
-}
-
-// The first tap on a square only looks, even if the mouse or the keys had the cursor there.
-pub fn tap() {
-  if @is_tapped { fly_to_cursor() } else { @is_tapped = true }
-}
-
 // Changes the game, and leaves all else as it is. Returns none while the tent is being built.
 pub fn change<R: Owned>(how: fn(edit Play) -> R) -> R? {
   if edit @play is some(current) { how(edit current) } else { none }
@@ -139,7 +122,7 @@ pub fn make_move(how: fn(edit Play) -> Bool) -> Bool {
 // Clears away whatever belonged to the position that's been left behind, so that the new one is
 // shown at once.
 pub fn settle() {
-  point_at(none)
+  cursor.point_at(none)
   @has_just_moved = false
   @hint = none
 }
@@ -161,12 +144,6 @@ pub fn undo() {
 pub fn restart() {
   if change(it => it.restart()) == true { keep_own_moves() }
   settle()
-}
-
-pub fn forget_tap() { @is_tapped = false }
-
-pub fn fly_to_cursor() {
-  if @cursor is some(square) { fly(square) }
 }
 
 fn keep_own_moves() {

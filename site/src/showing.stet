@@ -3,6 +3,7 @@
 // A showing lasts until it's called off, by "Let me try", Z or R, or taken over, by "Take over" or
 // T, or until its tent is left. Whatever ends it mustn't run on into the player's own moves, since
 // there's no redo. So the rest of that key's press is ignored, and so is a second tap.
+import ./cursor
 import ./game
 
 pub live can_take_over = game.play?.can_take_over() else false
@@ -30,7 +31,7 @@ fn call_off() {
 
 // This doesn't settle the board, so a move that has begun is seen to its end.
 pub fn take_over() {
-  if game.change(play => play.take_over()) == true { game.forget_tap() }
+  if game.change(play => play.take_over()) == true { cursor.forget_tap() }
 }
 
 // Undo and Restart take the place of "Let me try", so for a second they'd get a second tap that was

@@ -1,5 +1,6 @@
 // What each key does in the game.
 import widgets/shortcuts { Command }
+import ../cursor
 import ../game
 import ../rules/grid { Square }
 import ../showing
@@ -26,11 +27,11 @@ pub fn press(key: KeyEvent, square: Square? = none) {
     run(action, key)
   } else if square is some(focused) {
     // The mouse and Undo both move the cursor, and leave the focus behind.
-    if game.cursor is none { game.point_at(focused) } else { game.fly_to_cursor() }
+    if cursor.square is none { cursor.point_at(focused) } else { fly_to_cursor() }
   } else if key.key == "Enter" and key.target_is_self {
     // Nothing has the focus. A control that has it answers Enter itself.
     key.prevent_default()
-    game.fly_to_cursor()
+    fly_to_cursor()
   }
 }
 
@@ -50,11 +51,15 @@ fn run(action: Action, key: KeyEvent) {
   }
 }
 
+fn fly_to_cursor() {
+  if cursor.square is some(square) { game.fly(square) }
+}
+
 // Moves the cursor by one square, starting from the mosquito.
 fn step_cursor(across: Int, down: Int) {
   attempt = game.attempt else return
-  from = game.cursor else attempt.now().mosquito
+  from = cursor.square else attempt.now().mosquito
   to = Square.at(from.column + across, from.row + down) else from
-  game.point_at(to)
-  Window.focus("square-{to.column}-{to.row}")
+  cursor.point_at(to)
+  Window.focus(cursor.button_id(to))
 }

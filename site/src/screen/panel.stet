@@ -1,5 +1,6 @@
 // What's beside the board: which tent this is, the score, the buttons and some advice.
 import icons { Icon }
+import ../cursor
 import ../game
 import ../nights
 import ../player
@@ -33,10 +34,12 @@ pub view Panel() {
     if game.attempt is some(attempt) {
       <Controls attempt={attempt}/>
       <p class="advice" role="status">{advice_on(attempt, game.hint, game.is_showing, @tip)}</p>
-      <Forecast attempt={attempt} look={game.look} awaits_second_tap={game.awaits_second_tap}/>
+      <Forecast attempt={attempt} look={game.look} awaits_second_tap={@awaits_second_tap}/>
     }
   </aside>
 }
+
+live awaits_second_tap = cursor.awaits_second_tap(game.look) and not game.is_showing
 
 live campground = campground_of(game.number)
 live date = night_of(game.number).map(night => words.date_title(night))
