@@ -6,6 +6,7 @@ import ./nights
 import ./player
 import ./rules/address { read_address }
 import ./rules/play { Play }
+import ./saves
 import ./screen/board { Board }
 import ./screen/help { Help }
 import ./screen/keys
@@ -16,7 +17,7 @@ import ./sound
 
 // Only game.fly records stars and nights. That it does so for the player's own escapes alone is
 // only tested.
-claim never uses player.record except [game.fly]
+claim never uses saves.record_stars except [game.fly]
 claim never uses nights.log_escape except [game.fly]
 
 // Any file can change the game, but the player's own moves change only where they're then kept.
@@ -25,7 +26,7 @@ claim never uses Play.undo except [game.undo]
 claim never uses Play.restart except [game.restart]
 
 // Only the switch changes the grade that's remembered, so opening a link can't.
-claim never uses player.choose_grade except [game.switch_to]
+claim never uses saves.choose_grade except [game.switch_to]
 
 // Every sound goes through sound.play_move, which is proved to start none while the sound is off.
 claim never uses sound.play except [sound.play_move]

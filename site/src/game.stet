@@ -15,6 +15,7 @@ import ./rules/puzzle { Puzzle, stars }
 import ./rules/swings { swings }
 import ./rules/trail { surprise_tent, surprises }
 import ./rules/whine { fate }
+import ./saves
 import ./sound
 
 pub var name = TentName { number: 1 }
@@ -80,7 +81,7 @@ pub fn go_wild() {
 }
 
 pub fn switch_to(grade: Grade) {
-  player.choose_grade(grade)
+  saves.choose_grade(grade)
   if grade != @name.grade { router.step(address_of(in_grade(@number, grade))) }
 }
 

@@ -107,7 +107,7 @@ pub fn watch(tab: BrowserTab, count: Int) {
   expect moves(tab) == "{count}"
 }
 
-pub fn choose_grade(tab: BrowserTab, title: Str) {
+pub fn press_grade(tab: BrowserTab, title: Str) {
   tab.click(css(".grades button", text: title))
   wait(5s)
 }

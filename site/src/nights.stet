@@ -5,6 +5,7 @@ import time { Date }
 import widgets/toasts
 import ./rules/logbook { Logbook, is_on_time }
 import ./rules/trail { TentNumber, tent_of_the_night, trail_length }
+import ./saves { night_mark, night_prefix }
 
 // This is none only if the clock is outside the years 0 to 9999.
 pub var today: Date? = locale.local_date(Clock.now())
@@ -26,24 +27,20 @@ pub var logbook = Logbook()
 
 pub live run = if @today is some(date) { @logbook.run(date) } else { 0 }
 
-// Each night has a key of its own, so that neither another tab nor a damaged entry can cost it.
-const prefix = "whine-in-the-tent.night."
-const mark = "on time"
-
 // Marks tonight if this is its tent, and returns whether it is.
 pub fn log_escape(number: TentNumber) -> Bool {
   catch_up()
   night = @today else return false
   if not is_on_time(number, night) { return false }
   @logbook.mark(night)
-  if not Storage.set(:local, "{prefix}{night}", mark) {
+  if not Storage.set(:local, "{night_prefix}{night}", night_mark) {
     toasts.show("Tonight couldn't be saved in the logbook.", kind: :warning, duration: 0s)
   }
 
   true
 }
 
-live other_tabs = storage.watch(prefix, on.outside_change: catch_up())
+live other_tabs = storage.watch(night_prefix, on.outside_change: catch_up())
 
 task open_logbook { catch_up() }
 
@@ -51,26 +48,12 @@ task open_logbook { catch_up() }
 pub fn catch_up() {
   @today = locale.local_date(Clock.now())
   for key in Storage.keys(:local) {
-    date = key.strip_prefix(prefix) else continue
+    date = key.strip_prefix(night_prefix) else continue
     entry = Storage.get(:local, key) else continue
-    if entry == mark and Date.parse(date) is some(night) {
+    if entry == night_mark and Date.parse(date) is some(night) {
       @logbook.mark(night)
-    } else {
-      set_aside(date, entry)
+    } else if saves.set_aside(:nights, entry, saves.unread_night_key(date)) {
+      _ = Storage.set(:local, key, none)
     }
-  }
-}
-
-var has_told_of_loss = false
-
-// Tells of a damaged entry, and moves it where the next visit won't find it.
-fn set_aside(date: Str, entry: Str) {
-  if not @has_told_of_loss {
-    toasts.show("Some saved nights couldn't be read.", kind: :warning, duration: 0s)
-    @has_told_of_loss = true
-  }
-
-  if Storage.set(:local, "whine-in-the-tent.unread-night.{date}", entry) {
-    _ = Storage.set(:local, "{prefix}{date}", none)
   }
 }

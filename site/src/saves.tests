@@ -1,8 +1,8 @@
 // The keys and the texts that the page saves, which older and newer pages have to agree on.
 import test_tabs { css }
 import ./helpers {
-  begin_at, choose_grade, fly, is_at, open_page, reload, saved_names, saved_text, stars_shown,
-  visit, warnings,
+  begin_at, fly, is_at, open_page, press_grade, reload, saved_names, saved_text, stars_shown, visit,
+  warnings,
 }
 
 with test_tabs
@@ -36,9 +36,9 @@ test "a move in each of two grades saves just those moves and the last grade" {
   set_time_limit(120s)
   begin_at("2027-03-10T12:00:00Z")
   tab = open_page("/?tent=20270109")
-  choose_grade(tab, "Easy")
+  press_grade(tab, "Easy")
   fly(tab, "C2")
-  choose_grade(tab, "Hard")
+  press_grade(tab, "Hard")
   fly(tab, "F5")
   expect saved_names(tab).size == two_grades_begun.size
   for (name, text) in two_grades_begun { expect saved_text(tab, name) == text }

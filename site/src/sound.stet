@@ -1,14 +1,12 @@
 // The sounds of a move, all made from oscillators.
 import browser
-import storage
 import ./rules/swings { Swing }
 import ./rules/whine { Fate }
+import ./saves
 
-live saved_mute = storage.slot("whine-in-the-tent.muted", false)
+pub live is_muted = saves.muted.value
 
-pub live is_muted = @saved_mute.value
-
-pub fn toggle() { @saved_mute.set(not @is_muted) }
+pub fn toggle() { saves.muted.set(not @is_muted) }
 
 // A browser allows sound only after a click or a key press, so this is made for the first move.
 var audio: AudioContext? = none

@@ -1,6 +1,6 @@
 import test_tabs { BrowserTab, css, wait }
 import ../helpers {
-  choose_grade, escape, fly, is_at, moves, muted, open_page, opened, press_on_card, route_out, save,
+  escape, fly, is_at, moves, muted, open_page, opened, press_grade, press_on_card, route_out, save,
   stars_shown, visit, whole_trail,
 }
 
@@ -21,18 +21,18 @@ test "an older save belongs to Medium, and the switch leads to two tents of thei
   expect opened(tab) == "Tent 19, 9, Medium" and is_at(tab, "D2", 3)
   expect stars_shown(tab) == 3
 
-  choose_grade(tab, "Easy")
+  press_grade(tab, "Easy")
   expect opened(tab) == "Tent 19, 6, Easy" and moves(tab) == "0"
   expect stars_shown(tab) == 0 and tab.address() == "/?tent=19&grade=easy"
   fly(tab, route_out(:easy, 19)[0])
-  choose_grade(tab, "Hard")
+  press_grade(tab, "Hard")
   expect opened(tab) == "Tent 19, 13, Hard" and moves(tab) == "0"
   expect stars_shown(tab) == 0
   expect ["Easy, 0 stars", "Medium, 3 stars", "Hard, 0 stars"].all(label => tab.is_visible(label))
   expect tab.count(css(".grades .earned")) == 3
 
   visit(tab, tab.address())
-  choose_grade(tab, "Easy")
+  press_grade(tab, "Easy")
   expect moves(tab) == "1"
   visit(tab, "/?tent=19&grade=medium")
   expect is_at(tab, "D2", 3)
@@ -41,7 +41,7 @@ test "an older save belongs to Medium, and the switch leads to two tents of thei
 test "the last choice outlasts a link, and tonight's tent and a bare address use it" {
   set_time_limit(120s)
   tab = open_page("/?tent=19", [muted])
-  choose_grade(tab, "Hard")
+  press_grade(tab, "Hard")
   visit(tab, "/?tent=4242")
   expect opened(tab) == "Tent 4242, 8, Medium" and is_at(tab, "E4", 0)
   from_the_map(tab, "Tonight's tent")
@@ -61,7 +61,7 @@ test "wild tents are Medium until a grade is pressed, even the one that's alread
   set_time_limit(120s)
   tab = open_page("/?tent=21&grade=easy", [muted])
   is_pressed = each(false, true)
-  if is_pressed { choose_grade(tab, "Easy") }
+  if is_pressed { press_grade(tab, "Easy") }
   if each("map", "card") == "map" {
     from_the_map(tab, "Surprise me")
   } else {
@@ -77,7 +77,7 @@ test "wild tents are Medium until a grade is pressed, even the one that's alread
 test "Back undoes a switch, but not the choice, and the map has that grade's stars" {
   set_time_limit(120s)
   tab = open_page("/?tent=20270301", [muted])
-  choose_grade(tab, "Easy")
+  press_grade(tab, "Easy")
   escape(tab, :easy, 20270301)
   tab.back()
   wait(1s)
@@ -91,7 +91,7 @@ test "the switch still works, and keeps the focus, while a Hard tent is being bu
   tab = open_page("/?tent=23&grade=easy", [muted])
   tab.press_in("Hard, 0 stars", "enter")
   expect tab.is_visible("Pitching the tent…") and tab.is_focused("Hard, 0 stars")
-  choose_grade(tab, "Easy")
+  press_grade(tab, "Easy")
   expect opened(tab) == "Tent 23, 5, Easy" and tab.count(css(".head")) == 2
 }
 

@@ -8,6 +8,7 @@ import ../rules/address { address_of }
 import ../rules/calendar { night_after_key, weeks_of }
 import ../rules/grades { Grade, in_grade }
 import ../rules/trail { tent_of_the_night }
+import ../saves
 import ../words
 import ./star_row { StarRow }
 
@@ -78,7 +79,7 @@ pub view Logbook(today: Date, on.close) {
     </table>
     <p>
       "A moon marks a night that you escaped on time. Each night has stars for Easy, Medium and "
-      "Hard, and opens in {player.chosen_grade.title}."
+      "Hard, and opens in {saves.chosen_grade.title}."
     </p>
   </dialog.Dialog>
 }

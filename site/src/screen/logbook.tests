@@ -1,5 +1,5 @@
 import test_tabs { BrowserTab, css, wait }
-import ../helpers { begin_at, choose_grade, escape, fly, muted, open_page, opened, save }
+import ../helpers { begin_at, escape, fly, muted, open_page, opened, press_grade, save }
 
 with test_tabs
 
@@ -30,10 +30,10 @@ test "a run grows night by night, ends at a missed night, and isn't mended by a 
   tab.click("Let me try")
   fly(tab, "D3 D2 C1 D2 D0")
   expect tab.count(css(".ending .earned")) == 3 and logged(tab) == "1 1 [1]"
-  choose_grade(tab, "Easy")
+  press_grade(tab, "Easy")
   escape(tab, :easy, 20270301)
   expect logged(tab) == "1 1 [1]"
-  choose_grade(tab, "Medium")
+  press_grade(tab, "Medium")
 
   wait(24h)
   expect logged(tab) == "1 1 [1]"
@@ -111,7 +111,7 @@ test "a night that the clock has gone back before keeps its mark, but doesn't op
 test "the logbook works by keys, and opens a night in the chosen grade" {
   set_time_limit(120s)
   tab = open_page("/?tent=21&grade=easy", [muted])
-  choose_grade(tab, "Easy")
+  press_grade(tab, "Easy")
   tab.press_in("Logbook", "enter")
   expect tab.is_focused(css("#night-1"))
   steps = [
