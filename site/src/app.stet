@@ -1,10 +1,8 @@
 import icons { Icon }
-import router
 import widgets/toasts
 import ./game
+import ./navigation
 import ./nights
-import ./player
-import ./rules/address { read_address }
 import ./rules/play { Play }
 import ./saves
 import ./screen/board { Board }
@@ -26,27 +24,10 @@ claim never uses Play.undo except [game.undo]
 claim never uses Play.restart except [game.restart]
 
 // Only the switch changes the grade that's remembered, so opening a link can't.
-claim never uses saves.choose_grade except [game.switch_to]
+claim never uses saves.choose_grade except [navigation.switch_to]
 
 // Every sound goes through sound.play_move, which is proved to start none while the sound is off.
 claim never uses sound.play except [sound.play_move]
-
-// The address says which tent to play, as in "?tent=7", so a link to one can be shared.
-live address = read_address(router.query("tent"), router.query("grade"))
-live wanted_tent = if @address is :names(tent) { tent } else { player.first_tent }
-
-task follow_address {
-  restart on @wanted_tent
-
-  game.open(@wanted_tent)
-}
-
-task tell_of_bad_address {
-  run while @address == :bad
-  restart on router.url
-
-  toasts.show("There's no such tent.", kind: :warning, duration: 10s)
-}
 
 view Page() {
   var shows_map = false

@@ -1,21 +1,18 @@
 // The tent that's being played.
 import browser
-import router
+import ./building { build }
 import ./cursor
-import ./nights
-import ./player
-import ./rules/address { address_of }
+import ./kept_moves
 import ./rules/attempt { Attempt }
-import ./rules/grades { Grade, TentName, in_grade, try_tent }
+import ./rules/grades { TentName }
 import ./rules/grid { Square }
 import ./rules/hint { Hint, hint_for }
 import ./rules/look { Look, look_at }
 import ./rules/play { Play }
-import ./rules/puzzle { Puzzle, stars }
+import ./rules/puzzle { Puzzle }
 import ./rules/swings { swings }
-import ./rules/trail { surprise_tent, surprises }
 import ./rules/whine { fate }
-import ./saves
+import ./score
 import ./sound
 
 pub var name = TentName { number: 1 }
@@ -40,9 +37,6 @@ pub live is_helped = @play is some(current) and current.own() is none
 // Whether the latest change was a move, which is shown swing by swing. Any other is shown at once.
 pub var has_just_moved = false
 
-// Whether the player's latest escape was on time.
-pub var was_on_time = false
-
 // The hint that was asked for, which lasts until the position changes.
 pub var hint: Hint? = none
 
@@ -63,7 +57,7 @@ pub action open(wanted: TentName) {
 }
 
 fn open_as_kept(puzzle: Puzzle) {
-  @play = Play(player.kept_attempt(@name, puzzle))
+  @play = Play(kept_moves.attempt_at(@name, puzzle))
   @openings += 1
   settle()
 }
@@ -73,33 +67,6 @@ task reopen_on_waking {
   loop {
     arrival = await window.next_pageshow()
     if arrival.persisted and @attempt is some(stale) { open_as_kept(stale.puzzle) }
-  }
-}
-
-pub fn go_wild() {
-  router.push(address_of(player.in_chosen_grade(surprise_tent(Random.below(surprises)))))
-}
-
-pub fn switch_to(grade: Grade) {
-  saves.choose_grade(grade)
-  if grade != @name.grade { router.step(address_of(in_grade(@number, grade))) }
-}
-
-// How many layouts are tried between pauses, which keep the page responsive.
-const layouts_at_a_time = 40
-
-fn build(wanted: TentName) -> Puzzle {
-  // It's the first layout that suits, so the tent depends on nothing but its number and grade.
-  claim any tried: Int {
-    try_tent(wanted, tried) == result
-      and every earlier in 0..tried { try_tent(wanted, earlier) is none }
-  }
-
-  var tried = 0
-  loop {
-    if try_tent(wanted, tried) is some(puzzle) { return puzzle }
-    tried += 1
-    if tried % layouts_at_a_time == 0 { await sleep(1ms) }
   }
 }
 
@@ -131,10 +98,7 @@ pub fn settle() {
 pub fn fly(to: Square) {
   if not make_move(it => it.fly(to)) { return }
   keep_own_moves()
-  if @play?.own() is some(own) and fate(own.now()) == :free {
-    @was_on_time = nights.log_escape(@number)
-    player.record(@name, stars(own.moves(), own.puzzle.par()))
-  }
+  if @play?.own() is some(own) and fate(own.now()) == :free { score.record_escape(@name, own) }
 }
 
 pub fn undo() {
@@ -148,7 +112,7 @@ pub fn restart() {
 }
 
 fn keep_own_moves() {
-  if @play?.own() is some(own) { player.keep_moves(@name, own) }
+  if @play?.own() is some(own) { kept_moves.keep(@name, own) }
 }
 
 pub fn ask_for_hint() {

@@ -1,9 +1,11 @@
 // The card that covers the tent once the mosquito is out.
 import ../game
+import ../navigation
 import ../nights
 import ../rules/attempt { Attempt }
 import ../rules/puzzle { stars }
 import ../rules/trail { trail_length }
+import ../score
 import ./share { Share }
 import ./star_row { StarRow }
 
@@ -28,7 +30,7 @@ pub view Ending(attempt: Attempt) {
         if moves < par { "A perfect getaway!" } else { "Fresh air!" }
       </h2>
       <p>{verdict(moves, par)}</p>
-      if game.was_on_time {
+      if score.was_on_time {
         <p class="run">"On time! Your run is {nights.run.with_noun("night", "nights")}."</p>
       }
     }
@@ -43,7 +45,7 @@ pub view Ending(attempt: Attempt) {
           "Next tent"
         </a>
       } else {
-        <button class="primary" autofocus={@has_appeared} on.click={game.go_wild()}>
+        <button class="primary" autofocus={@has_appeared} on.click={navigation.go_wild()}>
           "Find a wild tent"
         </button>
       }

@@ -2,13 +2,14 @@
 import icons { Icon }
 import time { Date }
 import widgets/dialog
+import ../navigation
 import ../nights
-import ../player
 import ../rules/address { address_of }
 import ../rules/calendar { night_after_key, weeks_of }
 import ../rules/grades { Grade, in_grade }
 import ../rules/trail { tent_of_the_night }
 import ../saves
+import ../score
 import ../words
 import ./star_row { StarRow }
 
@@ -95,13 +96,13 @@ view Night(night: Date, today: Date, on.move: Date, on.choose) {
     return
   }
 
-  stars = Grade.all.map(grade => (grade, player.stars(in_grade(number, grade))))
+  stars = Grade.all.map(grade => (grade, score.stars(in_grade(number, grade))))
 
   <a
     id="night-{night.day}"
     class="night"
     class.on-time={is_on_time}
-    href={address_of(player.in_chosen_grade(number))}
+    href={address_of(navigation.in_chosen_grade(number))}
     aria-label={spoken(night, is_on_time, stars)}
     aria-current={if night == today { "date" }}
     on.click={on.choose()}

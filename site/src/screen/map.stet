@@ -2,20 +2,21 @@
 import icons { Icon }
 import widgets/dialog
 import ../game
+import ../navigation
 import ../nights
-import ../player
 import ../rules/address { address_of }
 import ../rules/grades { TentName }
 import ../rules/trail { Campground, TentNumber, trail_length }
+import ../score
 import ./star_row { StarRow }
 
 pub view TrailMap(on.close) {
-  tonight = player.in_chosen_grade(nights.tonight)
+  tonight = navigation.in_chosen_grade(nights.tonight)
 
   <dialog.Dialog class="trail" aria-label="The trail" on.close={on.close()}>
     <header>
       <h2>"The trail"</h2>
-      <p id="star-total">"{player.stars_on_trail} of {3 * trail_length} stars"</p>
+      <p id="star-total">"{score.stars_on_trail} of {3 * trail_length} stars"</p>
       <button class="ghost icon" aria-label="Close" on.click={on.close()}>
         <Icon name={icons.x}/>
       </button>
@@ -39,11 +40,11 @@ pub view TrailMap(on.close) {
       >
         <Icon name={icons.moon}/>"Tonight's tent"
         <small>{tonight.grade.title}</small>
-        <StarRow earned={player.stars(tonight)}/>
+        <StarRow earned={score.stars(tonight)}/>
       </a>
       <button
         on.click={
-          game.go_wild()
+          navigation.go_wild()
           on.close()
         }
       >
@@ -54,7 +55,7 @@ pub view TrailMap(on.close) {
 }
 
 view TentLink(number: TentNumber, on.choose) {
-  earned = player.stars(TentName { number })
+  earned = score.stars(TentName { number })
 
   <a
     class="tent"

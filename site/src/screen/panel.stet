@@ -3,12 +3,12 @@ import icons { Icon }
 import ../cursor
 import ../game
 import ../nights
-import ../player
 import ../rules/attempt { Attempt }
 import ../rules/grades { has_grades }
 import ../rules/hint { Hint }
 import ../rules/trail { campground_of, night_of }
 import ../rules/whine { fate, is_boxed_in }
+import ../score
 import ../showing
 import ../words
 import ./forecast { Forecast }
@@ -21,7 +21,7 @@ pub view Panel() {
     <div class="heading">
       <hgroup>
         <h2>{@place}</h2>
-        <p>"Tent {game.number}" <StarRow earned={player.stars(game.name)}/></p>
+        <p>"Tent {game.number}" <StarRow earned={score.stars(game.name)}/></p>
       </hgroup>
       if game.attempt is some(attempt) {
         <dl>
