@@ -5,7 +5,8 @@ import ./game
 import ./nights
 import ./rules/address { address_of, read_address }
 import ./rules/grades { Grade, TentName, in_grade }
-import ./rules/trail { TentNumber, surprise_tent, surprises }
+import ./rules/trail { TentNumber }
+import ./rules/wild { surprise_tent, surprises }
 import ./saves
 import ./score
 

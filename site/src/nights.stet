@@ -4,7 +4,8 @@ import storage
 import time { Date }
 import widgets/toasts
 import ./rules/logbook { Logbook, is_on_time }
-import ./rules/trail { TentNumber, tent_of_the_night, trail_length }
+import ./rules/trail { TentNumber, trail_length }
+import ./rules/wild { tent_of_the_night }
 import ./saves { night_mark, night_prefix }
 
 // This is none only if the clock is outside the years 0 to 9999.

@@ -8,6 +8,15 @@ import ./whine { whine }
 
 pub data Recipe { contents: Contents, fewest_moves: Int, most_moves: Int, trick: Trick = :anything }
 
+pub fn Recipe.new(
+  fewest_moves: Int,
+  most_moves: Int,
+  contents: Contents,
+  trick: Trick = :anything,
+) -> Recipe {
+  Recipe { contents, fewest_moves, most_moves, trick }
+}
+
 // What the escape has to do. Without a trick, it's often just a stroll along the door.
 pub type Trick =
   | anything
@@ -16,13 +25,13 @@ pub type Trick =
   // It whines within someone's reach, with another camper in their way.
   | shield
 
-// Tries one layout. The same seed and attempt always give the same answer.
-pub fn try_layout(recipe: Recipe, seed: Int, attempt: Int) -> Puzzle? {
+// Tries one of a seed's layouts, which are numbered from 0. Each always gives the same answer.
+pub fn try_layout(recipe: Recipe, seed: Int, layout_number: Int) -> Puzzle? {
   claim if result is some(puzzle) {
     recipe.fewest_moves <= puzzle.escape.size <= recipe.most_moves
   }
 
-  var rng = random.stream(seed, attempt)
+  var rng = random.stream(seed, layout_number)
   tent = try scatter(edit rng, recipe.contents)
   escape = try shortest_escape(tent, max_moves: recipe.most_moves)
   if not (recipe.fewest_moves <= escape.size <= recipe.most_moves) { return none }

@@ -5,7 +5,7 @@ import ./dead_ends { has_no_dead_end, is_forgiving }
 import ./layout { Contents }
 import ./puzzle { Puzzle }
 import ./relay { every_escape_takes_two, is_relay }
-import ./trail { TentNumber, last_number, recipe, recipe_for, trail_length }
+import ./trail { TentNumber, last_number, trail_length, trail_recipes }
 
 pub table Grade | title: Str {
   easy          | "Easy"
@@ -28,10 +28,10 @@ pub fn in_grade(number: TentNumber, grade: Grade) -> TentName {
   TentName { number, grade: if has_grades(number) { grade } else { :medium } }
 }
 
-// Tries one layout. The same name and attempt always give the same answer.
-pub fn try_tent(name: TentName, attempt: Int) -> Puzzle? {
+// Tries one of a tent's layouts, which are numbered from 0. Each always gives the same answer.
+pub fn try_tent(name: TentName, layout_number: Int) -> Puzzle? {
   claim if name.grade == :medium {
-    result == try_layout(recipe_for(name.number), name.number, attempt)
+    result == try_layout(medium_recipe(name.number), name.number, layout_number)
   }
 
   claim if name.grade == :easy and result is some(puzzle) {
@@ -49,9 +49,10 @@ pub fn try_tent(name: TentName, attempt: Int) -> Puzzle? {
   // Each grade has seeds of its own, so that a number's three tents don't look alike.
   number = name.number
   puzzle = try match name.grade {
-    :medium => try_layout(recipe_for(number), number, attempt)
-    :easy => try_layout(easy_recipes[number % easy_recipes.size], -number, attempt)
-    :hard => try_layout(hard_recipes[number % hard_recipes.size], last_number + number, attempt)
+    :medium => try_layout(medium_recipe(number), number, layout_number)
+    :easy => try_layout(easy_recipes[number % easy_recipes.size], -number, layout_number)
+    :hard =>
+      try_layout(hard_recipes[number % hard_recipes.size], last_number + number, layout_number)
   }
 
   if is_up_to(name.grade, puzzle) { puzzle } else { none }
@@ -67,19 +68,33 @@ fn is_up_to(grade: Grade, puzzle: Puzzle) -> Bool {
   }
 }
 
+pub fn medium_recipe(number: TentNumber) -> Recipe {
+  trail_recipes.get(number - 1) else medium_recipes[number % medium_recipes.size]
+}
+
 const easy_recipes: List<Recipe> = [
-  recipe(4, 5, Contents { campers: 1, backpacks: 2 }, trick: :detour),
-  recipe(4, 5, Contents { campers: 2, backpacks: 1 }),
-  recipe(4, 5, Contents { campers: 2, flashlights: 1, backpacks: 1 }),
-  recipe(4, 5, Contents { campers: 2, backpacks: 2 }, trick: :detour),
+  Recipe(4, 5, Contents { campers: 1, backpacks: 2 }, trick: :detour),
+  Recipe(4, 5, Contents { campers: 2, backpacks: 1 }),
+  Recipe(4, 5, Contents { campers: 2, flashlights: 1, backpacks: 1 }),
+  Recipe(4, 5, Contents { campers: 2, backpacks: 2 }, trick: :detour),
+]
+
+// Each of these suits about one layout in a thousand, or more, so that nobody waits long for a
+// tent.
+const medium_recipes: List<Recipe> = [
+  Recipe(6, 8, Contents { campers: 3, flashlights: 1, backpacks: 1 }, trick: :detour),
+  Recipe(5, 8, Contents { campers: 3, backpacks: 1 }, trick: :shield),
+  Recipe(6, 8, Contents { campers: 4, flashlights: 1, backpacks: 1 }),
+  Recipe(6, 8, Contents { campers: 3, backpacks: 2 }, trick: :detour),
+  Recipe(6, 8, Contents { campers: 4, flashlights: 2, backpacks: 1 }, trick: :detour),
 ]
 
 // Each of these suits at least one layout in about 3,000. Backpacks make that rarer, and so does a
 // fourth camper, which is why the fullest tent has none.
 const hard_recipes: List<Recipe> = [
-  recipe(10, 14, Contents { campers: 3, needs_relay: true }),
-  recipe(10, 14, Contents { campers: 3, flashlights: 2, backpacks: 1, needs_relay: true }),
-  recipe(10, 14, Contents { campers: 3, flashlights: 1, needs_relay: true }),
-  recipe(10, 14, Contents { campers: 4, flashlights: 2, needs_relay: true }),
-  recipe(10, 14, Contents { campers: 3, flashlights: 2, backpacks: 2, needs_relay: true }),
+  Recipe(10, 14, Contents { campers: 3, needs_relay: true }),
+  Recipe(10, 14, Contents { campers: 3, flashlights: 2, backpacks: 1, needs_relay: true }),
+  Recipe(10, 14, Contents { campers: 3, flashlights: 1, needs_relay: true }),
+  Recipe(10, 14, Contents { campers: 4, flashlights: 2, needs_relay: true }),
+  Recipe(10, 14, Contents { campers: 3, flashlights: 2, backpacks: 2, needs_relay: true }),
 ]

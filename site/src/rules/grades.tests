@@ -6,8 +6,8 @@ import ./solver { can_escape_within }
 const patience = 50_000
 
 pub fn build_in(grade: Grade, number: TentNumber) -> Puzzle {
-  for attempt in 0..patience {
-    if try_tent(TentName { number, grade }, attempt) is some(puzzle) { return puzzle }
+  for layout_number in 0..patience {
+    if try_tent(TentName { number, grade }, layout_number) is some(puzzle) { return puzzle }
   }
 
   panic("tent {number} took too long to build")

@@ -1,6 +1,7 @@
 // The nights whose tents were escaped on time, and the runs that they make.
 import time { Date, DayNumber }
-import ./trail { TentNumber, tent_of_the_night }
+import ./trail { TentNumber }
+import ./wild { tent_of_the_night }
 
 // Whether escaping any grade of this number's tent marks the date on which that happens.
 pub fn is_on_time(number: TentNumber, date: Date) -> Bool {

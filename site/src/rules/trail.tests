@@ -1,4 +1,5 @@
 import ./builder { try_layout }
+import ./grades { medium_recipe }
 import ./puzzle { Puzzle }
 import ./solver { can_escape_within, shortest_escape }
 import ./tent { Camper, Tent }
@@ -8,8 +9,8 @@ import ./whine { whine }
 const patience = 10_000
 
 pub fn build(number: TentNumber) -> Puzzle {
-  for attempt in 0..patience {
-    if try_layout(recipe_for(number), number, attempt) is some(puzzle) { return puzzle }
+  for layout_number in 0..patience {
+    if try_layout(medium_recipe(number), number, layout_number) is some(puzzle) { return puzzle }
   }
 
   panic("tent {number} took too long to build")
@@ -18,30 +19,12 @@ pub fn build(number: TentNumber) -> Puzzle {
 expect trail_recipes.size == trail_length
 expect Campground.lakeside.tents() == [4, 5, 6]
 expect campground_of(3) == :backyard and campground_of(18) == :summit and campground_of(19) is none
-expect [0, 1, surprises - 1].map(surprise_tent) == [19, 20, 90_018]
-expect tent_of_the_night(time.Date { year: 2027, month: 1, day: 8 }) == 20270108
-expect night_of(20280229) == time.Date { year: 2028, month: 2, day: 29 }
-expect night_of(10000101) == time.Date { year: 1000, month: 1, day: 1 }
-expect [9991231, 20270229, 20271301, 20270100, last_number].all(number => night_of(number) is none)
 
 test "each tent of the trail can be built, and has no shorter escape than its own" {
   set_time_limit(120s)
   puzzle = build(each(1..=trail_length))
   expect not can_escape_within(puzzle.start, puzzle.escape.size - 1)
   expect can_escape_within(puzzle.start, puzzle.escape.size)
-}
-
-test "a month of nightly tents can be built, and so can the last tent of all" {
-  set_time_limit(120s)
-  for number in 20270101..=20270131 { expect 5 <= build(number).escape.size <= 8 }
-  expect build(last_number).start.campers.size >= 3
-}
-
-test "a wild tent of each recipe has no escape that's more than one move under par" {
-  set_time_limit(120s)
-  puzzle = build(each(20270101..=20270105))
-  expect not can_escape_within(puzzle.start, puzzle.par() - 2)
-  expect can_escape_within(puzzle.start, puzzle.par() - 1)
 }
 
 test "a tent with flashlights can't be escaped without them" {

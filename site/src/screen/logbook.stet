@@ -7,7 +7,7 @@ import ../nights
 import ../rules/address { address_of }
 import ../rules/calendar { night_after_key, weeks_of }
 import ../rules/grades { Grade, in_grade }
-import ../rules/trail { tent_of_the_night }
+import ../rules/wild { tent_of_the_night }
 import ../saves
 import ../score
 import ../words

@@ -1,5 +1,6 @@
 import test_tabs { BrowserTab, css, wait }
 import ../helpers { begin_at, escape, fly, muted, open_page, opened, press_grade, save }
+import ../rules/trail
 
 with test_tabs
 

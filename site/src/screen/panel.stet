@@ -6,8 +6,9 @@ import ../nights
 import ../rules/attempt { Attempt }
 import ../rules/grades { has_grades }
 import ../rules/hint { Hint }
-import ../rules/trail { campground_of, night_of }
+import ../rules/trail { campground_of }
 import ../rules/whine { fate, is_boxed_in }
+import ../rules/wild { night_of }
 import ../score
 import ../showing
 import ../words
