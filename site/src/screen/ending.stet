@@ -2,7 +2,9 @@
 import ../game
 import ../navigation
 import ../nights
+import ../rules/address { address_of }
 import ../rules/attempt { Attempt }
+import ../rules/grades { TentName }
 import ../rules/puzzle { stars }
 import ../rules/trail { trail_length }
 import ../score
@@ -41,9 +43,8 @@ pub view Ending(attempt: Attempt) {
       <button on.click={game.restart()}>"Play again"</button>
       if not game.is_helped { <Share tent={game.name} moves={moves} par={par}/> }
       if game.number < trail_length {
-        <a class="button primary" autofocus={@has_appeared} href="?tent={game.number + 1}">
-          "Next tent"
-        </a>
+        next = TentName { number: game.number + 1 }
+        <a class="button primary" autofocus={@has_appeared} href={address_of(next)}>"Next tent"</a>
       } else {
         <button class="primary" autofocus={@has_appeared} on.click={navigation.go_wild()}>
           "Find a wild tent"

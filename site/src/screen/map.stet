@@ -55,12 +55,13 @@ pub view TrailMap(on.close) {
 }
 
 view TentLink(number: TentNumber, on.choose) {
-  earned = score.stars(TentName { number })
+  tent = TentName { number }
+  earned = score.stars(tent)
 
   <a
     class="tent"
     class.escaped={earned > 0}
-    href="?tent={number}"
+    href={address_of(tent)}
     aria-label="Tent {number}, {earned.with_noun("star", "stars")}"
     aria-current={if number == game.number { "page" }}
     autofocus={number == game.number}
