@@ -18,7 +18,28 @@
   --brass: #ffd45e;
   --safe: #8ff0c4;
   --danger: #ff6b6b;
+
+  /* The size of the viewBox in picture/scene.stet: 8 by 7 squares of 100, counting the row outside
+     the door, with 20 of grass above them and 50 on the other sides. */
+  --picture-width: 900;
+  --picture-height: 770;
 }
+
+/* Small screens. A query can't be given a name, so each sheet repeats the ones that it needs, in
+   this order. A rem is 16 pixels, and phone.tests tries a screen on each side of most thresholds.
+
+   Of the screen, by @media:
+     narrow        52rem wide or less     upright phones and small tablets, with the panel below the board
+     upright       30rem wide or less     upright phones
+     slim          23.5rem wide or less   upright phones up to 375 pixels, for the trail's dialog
+     slimmest      23rem wide or less     upright phones up to 360 pixels, for the title
+     low           30rem high or less     phones on their side
+     low and long  and 50rem wide or more those from 812 pixels, for the logbook
+
+   Of the board or the panel, by @container, since their widths depend on both sides of the screen:
+     small board   23.5rem wide or less   upright up to 375 pixels, and 740 by 360 or 667 by 375 and under
+     tight panel   21rem wide or less     upright up to 355 pixels, and on its side up to 667
+     least panel   18rem wide or less     on its side up to 667 pixels */
 
 html, body { background: var(--grass) }
 

@@ -17,6 +17,7 @@ pub view Scene(attempt: Attempt, look: Look, hint: Hint?, has_just_moved: Bool) 
   tent = attempt.now()
   (pull, dots) = (tent.zipper.square(), flights(tent))
 
+  // style.css has this width and height too, to lay the page out around the picture.
   <svg viewBox="-50 -120 900 770" aria-hidden="true" class="scene" class.moved={has_just_moved}>
     <Scenery/>
     <Door zipper={tent.zipper} turn={turn_of_hand_on(tent, pull)}/>

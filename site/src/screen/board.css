@@ -1,10 +1,10 @@
-.board { container-type: inline-size; position: relative; align-self: start; user-select: none; -webkit-user-select: none }
+.board { container: board / inline-size; position: relative; align-self: start; user-select: none; -webkit-user-select: none }
 .board > :global(svg) { display: block; width: 100% }
 
-/* These are the picture's own proportions. It's 900 by 770, and each square is 100. */
+/* The buttons cover the picture's squares, and leave out the grass around them. */
 .squares {
   position: absolute;
-  inset: calc(100% * 20 / 770) calc(100% * 50 / 900) calc(100% * 50 / 770);
+  inset: calc(100% * 20 / var(--picture-height)) calc(100% * 50 / var(--picture-width)) calc(100% * 50 / var(--picture-height));
   display: grid;
   grid-template: repeat(7, 1fr) / repeat(8, 1fr);
 }

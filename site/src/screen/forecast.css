@@ -17,7 +17,7 @@ small { display: block; color: var(--quiet); font-size: 0.8rem }
 .order span { border-radius: 3px; background: #343e6b }
 .order span:first-child { background: var(--brass); color: var(--ink); font-weight: 800 }
 
-/* On a phone, a reason runs on from its deed, so that the last camper stays on the screen. */
+/* Narrow or low: a reason runs on from its deed, so that the last camper stays on the screen. */
 @media (max-width: 52rem), (max-height: 30rem) {
   .forecast { padding: 0.3rem 0.5rem 0.1rem; font-size: 0.85rem; line-height: 1.2 }
   h3 { margin-bottom: 0.3rem; font-size: 0.85rem; line-height: 1.2 }

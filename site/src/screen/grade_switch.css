@@ -3,10 +3,12 @@ button { display: flex; flex: 1 1 auto; align-items: center; justify-content: ce
 button:hover { color: var(--paper) }
 button[aria-pressed="true"] { background: var(--edge); color: var(--paper); box-shadow: inset 0 0 0 1.5px #f9b26b }
 
+/* Narrow or low: the switch is shorter, to leave room for the campers. */
 @media (max-width: 52rem), (max-height: 30rem) {
   button { height: 1.9rem; min-height: 0 }
 }
 
-@container (max-width: 18rem) {
+/* Least panel: the three grades and their stars still share one row. */
+@container panel (max-width: 18rem) {
   button { gap: 0.2rem; font-size: 0.75rem }
 }

@@ -29,7 +29,7 @@ i { width: 1em; color: var(--quiet); font-style: normal; text-align: center }
 
 p { margin: 0.6rem 0.4rem 0.2rem; color: var(--quiet); font-size: 0.82rem }
 
-/* On a phone that's on its side, a night's three grades share a line. */
+/* Low and long: a night's three grades share a line. */
 @media (max-height: 30rem) and (min-width: 50rem) {
   .logbook { width: calc(100vw - 0.75rem); padding: 0.4rem }
   .months { margin: 0 }

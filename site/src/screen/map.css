@@ -17,6 +17,7 @@ text { fill: var(--paper); font-size: 16px; font-weight: 800; text-anchor: middl
 .wild > * { flex: 1 1 auto; min-height: 2.6rem }
 .wild small { color: var(--quiet) }
 
+/* Slim: there's less padding, so that "Tonight's tent" fits with its grade and stars. */
 @media (max-width: 23.5rem) {
   .trail { padding: 0.6rem }
   .wild > * { padding-inline: 0.4rem; font-size: 0.9rem }

@@ -1,4 +1,4 @@
-aside { container-type: inline-size; display: flex; flex-direction: column; gap: 0.75rem; min-height: min(40rem, 100dvh - 4.5rem); padding-top: 1rem }
+aside { container: panel / inline-size; display: flex; flex-direction: column; gap: 0.75rem; min-height: min(40rem, 100dvh - 4.5rem); padding-top: 1rem }
 
 .heading { display: flex; align-items: center; justify-content: space-between; gap: 0.75rem; min-height: 3.8rem }
 h2 { margin: 0; font-size: 1.15rem; font-weight: 800 }
@@ -16,7 +16,7 @@ dd { margin: 0; font-size: 1.5rem; font-weight: 800; line-height: 1.15 }
 
 .advice { min-height: 3lh; margin: 0 }
 
-/* On a phone, all of this has to leave room for a line about each of four campers. */
+/* Narrow or low: all of this has to leave room for a line about each of four campers. */
 @media (max-width: 52rem), (max-height: 30rem) {
   aside { gap: 0.3rem; min-height: 0; padding: 0 0.4rem }
   .heading { min-height: 2.5rem }
@@ -31,7 +31,8 @@ dd { margin: 0; font-size: 1.5rem; font-weight: 800; line-height: 1.15 }
   .advice { min-height: 2lh; font-size: 0.85rem; line-height: 1.25 }
 }
 
-@container (max-width: 21rem) {
+/* Tight panel: the longest date still fits beside Moves and Par. */
+@container panel (max-width: 21rem) {
   .heading { gap: 0.3rem }
   h2 { font-size: 0.9rem }
   dl { gap: 0.2rem }
