@@ -18,7 +18,7 @@ import ./sound
 claim never uses saves.record_stars except [game.fly]
 claim never uses nights.log_escape except [game.fly]
 
-// Any file can change the game, but the player's own moves change only where they're then kept.
+// Any file can call game.change, but only these fly, undo and restart, since they keep the moves.
 claim never uses Play.fly except [game.fly]
 claim never uses Play.undo except [game.undo]
 claim never uses Play.restart except [game.restart]

@@ -4,7 +4,7 @@ import test_tabs { BrowserTab, css, open_blank_tab, open_tab, wait }
 import time
 import ./picture/measure { center_x, center_y }
 import ./rules/grades { Grade, build_in }
-import ./rules/grid { square }
+import ./rules/grid { Square, square }
 import ./rules/trail { TentNumber }
 
 // Opening the page.
@@ -64,6 +64,9 @@ pub fn begin_at(moment: Str) {
 }
 
 // Playing.
+
+// The button that lies over a square, whether or not that can be flown to.
+pub fn button_over(place: Square) -> Text { css("#square-{place.column}-{place.row}") }
 
 pub fn fly(tab: BrowserTab, route: Str) {
   for name in route.words() { tab.click("Fly to {name}") }

@@ -1,5 +1,5 @@
 import test_tabs { BoundingBox, BrowserTab, css, open_tab, wait }
-import ../helpers { fly, open_page, place_of, style }
+import ../helpers { button_over, fly, open_page, place_of, style }
 import ../rules/grid { floor }
 
 with test_tabs
@@ -87,7 +87,7 @@ test "only the pull and its dot cover a landing, and nothing at all a tie's plac
   tab = open_page("/?tent={each(2, 10, 21)}")
   var ties = 0
   for square in floor {
-    tab.hover(css("#square-{square.column}-{square.row}"))
+    tab.hover(button_over(square))
     expect shapes_over(
       tab,
       ".landing",
@@ -163,7 +163,7 @@ test "nothing but a dot is ever on the pull, wherever the player points" {
   fly(tab, route)
   wait(2s)
   for square in floor[..24] {
-    tab.hover(css("#square-{square.column}-{square.row}"))
+    tab.hover(button_over(square))
     expect is_pull_plain(tab)
     expect shapes_over(tab, ".place rect", allowed: ".place *") == 0
   }

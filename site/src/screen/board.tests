@@ -1,5 +1,7 @@
 import test_tabs { BrowserTab, css, wait }
-import ../helpers { Device, fly, headline, moves, muted, open_page, reload, save, style }
+import ../helpers {
+  Device, button_over, fly, headline, moves, muted, open_page, reload, save, style,
+}
 import ../rules/grid { Square, square }
 
 with test_tabs
@@ -76,7 +78,7 @@ test "a finger is told to tap again just when that would make a move" {
       wait(1s)
     }
 
-    target = css("#square-{square(name).column}-{square(name).row}")
+    target = button_over(square(name))
     tab.tap(target)
     (is_invited, moves_before) = (tab.is_visible("Tap again to go"), moves(tab))
     tab.tap(target)
@@ -99,18 +101,16 @@ type Near = Square where it.column >= 4 and 0 <= it.row <= 2
 type Step = press(Key) | point(Near) | click(Near) | point_away | enter | space
 type Steps = List<Step> where it.size <= 12
 
-fn button(square: Square) -> Text { css("#square-{square.column}-{square.row}") }
-
 fn take_step(tab: BrowserTab, step: Step) {
   match step {
     :press(key) => tab.press(key.name_on_keyboard)
-    :point(square) => tab.hover(button(square))
+    :point(square) => tab.hover(button_over(square))
     :click(square) => {
       // With the square looked at first, the press redraws nothing, so this needn't run in
       // Chromium.
       tab.hover(css("h1"))
-      tab.hover(button(square))
-      tab.click(button(square))
+      tab.hover(button_over(square))
+      tab.click(button_over(square))
     }
     :point_away => tab.hover(css("h1"))
     :enter => tab.press("enter")
@@ -167,7 +167,7 @@ test "however finger, mouse and keys are mixed, a tap flies just when the panel 
         :tap(square) => {
           could_fly = tab.count(css(".flyable[aria-label$='{square.name()}']")) == 1
           goes = was_asked and offer == "If you whine at {square.name()}…"
-          tab.tap(button(square))
+          tab.tap(button_over(square))
           expect (moves(tab) != moves_before) == goes
           expect asks_for_a_tap(tab) == (could_fly and not goes)
         }
