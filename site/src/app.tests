@@ -1,10 +1,23 @@
 // The page as a whole. Each part's own tests are beside it.
 import test_tabs { css, open_tab, wait }
 import ./helpers {
-  advice, begin_at, fly, headline, moves, muted, open_page, stars_shown, style, tent_name,
+  advice, begin_at, camper_lines, fly, hands, headline, is_at, moves, muted, open_page, opened,
+  stars_shown, style, tent_name,
 }
 
 with test_tabs
+
+test "README.md's example goes as it says" {
+  tab = open_page("/?tent=1")
+  expect is_at(tab, "F2", 0) and hands(tab) == ["C4"] and opened(tab) == "Tent 1, 4"
+  fly(tab, "E1")
+  expect camper_lines(tab)[0].starts_with("Ada grabs the zipper at D1.")
+  fly(tab, "C1")
+  expect camper_lines(tab)[0].starts_with("Ada drags the zipper open.") and hands(tab) == ["B1"]
+  fly(tab, "B0")
+  expect tab.texts(css(".ending p")) == ["Out in 3 moves, which beats par."]
+    and stars_shown(tab) == 3
+}
 
 test "the panel follows the first tent from its opening to the flight out" {
   begin_at("2027-03-10T12:00:00Z")
