@@ -205,8 +205,8 @@ is ever found.
   stylus, sleep and time zones were emulated. No test judges how the sounds or animations come across.
 - Hard tents are much alike. In 45 of the 62 that the owner solved, the owner's shortest escape had
   the same last six whines before the flight out, shifted or mirrored.
-- A tent can take about three seconds to build, and longer on a phone. With the processor slowed four
-  times, 7 of 31 Hard nights took over two seconds, and one took 7.7.
+- A few tents take three or four seconds to build, and a phone is slower. With the processor slowed
+  four times, 7 of 31 Hard nights took over two seconds, and one took 7.7.
 - There's no redo. Going back to the start of a game that was taken over, even by "Play again",
   erases the player's own kept moves with no warning. Until then only a reload or a visit to another
   tent brings those back, and the page doesn't say so.
